@@ -1,0 +1,213 @@
+// What's known about the layer under the microscope: the state of each tile, and what was measured
+// across each seam. The rules about cuts and retakes are kept here, where nothing can bypass them.
+import json { Json }
+import ./grid { Grid, Seam, Spot }
+
+pub type LayerNumber = Int where it >= 1
+
+// The microscope numbers its pictures of each tile from 1. A higher take replaces a lower one.
+pub type Take = Int where 1 <= it <= 1_000_000_000
+
+// One picture of one tile.
+pub data Shot { spot: Spot, take_number: Take, file: Text }
+
+pub type Status = missing | unread | readable | unreadable | retake_pending | abandoned(Text)
+
+pub data Tile { status: Status = :missing, shot: Shot? = none, retakes: Size = 0 }
+
+// How far a seam's second tile is from where the stage should have put it, in pixels, and how well
+// the two overlaps correlate there.
+pub data Offset { x: F64, y: F64, score: F64 }
+
+// The tiles that may be at fault when an overlap has features and still doesn't match.
+pub type Culprit = first | second | either
+
+pub type Outcome = matched(Offset) | featureless | mismatched(Culprit)
+
+pub data Measurement { first: Shot, second: Shot, outcome: Outcome }
+
+// The changes that a restart has to remember. The rest can be measured again.
+pub type Change = arrived(Shot) | retake_ordered(Spot) | abandoned(Gap)
+pub data Gap { spot: Spot, reason: Text }
+pub Change is Json
+
+pub table Refusal | message: Str {
+  outside_grid    | "there's no such tile in the grid"
+  old_take        | "that take, or a later one, has already arrived"
+  no_retakes_left | "the tile has no retakes left"
+}
+
+pub type Layer {
+  pub readonly number: LayerNumber,
+  pub readonly grid: Grid,
+  pub readonly max_retakes: Size,
+  tiles: Map<Spot, Tile> = Map(),
+  measurements: Map<Seam, Measurement> = Map(),
+}
+  // Every offset comes from the current pictures of two tiles, neither of which awaits a retake.
+  claim every seam, measured in @measurements { is_current(@tiles, seam, measured) }
+  claim every spot, tile in @tiles { @grid.has(spot) and tile.retakes <= @max_retakes }
+
+// Proof that the layer has no open gap. Only `Layer.clearance` makes one.
+pub check Clearance { pub layer: read Layer }
+
+pub fn Layer.new(number: LayerNumber, grid: Grid, max_retakes: Size) -> Layer {
+  claim every spot: Spot { result.tile(spot) == Tile {} }
+
+  Layer { number, grid, max_retakes }
+}
+
+pub fn Layer.tile(self, spot: Spot) -> Tile { @tiles.get(spot) else Tile {} }
+
+pub fn Layer.is_untouched(self) -> Bool { @tiles.is_empty() }
+
+pub fn Layer.has_retakes_left(self, spot: Spot) -> Bool { @tile(spot).retakes < @max_retakes }
+
+// Returns the tile's picture, if it has been read and is still wanted.
+pub fn Layer.readable_shot(self, spot: Spot) -> Shot? {
+  tile = @tile(spot)
+  if tile.status is :readable { tile.shot } else { none }
+}
+
+pub fn Layer.outcome(self, seam: Seam) -> Outcome? { @measurements.get(seam)?.outcome }
+
+// Lists the tiles that the microscope still owes.
+pub fn Layer.awaited(self) -> List<Spot> {
+  @grid.spots().filter(spot => @tile(spot).status is :missing | :retake_pending)
+}
+
+// True once nothing is left to arrive, read or measure, so that the layer can be judged.
+pub fn Layer.is_settled(self) -> Bool {
+  if @tiles.size < @grid.tile_count() { return false }
+  if @tiles.any((_, tile) => tile.status is :missing | :unread | :retake_pending) { return false }
+
+  @grid.seams().all(seam => {
+    is_measurable = [seam.first, seam.second()].all(spot => @tile(spot).status is :readable)
+    @measurements.has(seam) or not is_measurable
+  })
+}
+
+pub fn Layer.clearance(self) -> Clearance? {
+  claim (result is not none) == has_no_open_gap(self)
+  claim if result is some(cleared) { identical(cleared.layer, self) }
+
+  for row in 0..@grid.rows {
+    for column in 0..@grid.columns {
+      if @tile(Spot { row, column }).status is not :readable | :abandoned(_) { return none }
+    }
+  }
+
+  Clearance { layer: self }
+}
+
+pub spec fn has_no_open_gap(layer: Layer) -> Bool {
+  every row in 0..layer.grid.rows, column in 0..layer.grid.columns {
+    layer.tile(Spot { row, column }).status is :readable | :abandoned(_)
+  }
+}
+
+pub fn Change.spot(self) -> Spot {
+  match self {
+    :arrived(shot) => shot.spot
+    :retake_ordered(spot) => spot
+    :abandoned(gap) => gap.spot
+  }
+}
+
+// Makes the change, and forgets whatever was measured from the tile's earlier picture.
+pub fn Layer.apply(edit self, change: Change) {
+  claim if fails { identical(self, old self) }
+  claim every other: Spot {
+    other == change.spot() or @tile(other) == (old self).tile(other)
+  }
+
+  claim if succeeds {
+    follows(change, (old self).tile(change.spot()), @tile(change.spot()))
+  }
+
+  spot = change.spot()
+  if not @grid.has(spot) { fail Refusal.outside_grid }
+
+  var tile = @tile(spot)
+  match change {
+    :arrived(shot) => {
+      if tile.shot is some(last) and shot.take_number <= last.take_number { fail Refusal.old_take }
+      tile.status = :unread
+      tile.shot = shot
+    }
+    :retake_ordered(_) => {
+      if not @has_retakes_left(spot) { fail Refusal.no_retakes_left }
+      tile.status = :retake_pending
+      tile.retakes += 1
+    }
+    :abandoned(gap) => tile.status = :abandoned(gap.reason)
+  }
+
+  @replace_tile(spot, tile)
+}
+
+spec fn follows(change: Change, was: Tile, now: Tile) -> Bool {
+  match change {
+    :arrived(shot) => {
+      is_newer = was.shot is not some(last) or last.take_number < shot.take_number
+      is_newer and now.status == :unread and now.shot == shot and now.retakes == was.retakes
+    }
+    :retake_ordered(_) => {
+      now.status == :retake_pending and now.shot == was.shot and now.retakes == was.retakes + 1
+    }
+    :abandoned(gap) => now == Tile { ..was, status: :abandoned(gap.reason) }
+  }
+}
+
+// Notes that a picture was read. Returns false if it was replaced or given up in the meantime.
+pub fn Layer.mark_readable(edit self, shot: Shot) -> Bool {
+  // Reading an old picture never closes a gap.
+  claim every spot: Spot {
+    was = (old self).tile(spot)
+    is_wanted = was.status == :unread and was.shot == shot
+    @tile(spot) == was or (is_wanted and @tile(spot) == Tile { ..was, status: :readable })
+  }
+
+  tile = @tile(shot.spot)
+  if tile.status is not :unread or tile.shot != shot { return false }
+  @replace_tile(shot.spot, Tile { ..tile, status: :readable })
+  true
+}
+
+// Notes that a picture's file is unusable, unless the picture is no longer wanted.
+pub fn Layer.mark_unreadable(edit self, shot: Shot) {
+  claim every spot: Spot {
+    @tile(spot) == (old self).tile(spot)
+      or @tile(spot) == Tile { ..(old self).tile(spot), status: :unreadable }
+  }
+
+  tile = @tile(shot.spot)
+  if tile.status is :unread | :readable and tile.shot == shot {
+    @replace_tile(shot.spot, Tile { ..tile, status: :unreadable })
+  }
+}
+
+// Keeps a measurement, unless one of its pictures was replaced while it was being made.
+pub fn Layer.add_measurement(edit self, seam: Seam, measured: Measurement) {
+  claim identical(@tiles, old @tiles)
+
+  if is_current(@tiles, seam, measured) { @measurements[seam] = measured }
+}
+
+fn is_current(tiles: Map<Spot, Tile>, seam: Seam, measured: Measurement) -> Bool {
+  shows(tiles, seam.first, measured.first) and shows(tiles, seam.second(), measured.second)
+}
+
+fn shows(tiles: Map<Spot, Tile>, spot: Spot, shot: Shot) -> Bool {
+  tiles.get(spot) is some(tile) and tile.status is :readable and tile.shot == shot
+}
+
+fn Layer.replace_tile(edit self, spot: Spot, tile: Tile) {
+  proved require @grid.has(spot), tile.retakes <= @max_retakes
+  claim every other: Spot {
+    @tile(other) == if other == spot { tile } else { (old self).tile(other) }
+  }
+
+  for seam in @grid.seams_of(spot) { @measurements.swap_remove(seam) }
+  @tiles[spot] = tile
+}
