@@ -1,6 +1,10 @@
 // Helpers that the tests of several modules share.
+import random
 import ./grid { Grid, Seam, Spot }
 import ./layer { Layer, Measurement, Offset, Outcome, Shot, Take }
+import ./strips { Frame }
+
+pub const small_frame = Frame { width: 72, height: 64, overlap: 24, max_shift: 6 }
 
 pub fn at(row: Int, column: Int) -> Spot { Spot { row, column } }
 
@@ -32,4 +36,20 @@ pub fn measured_layer(rows: Int, columns: Int, outcome: fn(Seam) -> Outcome) -> 
   for spot in current.grid.spots() { deliver(edit current, spot) }
   measure_all(edit current, outcome)
   current
+}
+
+// Returns a gray level from 0 to 199 that depends only on the arguments.
+pub fn noise(seed: Int, x: Int, y: Int) -> Int { random.stream(seed, y * 10_000 + x).below(200) }
+
+// An endless specimen, with grains of 3 by 3 pixels.
+pub fn tissue(seed: Int, x: Int, y: Int) -> Int { noise(seed, (x + 300) / 3, (y + 300) / 3) }
+
+// Returns an 8-bit PGM file that fits `small_frame`.
+pub fn photograph(gray: fn(Int, Int) -> Int) -> List<u8> {
+  var file = copy "P5 {small_frame.width} {small_frame.height} 255\n".bytes
+  for y in 0..small_frame.height {
+    for x in 0..small_frame.width { file.push(u8(gray(x, y))) }
+  }
+
+  file
 }

@@ -3,6 +3,10 @@ import json { Json }
 import ./grid { Length, Seam, Spot }
 import ./pgm { Picture }
 
+// The search goes this many pixels further than a tile may shift, so that a match can be compared
+// with its surroundings on every side.
+pub const margin = 4
+
 // The size of every tile, and how the stage places them, in pixels.
 pub data Frame {
   width: Length,
@@ -13,13 +17,13 @@ pub data Frame {
 
 pub Frame is Json
 
-// Half of an overlap has to survive the largest shift, and only neighbors may overlap.
+// Half of an overlap has to be left at the far end of the search, and only neighbors may overlap.
 pub fn is_usable(width: Length, height: Length, overlap: Length, max_shift: Length) -> Bool {
-  max_shift >= 4 and 2 * max_shift <= overlap and 2 * overlap <= min(width, height)
+  2 * (max_shift + margin) <= overlap and 2 * overlap <= min(width, height)
 }
 
-// The search goes a pixel further than a tile may shift, so that a true peak is never on its rim.
-pub fn Frame.reach(self) -> Int { @max_shift + 1 }
+// How far the search for a match goes.
+pub fn Frame.reach(self) -> Int { @max_shift + margin }
 
 // A strip is deep enough to hold the overlap at any shift within reach.
 pub fn Frame.strip_depth(self) -> Int { @overlap + @reach() }

@@ -1,0 +1,182 @@
+// Measures the offset across one seam.
+//
+// The *core* of a strip is the part that lies inside the other tile at every shift within reach.
+// The core with more detail is the *template*, and it's looked for in the whole of the other strip.
+import ./fourier
+import ./grid { Direction }
+import ./layer { Culprit, Offset, Outcome }
+import ./planes { Plane }
+import ./strips { Frame, Strip }
+
+pub data Thresholds {
+  min_contrast: F64,  // in gray levels: the root mean square below which an overlap is flat
+  min_score: F64,     // the correlation that a match has to reach
+}
+
+// Anything much wider than this is taken for lighting, and not for the specimen.
+const detail_radius = 8
+
+// A match has to stand clear of every shift that's this many pixels away, or more.
+const rival_distance = strips.margin
+const max_rival_share = 0.8
+
+// Unrelated noise correlates by about 1 / sqrt(pixels), and a match needs this many times as much.
+const min_significance = 6.0
+
+// Below this, a core is mostly noise.
+const min_structure = 0.25
+
+// `structure` is the correlation between diagonal neighbors, which is 0 for noise. It's also about
+// the least that the core should score against another picture of the same place.
+data Texture { contrast: F64, structure: F64 }
+
+// The best shift. `across` is away from the template's tile, and `along` is down the seam.
+data Peak { across: F64, along: F64, score: F64, rival_score: F64, is_too_far: Bool }
+
+data Evidence { template: Texture, other: Texture, peak: Peak, chance_score: F64 }
+
+type Verdict = matched | featureless | other_is_blank | different
+
+pub fn measure(
+  first: Strip,
+  second: Strip,
+  direction: Direction,
+  frame: Frame,
+  thresholds: Thresholds,
+) -> Outcome {
+  details = [detail_of(first), detail_of(second)]
+  cores = details.map(detail => core_of(detail, frame))
+  textures = cores.map(core => texture_of(core))
+  is_first_chosen = textures[0].rank(thresholds) >= textures[1].rank(thresholds)
+  (chosen, other) = if is_first_chosen { (0, 1) } else { (1, 0) }
+
+  peak = find_peak(scores_of(cores[chosen], textures[chosen], details[other], thresholds))
+  chance_score = min_significance / F64(cores[chosen].values.size).sqrt()
+  evidence = Evidence { template: textures[chosen], other: textures[other], peak, chance_score }
+
+  match judge(evidence, thresholds) {
+    :matched => {
+      along = if is_first_chosen { peak.along } else { -peak.along }
+      (x, y) = if direction is :right { (peak.across, along) } else { (along, peak.across) }
+      :matched(Offset { x, y, score: peak.score })
+    }
+    :featureless => :featureless
+    :other_is_blank => :mismatched(if is_first_chosen { Culprit.second } else { Culprit.first })
+    :different => :mismatched(:either)
+  }
+}
+
+// Returns the most memory that `measure` uses, apart from the strips themselves.
+pub fn scratch_bytes(frame: Frame) -> Int {
+  (depth, length) = (frame.strip_depth(), max(frame.width, frame.height))
+  fourier.scratch_bytes(depth, length) + 6 * 4 * depth * length
+}
+
+fn judge(evidence: Evidence, thresholds: Thresholds) -> Verdict {
+  // A match is never flat, never as weak as noise, and never one of several equally good shifts.
+  claim if result is :matched {
+    evidence.template.contrast >= thresholds.min_contrast
+      and evidence.peak.score >= thresholds.min_score
+      and evidence.peak.score >= evidence.chance_score
+      and evidence.peak.rival_score <= max_rival_share * evidence.peak.score
+  }
+
+  Evidence { template, other, peak, chance_score } = evidence
+  if template.is_flat(thresholds) { return :featureless }
+
+  if peak.score >= thresholds.min_score and peak.score >= chance_score {
+    // Stripes, a lone straight edge and a repeating pattern all fit in more than one place.
+    is_distinct = peak.rival_score <= max_rival_share * peak.score
+    return if not is_distinct {
+      :featureless
+    } else if peak.is_too_far {
+      :different
+    } else {
+      :matched
+    }
+  }
+
+  // Nothing matched. That's only a fault if the template plainly had something to show, so that a
+  // faint overlap doesn't cost a retake.
+  if template.contrast < 2.0 * thresholds.min_contrast { return :featureless }
+  if other.is_flat(thresholds) { return :other_is_blank }
+  if template.structure < min_structure or peak.score >= template.structure { return :featureless }
+  if other.structure < min_structure / 2.0 { :other_is_blank } else { :different }
+}
+
+fn Texture.is_flat(self, thresholds: Thresholds) -> Bool {
+  not (@contrast >= thresholds.min_contrast)
+}
+
+fn Texture.rank(self, thresholds: Thresholds) -> F64 {
+  if @is_flat(thresholds) { -F64.infinity() } else { @structure }
+}
+
+fn detail_of(strip: Strip) -> Plane {
+  values = strip.pixels.map(pixel => F32(pixel))
+  Plane { rows: values.size / strip.length, columns: strip.length, values }.high_pass(detail_radius)
+}
+
+// The rows are reversed, because going out of one tile is going into the other.
+fn core_of(detail: Plane, frame: Frame) -> Plane {
+  reach = frame.reach()
+  rows = detail.rows - 2 * reach
+  Plane.build(
+    rows,
+    detail.columns - 2 * reach,
+    (row, column) => detail.at(rows - 1 - row, column + reach),
+  )
+}
+
+fn texture_of(core: Plane) -> Texture {
+  power = core.values.sum(value => F64(value) * F64(value)) / F64(core.values.size)
+  var products = 0.0
+  for row in 1..core.rows {
+    for column in 1..core.columns {
+      products += F64(core.at(row, column)) * F64(core.at(row - 1, column - 1))
+    }
+  }
+
+  covariance = products / F64((core.rows - 1) * (core.columns - 1))
+  Texture { contrast: power.sqrt(), structure: if power > 0.0 { covariance / power } else { 0.0 } }
+}
+
+// Returns the normalized correlation at each shift. It's 0 wherever either side is flat.
+fn scores_of(template: Plane, texture: Texture, window: Plane, thresholds: Thresholds) -> Plane {
+  sums = fourier.correlate(template, window)
+  power = window.box_power(template.rows, template.columns)
+  Plane.build(sums.rows, sums.columns, (row, column) => {
+    contrast = F64(power.at(row, column)).sqrt()
+    covariance = F64(sums.at(row, column)) / F64(template.values.size)
+    has_contrast = contrast >= thresholds.min_contrast and not texture.is_flat(thresholds)
+    if has_contrast { F32(covariance / (contrast * texture.contrast)) } else { 0.0 }
+  })
+}
+
+fn find_peak(scores: Plane) -> Peak {
+  best = scores.values.find_max_by(score => score) else panic("there's always a shift to try")
+  (row, column) = (best / scores.columns, best % scores.columns)
+  score = F64(scores.values[best])
+
+  var rival_score = -1.0
+  for at, value in scores.values {
+    distance = max((at / scores.columns - row).abs(), (at % scores.columns - column).abs())
+    if distance >= rival_distance { rival_score = max(rival_score, F64(value)) }
+  }
+
+  reach = scores.rows / 2
+  is_too_far = max((row - reach).abs(), (column - reach).abs()) > reach - strips.margin
+  var across = F64(reach - row), along = F64(reach - column)
+  if not is_too_far {
+    across -= vertex(scores.at(row - 1, column), score, scores.at(row + 1, column))
+    along -= vertex(scores.at(row, column - 1), score, scores.at(row, column + 1))
+  }
+
+  Peak { across, along, score, rival_score, is_too_far }
+}
+
+// Returns where the parabola through three neighboring scores peaks, from -0.5 to 0.5.
+fn vertex(before: F64, middle: F64, after: F64) -> F64 {
+  curvature = before - 2.0 * middle + after
+  if curvature < 0.0 { (before - after) / (2.0 * curvature) } else { 0.0 }
+}

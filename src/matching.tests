@@ -1,0 +1,140 @@
+import ./fixtures { at, noise, photograph, small_frame, tissue }
+import ./grid { Seam }
+import ./pgm
+import ./strips
+
+type Shift = Int where -6 <= it <= 6
+
+// Each function gives the gray level that its tile sees at a point of the specimen. The second tile
+// is `x` and `y` away from its nominal place.
+fn outcome_of(
+  direction: Direction,
+  x: Int,
+  y: Int,
+  first: fn(Int, Int) -> Int,
+  second: fn(Int, Int) -> Int,
+) -> Outcome {
+  Frame { width, height, overlap, .. } = small_frame
+  (left, top) = if direction is :right {
+    (width - overlap + x, y)
+  } else {
+    (x, height - overlap + y)
+  }
+
+  seam = Seam { first: at(0, 0), direction }
+  files = [photograph(first), photograph((i, j) => second(left + i, top + j))]
+  measure(
+    strips.cut(pgm.parse(files[0], width, height), small_frame, seam.first, seam),
+    strips.cut(pgm.parse(files[1], width, height), small_frame, seam.second(), seam),
+    direction,
+    small_frame,
+    Thresholds { min_contrast: 2.0, min_score: 0.5 },
+  )
+}
+
+fn outcome_of_scene(
+  direction: Direction,
+  x: Int,
+  y: Int,
+  scene: readonly fn(Int, Int) -> Int,
+) -> Outcome {
+  outcome_of(direction, x, y, scene, scene)
+}
+
+fn is_near(outcome: Outcome, x: F64, y: F64) -> Bool {
+  outcome is :matched(found) and (found.x - x).abs() < 0.25 and (found.y - y).abs() < 0.25
+}
+
+test "every allowed shift is found, despite noise and a change of exposure" (
+  direction: Direction,
+  x: Shift,
+  y: Shift,
+  seed: u8,
+) {
+  outcome = outcome_of(
+    direction,
+    x,
+    y,
+    (i, j) => tissue(seed, i, j) + noise(1001, i, j) / 5,
+    (i, j) => 60 + tissue(seed, i, j) / 2 + noise(1002, i, j) / 10,
+  )
+  expect is_near(outcome, F64(x), F64(y))
+}
+
+test "detail as fine as a pixel matches too" {
+  expect is_near(outcome_of_scene(:right, 3, -2, (x, y) => noise(1, x, y + 9)), 3.0, -2.0)
+}
+
+test "an offset is measured to a fraction of a pixel" {
+  outcome = outcome_of(
+    each(Direction.all),
+    2,
+    -1,
+    (x, y) => tissue(1, x, y),
+    (x, y) => (tissue(1, x, y) + tissue(1, x + 1, y)) / 2,
+  )
+  expect is_near(outcome, 2.5, -1.0)
+}
+
+type Scene =
+  | black     // nothing at all
+  | gradient  // uneven lighting
+  | vignette  // dark corners
+  | faint     // detail of a single gray level
+  | stripes   // knife marks
+  | edge      // one straight edge
+  | diagonal  // a slanting edge
+  | lattice   // a repeating pattern
+
+fn Scene.gray(self, x: Int, y: Int) -> Int {
+  match self {
+    :black => 0
+    :gradient => 20 + x + y / 2
+    :vignette => 200 - ((x - 50) * (x - 50) + (y - 50) * (y - 50)) / 60
+    :faint => 100 + tissue(1, x, y) / 100
+    :stripes => tissue(1, 0, y)
+    :edge => if x < 58 { 40 } else { 180 }
+    :diagonal => if x + y < 95 { 40 } else { 180 }
+    :lattice => noise(1, x.floor_mod(5), y.floor_mod(5))
+  }
+}
+
+test "an overlap that can't fix an offset is featureless, however well it correlates" (
+  scene: Scene,
+  direction: Direction,
+  x: Shift,
+  y: Shift,
+) {
+  expect outcome_of_scene(direction, x, y, (i, j) => scene.gray(i, j)) == :featureless
+}
+
+test "a slanting edge is featureless at the corner of the search too" {
+  expect outcome_of_scene(:down, each(5, 6), 6, (x, y) => Scene.diagonal.gray(x, y)) == :featureless
+}
+
+test "bare resin is featureless, however noisy the detector" (direction: Direction, seed: u8) {
+  outcome =
+    outcome_of(direction, 0, 0, (x, y) => noise(seed, x, y), (x, y) => noise(seed + 256, x, y))
+  expect outcome == :featureless
+}
+
+test "a blank tile beside tissue is the one at fault" {
+  direction = each(Direction.all)
+  gain = each(0, 1)
+  expect outcome_of(direction, 1, 2, (x, y) => tissue(1, x, y), (x, y) => gain * noise(2, x, y))
+    == :mismatched(:second)
+  expect outcome_of(direction, 1, 2, (x, y) => gain * noise(2, x, y), (x, y) => tissue(1, x, y))
+    == :mismatched(:first)
+}
+
+test "pictures of different places don't match" (direction: Direction, seed: u8) {
+  outcome =
+    outcome_of(direction, 0, 0, (x, y) => tissue(seed, x, y), (x, y) => tissue(seed + 256, x, y))
+  expect outcome == :mismatched(:either)
+}
+
+test "a shift beyond the limit doesn't match" {
+  shift = each(-12, -8, -7, 7, 8, 12)
+  expect outcome_of_scene(each(Direction.all), shift, 0, (x, y) => tissue(1, x, y))
+    == :mismatched(:either)
+}
