@@ -1,0 +1,112 @@
+// The output folder: a record for each finished layer, and a journal of the current one.
+//
+// The journal's first line says which layer it's for, and each later line is a batch of changes.
+// Starting the next layer's journal is the moment at which a cut becomes permitted.
+import io
+import json { Json }
+import ./grid { Grid }
+import ./layer { Change, Clearance, Layer, LayerNumber }
+import ./record
+import ./strips { Frame }
+
+// The settings that can't change in the middle of a layer.
+pub data Setup { grid: Grid, frame: Frame, max_retakes: Size }
+
+data Header { layer: LayerNumber, setup: Setup }
+Header is Json
+
+data Batch { layer: LayerNumber, changes: List<Change> }
+Batch is Json
+
+pub type Journal { folder: Path, setup: Setup }
+
+// Permission to cut a layer away. Only this module makes one, once the layer's record is on disk.
+pub type Permit { pub readonly layer: LayerNumber }
+pub Permit is Json
+
+pub table Problem | message: Str {
+  lost            | "it has records but no journal, so the current layer isn't known"
+  damaged         | "its journal is damaged"
+  other_setup     | "its current layer was begun with another grid, frame or limit on retakes"
+}
+
+pub fn Journal.new(folder: Path, setup: Setup) -> Journal { Journal { folder, setup } }
+
+fn Journal.path(self) -> Path { "{@folder}/journal.jsonl" }
+
+// Returns the layer that an earlier run was working on, or the first if there was no such run. If
+// that run finished a layer and nothing has happened since, this returns its permit too.
+pub fn Journal.resume(self) -> (Layer, Permit?) {
+  saved = io.read(@path()) catch io.Error { reason: :missing, .. } {
+    if io.list_names(@folder).any(name => name.starts_with("layer-")) { fail Problem.lost }
+    @begin(1, [])
+    return (@new_layer(1), none)
+  }
+
+  (header, changes) = parse(saved)
+  if header.setup != @setup and not changes.is_empty() { fail Problem.other_setup }
+
+  var current = @new_layer(header.layer)
+  for change in changes {
+    current.apply(change) catch _ { fail Problem.damaged }
+  }
+
+  // This drops a torn end, and makes sure that what was just read is really on the disk.
+  @begin(header.layer, changes)
+  is_between_layers = header.layer > 1 and changes.is_empty()
+  (current, if is_between_layers { Permit { layer: header.layer - 1 } } else { none })
+}
+
+pub fn Journal.add(self, number: LayerNumber, changes: [Change]) {
+  io.append_lines(@path(), batch_line(number, changes))
+}
+
+// Saves the layer's record, and returns the next layer with the permit to cut this one.
+pub fn Journal.finish(self, cleared: Clearance, tolerance: F64) -> (Layer, Permit) {
+  claim before Journal.begin(_, _, _) { io.save returned _ }
+  claim if succeeds {
+    result.1.layer == cleared.layer.number and io.save.calls.size == 2
+  }
+
+  claim if succeeds { io.save never failed }
+
+  number = cleared.layer.number
+  contents = json.encode(record.record_of(cleared, @setup.frame, tolerance))
+  io.save("{@folder}/layer-{number.zero_pad(6)}.json", "{contents}\n")
+  @begin(number + 1, [])
+  (@new_layer(number + 1), Permit { layer: number })
+}
+
+fn Journal.new_layer(self, number: LayerNumber) -> Layer {
+  Layer.new(number, @setup.grid, @setup.max_retakes)
+}
+
+fn Journal.begin(self, number: LayerNumber, changes: [Change]) {
+  var text = "{json.encode(Header { layer: number, setup: @setup })}\n"
+  if not changes.is_empty() { text += batch_line(number, changes) }
+  io.save(@path(), text)
+}
+
+fn batch_line(number: LayerNumber, changes: [Change]) -> Text {
+  "{json.encode(Batch { layer: number, changes })}\n"
+}
+
+// A crash can leave anything at the end, even lines of an earlier journal. Nobody was told about
+// that batch, so it's dropped. But a bad line before a good one isn't the work of a crash.
+fn parse(saved: [u8]) -> (Header, List<Change>) {
+  text = saved.utf8_lossy()
+  lines = text.split('\n').list()
+  header = json.try_decode<Header>(lines[0]) else fail Problem.damaged
+
+  var changes = List<Change>(), is_torn = false
+  for line in lines[1..] {
+    if json.try_decode<Batch>(line) is some(batch) and batch.layer == header.layer {
+      if is_torn { fail Problem.damaged }
+      changes.extend(batch.changes)
+    } else {
+      is_torn = true
+    }
+  }
+
+  (header, changes)
+}

@@ -1,0 +1,90 @@
+import sim
+import system { FakeDisk }
+import ./fixtures { at, measured_layer, offset_by, shot_of, small_frame }
+import ./layer { Gap }
+
+with Fs, Disk, FileInfo, FileControl = FakeDisk.new()
+
+fn open_journal(columns: Int = 2) -> Journal {
+  io.make_folders("out")
+  Journal.new("out", Setup { grid: Grid { rows: 1, columns }, frame: small_frame, max_retakes: 2 })
+}
+
+fn finish_first_layer(journal: Journal) -> Permit {
+  current = measured_layer(1, 2, _ => offset_by(0.0, 0.0))
+  journal.finish(current.clearance() else panic("the layer has no gaps"), 2.0).1
+}
+
+// Returns a journal in which the first tile awaits a retake, and the second is abandoned.
+fn busy_journal() -> Journal {
+  journal = open_journal()
+  _ = journal.resume()
+  journal.add(1, [:arrived(shot_of(at(0, 0))), :retake_ordered(at(0, 0))])
+  journal.add(1, [:abandoned(Gap { spot: at(0, 1), reason: "dust" })])
+  journal
+}
+
+fn overwrite(change: fn(Str) -> Text) {
+  io.save("out/journal.jsonl", change(io.read_text("out/journal.jsonl")))
+}
+
+test "a restart remembers retakes and abandoned tiles" {
+  journal = busy_journal()
+  for _ in 0..2 {
+    (current, permit) = journal.resume()
+    expect current.awaited() == [at(0, 0)] and current.tile(at(0, 0)).retakes == 1
+    expect current.tile(at(0, 1)).status == :abandoned("dust")
+    expect permit is none
+  }
+}
+
+test "a torn end is dropped, and later batches still count" {
+  journal = busy_journal()
+  tail = each(
+    `{"layer":1,"chan`,
+    "\0\0\n\0",
+    `{"layer":7,"changes":[{"retake_ordered":{"row":0,"column":1}}]}`,
+  )
+  overwrite(text => text + tail)
+  expect journal.resume().0.awaited() == [at(0, 0)]
+
+  journal.add(1, [:arrived(shot_of(at(0, 0), 2))])
+  expect journal.resume().0.awaited() == []
+}
+
+test "damage anywhere else is refused" {
+  journal = busy_journal()
+  (good, bad) = each(("setup", "s"), ("arrived", "a"), (`"column":1`, `"column":9`))
+  overwrite(text => text.replace(good, bad))
+  expect journal.resume() fails Problem.damaged
+}
+
+test "the setup can change only between layers" {
+  journal = busy_journal()
+  expect open_journal(columns: 3).resume() fails Problem.other_setup
+
+  _ = finish_first_layer(journal)
+  (current, permit) = open_journal(columns: 3).resume()
+  expect current.number == 2 and current.awaited().size == 3 and permit?.layer == 1
+}
+
+test "without its journal, a folder's records aren't overwritten" {
+  journal = busy_journal()
+  _ = finish_first_layer(journal)
+  io.remove("out/journal.jsonl")
+  expect journal.resume() fails Problem.lost
+}
+
+test "whatever fails, there's no permit without a record" {
+  journal = busy_journal()
+  was_permitted = simulate(() => sim.with_crashes(() => {
+    (finish_first_layer(journal).layer == 1) catch _ { false }
+  }))
+
+  Disk.restart(Sim.below(9))
+  (_, permit) = journal.resume()
+  if was_permitted { expect permit?.layer == 1 }
+  if permit is not none {
+    expect io.read_text("out/layer-000001.json").ends_with("]}\n")
+  }
+}
