@@ -53,3 +53,9 @@ pub fn photograph(gray: fn(Int, Int) -> Int) -> List<u8> {
 
   file
 }
+
+pub fn tile_line(number: Int, spot: Spot, take_number: Take = 1) -> Text {
+  place = "\"layer\":{number},\"row\":{spot.row},\"column\":{spot.column}"
+  file = shot_of(spot, take_number).file
+  "\{\"type\":\"tile\",{place},\"take\":{take_number},\"file\":\"{file}\"}\n"
+}

@@ -1,0 +1,50 @@
+// The lines of JSON that the microscope's controller and the worker send each other.
+import json { Json }
+import ./grid { Index, Spot }
+import ./journal { Permit }
+import ./layer { LayerNumber, Take }
+
+pub type Request = tile(Arrival) | abandon(Abandonment) | ask(Question)
+pub Request is Json { tag = :member("type") }
+
+pub type Message =
+  | waiting(Waiting)
+  | retake(Retake)
+  | abandoned(Abandonment)
+  | stuck(Stuck)
+  | hold
+  | resume
+  | cut(Permit)
+  | refused(Refused)
+
+pub Message is Json { tag = :member("type") }
+
+pub type FileName = Text where is_below_folder(it), "must be a path inside the tiles folder"
+pub type Reason = Text where not it.is_blank(), "can't be blank"
+
+pub data Arrival {
+  layer: LayerNumber,
+  row: Index,
+  column: Index,
+  take_number: Take,
+  file: FileName,
+}
+
+pub Arrival is Json { take_number as "take" }
+
+pub data Abandonment { layer: LayerNumber, row: Index, column: Index, reason: Reason }
+pub data Question { layer: LayerNumber }
+
+pub data Waiting { layer: LayerNumber, tiles: List<Wanted> }
+pub data Wanted { row: Index, column: Index, take_number: Int }
+pub Wanted is Json { take_number as "take" }
+
+pub data Retake { layer: LayerNumber, row: Index, column: Index, take_number: Int }
+pub Retake is Json { take_number as "take" }
+
+pub data Stuck { layer: LayerNumber, tiles: List<Spot> }
+pub data Refused { line: Int, reason: Text }
+
+fn is_below_folder(name: Str) -> Bool {
+  not name.has(0) and name.split('/').all(part => part != "" and part != "." and part != "..")
+}

@@ -1,0 +1,225 @@
+// The worker's decisions. A session takes events, and says what to start, save and send. It uses no
+// ports, so the order of events is all that it depends on.
+import json
+import ./backlog { Backlog, Capacity, Comparison }
+import ./blame
+import ./grid { Seam, Spot }
+import ./journal { Permit }
+import ./layer { Change, Gap, Layer, Measurement, Shot }
+import ./protocol { Abandonment, Message, Refused, Request, Retake, Stuck, Waiting, Wanted }
+import ./strips { Strip }
+
+pub data Policy {
+  tolerance: F64,       // how far the offsets around a square may disagree, in pixels
+  max_abandoned: Size,  // the worker abandons no tile that would take a layer past this many
+  max_comparisons: Int,
+  capacity: Capacity,
+}
+
+pub type Job = load(Shot) | compare(Comparison)
+
+pub type JobResult =
+  | loaded(Shot, List<(Seam, Strip)>)
+  | load_failed(Shot)
+  | compared(Seam, Measurement)
+  | reload_failed(Shot)
+
+// The changes have to be saved before the messages are sent.
+pub data Output { changes: List<Change> = [], messages: List<Message> = [] }
+
+pub type Session {
+  pub readonly layer: Layer,
+  policy: Policy,
+  backlog: Backlog,
+  last_permit: Permit?,
+  is_loading: Bool = false,
+  running_comparisons: Size = 0,
+  stuck: List<Spot> = [],
+  lines_read: Int = 0,
+  output: Output = Output {},
+}
+
+type Rejection { reason: Text }
+
+pub fn Session.new(take current: Layer, last_permit: Permit?, policy: Policy) -> Session {
+  var waiting_work = Backlog.new(policy.capacity)
+  for spot in current.grid.spots() {
+    tile = current.tile(spot)
+    if tile.status is :unread and tile.shot is some(shot) { waiting_work.add_unread(shot) }
+  }
+
+  var session = Session { layer: current, policy, backlog: waiting_work, last_permit }
+  session.send_waiting()
+  session
+}
+
+pub fn Session.is_idle(self) -> Bool {
+  @backlog.is_empty() and not @is_loading and @running_comparisons == 0
+}
+
+pub fn Session.take_output(edit self) -> Output { replace(edit @output, Output {}) }
+
+pub fn Session.handle_line(edit self, line: [u8]) {
+  @lines_read += 1
+  if line.trim().is_empty() { return }
+
+  @handle_request(json.decode_strict<Request>(line)) catch e {
+    reason: Text = match e {
+      json.Error(problem) => "{problem}"
+      layer.Refusal(refusal) => refusal.message
+      Rejection(rejection) => rejection.reason
+    }
+
+    @send(:refused(Refused { line: @lines_read, reason }))
+  }
+}
+
+fn Session.handle_request(edit self, request: Request) {
+  match request {
+    :tile(arrival) => {
+      @expect_layer(arrival.layer)
+      spot = Spot { row: arrival.row, column: arrival.column }
+      shot = Shot { spot, take_number: arrival.take_number, file: arrival.file }
+      @change(:arrived(shot))
+      @backlog.add_unread(shot)
+    }
+    :abandon(gap) => {
+      @expect_layer(gap.layer)
+      @abandon(Spot { row: gap.row, column: gap.column }, gap.reason)
+    }
+    :ask(question) => {
+      // Once the next layer has begun, a second cut would destroy it.
+      if @last_permit is some(permit) and permit.layer == question.layer and @layer.is_untouched() {
+        return @send(:cut(permit))
+      }
+
+      @expect_layer(question.layer)
+      if @stuck.is_empty() { @send_waiting() } else { @send_stuck() }
+    }
+  }
+}
+
+fn Session.expect_layer(self, number: Int) {
+  if number != @layer.number {
+    fail Rejection { reason: "the current layer is {@layer.number}" }
+  }
+}
+
+pub fn Session.handle_result(edit self, take outcome: JobResult) {
+  match take outcome {
+    :loaded(shot, cut) => {
+      @is_loading = false
+      if @layer.mark_readable(shot) { @backlog.add_strips(@layer, shot, cut) }
+    }
+    :load_failed(shot) => {
+      @is_loading = false
+      @layer.mark_unreadable(shot)
+    }
+    :compared(seam, measured) => {
+      @running_comparisons -= 1
+      @layer.add_measurement(seam, measured)
+    }
+    :reload_failed(shot) => {
+      @running_comparisons -= 1
+      @layer.mark_unreadable(shot)
+    }
+  }
+}
+
+// Returns the jobs that can start now: one load at a time, and several comparisons.
+pub fn Session.start_jobs(edit self) -> List<Job> {
+  var jobs = List<Job>()
+  while @running_comparisons < @policy.max_comparisons {
+    jobs.push(:compare(@backlog.next_comparison(@layer) else break))
+    @running_comparisons += 1
+  }
+
+  if not @is_loading and @backlog.next_unread(@layer) is some(shot) {
+    jobs.push(:load(shot))
+    @is_loading = true
+  }
+
+  was_holding = @backlog.is_holding
+  @backlog.update_hold()
+  if @backlog.is_holding != was_holding {
+    @send(if was_holding { :resume } else { :hold })
+  }
+
+  jobs
+}
+
+// Judges the layer if it has settled, and returns true if nothing is wrong with it. It waits until
+// no job is running, since a late result could be mistaken for one from the next layer.
+pub fn Session.review(edit self) -> Bool {
+  while @stuck.is_empty() and @is_idle() and @layer.is_settled() {
+    suspects = blame.find_suspects(@layer, @policy.tolerance)
+    exhausted = in_grid_order(suspects.exhausted)
+    if not suspects.to_retake.is_empty() {
+      for spot in in_grid_order(suspects.to_retake) { @order_retake(spot) }
+    } else if exhausted.is_empty() {
+      return true
+    } else if @abandoned_count() + exhausted.size <= @policy.max_abandoned {
+      for spot in exhausted {
+        @abandon(spot, "it was still suspect after its last retake") catch _ {
+          panic("a suspect is in the grid")
+        }
+      }
+    } else {
+      @stuck = exhausted
+      @send_stuck()
+    }
+  }
+
+  false
+}
+
+pub fn Session.permit_cut(edit self, permit: Permit, take next: Layer) {
+  @layer = next
+  @backlog.forget_parked()
+  @last_permit = permit
+  @send(:cut(permit))
+}
+
+fn Session.order_retake(edit self, spot: Spot) {
+  @change(:retake_ordered(spot)) catch _ { panic("only a tile with retakes left is picked") }
+  Wanted { row, column, take_number } = @wanted(spot)
+  @send(:retake(Retake { layer: @layer.number, row, column, take_number }))
+}
+
+fn Session.abandon(edit self, spot: Spot, reason: Str) {
+  @change(:abandoned(Gap { spot, reason }))
+  @send(:abandoned(Abandonment {
+    layer: @layer.number,
+    row: spot.row,
+    column: spot.column,
+    reason,
+  }))
+}
+
+fn Session.change(edit self, change: Change) {
+  @layer.apply(change)
+  @output.changes.push(change)
+  @stuck.clear()
+}
+
+fn Session.abandoned_count(self) -> Int {
+  @layer.grid.spots().count(spot => @layer.tile(spot).status is :abandoned(_))
+}
+
+fn Session.wanted(self, spot: Spot) -> Wanted {
+  last_take = @layer.tile(spot).shot?.take_number else 0
+  Wanted { row: spot.row, column: spot.column, take_number: last_take + 1 }
+}
+
+fn Session.send_waiting(edit self) {
+  tiles = @layer.awaited().map(spot => @wanted(spot))
+  @send(:waiting(Waiting { layer: @layer.number, tiles }))
+}
+
+fn Session.send_stuck(edit self) { @send(:stuck(Stuck { layer: @layer.number, tiles: @stuck })) }
+
+fn Session.send(edit self, take message: Message) { @output.messages.push(message) }
+
+fn in_grid_order(spots: Set<Spot>) -> List<Spot> {
+  spots.keys().sorted_by(spot => (spot.row, spot.column))
+}

@@ -1,0 +1,143 @@
+import random
+import ./fixtures { at, offset_by, tile_line }
+import ./grid { Grid }
+import ./layer { Outcome }
+
+fn new_session(rows: Int, columns: Int, max_abandoned: Size = 0) -> Session {
+  policy = Policy { tolerance: 2.0, max_abandoned, max_comparisons: 2, capacity: 16 }
+  var session = Session.new(Layer.new(1, Grid { rows, columns }, 1), none, policy)
+  _ = session.take_output()
+  session
+}
+
+// Does a job without any pixels. A picture is blank if `is_blank` says so.
+fn result_of(job: Job, shape: Grid, is_blank: fn(Shot) -> Bool) -> JobResult {
+  match job {
+    :load(shot) => {
+      :loaded(shot, shape.seams_of(shot.spot).map(seam => (seam, Strip { length: 1, pixels: [] })))
+    }
+    :compare(pair) => {
+      (first, second) = (pair.first.shot, pair.second.shot)
+      outcome: Outcome = match (is_blank(first), is_blank(second)) {
+        (false, false) => offset_by(F64(second.take_number - first.take_number), 0.0)
+        (true, false) => :mismatched(:first)
+        (false, true) => :mismatched(:second)
+        (true, true) => :featureless
+      }
+
+      :compared(pair.seam, Measurement { first, second, outcome })
+    }
+  }
+}
+
+// Handles the lines and all the work that follows, and returns what was sent. Each take of the tile
+// at row 0 and column 1 is blank, up to `blank_takes`.
+fn Session.reply(edit self, lines: [Text], blank_takes: Int = 0) -> List<Text> {
+  for line in lines { @handle_line(line) }
+  while not @is_idle() {
+    for job in @start_jobs() {
+      @handle_result(
+        result_of(
+          job,
+          @layer.grid,
+          shot => shot.spot == at(0, 1) and shot.take_number <= blank_takes,
+        )
+      )
+    }
+  }
+
+  is_sound = @review()
+  var sent = @take_output().messages.map(message => json.encode(message))
+  if is_sound { sent.push("sound") }
+  sent
+}
+
+const first_takes: List<Text> = [tile_line(1, at(0, 0)), tile_line(1, at(0, 1))]
+const retake = `{"type":"retake","layer":1,"row":0,"column":1,"take":2}`
+const stuck = `{"type":"stuck","layer":1,"tiles":[{"row":0,"column":1}]}`
+const ask = `{"type":"ask","layer":1}`
+const abandon = `{"type":"abandon","layer":1,"row":0,"column":1,"reason":"dust"}`
+const abandoned = `{"type":"abandoned","layer":1,"row":0,"column":1,"reason":"dust"}`
+
+test "a bad tile is retaken, and the layer is sound once the retake fits" {
+  var session = new_session(1, 2)
+  expect session.reply(first_takes, blank_takes: 1) == [retake]
+  expect session.reply([ask])
+    == [`{"type":"waiting","layer":1,"tiles":[{"row":0,"column":1,"take":2}]}`]
+  expect session.reply([tile_line(1, at(0, 1), 2)]) == ["sound"]
+}
+
+test "with its retakes used up, a tile waits for the operator" {
+  var session = new_session(1, 3)
+  _ = session.reply(first_takes + [tile_line(1, at(0, 2))], blank_takes: 2)
+  expect session.reply([tile_line(1, at(0, 1), 2)], blank_takes: 2) == [stuck]
+  expect session.reply([]) == []
+  expect session.reply([ask]) == [stuck]
+
+  (line, expected) =
+    each((abandon, [abandoned, "sound"].join(" ")), (tile_line(1, at(0, 1), 3), "sound"))
+  expect session.reply([line]).join(" ") == expected
+}
+
+test "within its allowance, the worker abandons such a tile itself" {
+  var session = new_session(1, 2, max_abandoned: 1)
+  _ = session.reply(first_takes, blank_takes: 2)
+  expect session.reply([tile_line(1, at(0, 1), 2)], blank_takes: 2)
+    == [abandoned.replace("dust", "it was still suspect after its last retake"), "sound"]
+}
+
+test "only the operator abandons a tile that never came" {
+  var session = new_session(1, 2, max_abandoned: 9)
+  expect session.reply([first_takes[0]]) == []
+  expect session.reply([abandon]) == [abandoned, "sound"]
+}
+
+test "a line that makes no sense is refused, and changes nothing" {
+  var session = new_session(1, 2)
+  _ = session.reply([first_takes[0], ""])
+  cases: List<(Text, Text)> = [
+    (first_takes[0], "has already arrived"),
+    (tile_line(2, at(0, 1)), "the current layer is 1"),
+    (tile_line(1, at(1, 0)), "no such tile"),
+    (first_takes[1].replace("0-1-1", "../secret"), "inside the tiles folder"),
+    (first_takes[1].replace(`"take":1`, `"take":0`), "take"),
+    (abandon.replace("dust", " "), "can't be blank"),
+    (abandon.replace(`"layer":1`, `"layer":2`), "the current layer is 1"),
+    (`{"type":"cut","layer":1}`, "type"),
+    ("tile 0 1", ""),
+  ]
+  (line, reason) = each(cases)
+  session.handle_line(line)
+  output = session.take_output()
+  expect output.changes == []
+  expect output.messages is [:refused(refused)]
+    and refused.line == 3
+    and refused.reason.contains(reason)
+}
+
+test "however retakes and jobs interleave, only the last takes' offsets are kept" (seed: u16) {
+  var rng = random.new(seed), session = new_session(3, 3)
+  spots = session.layer.grid.spots()
+  var to_send = spots + rng.sample(spots, 5), takes = Map<Spot, Int>(), running = List<Job>()
+  rng.shuffle(edit to_send)
+  while not to_send.is_empty() or not session.is_idle() {
+    if rng.chance(0.3) and to_send.pop() is some(spot) {
+      takes.increment(spot)
+      session.handle_line(tile_line(1, spot, takes[spot]))
+    } else if not running.is_empty() {
+      job = running.swap_remove(rng.below(running.size))
+      session.handle_result(result_of(job, session.layer.grid, _ => false))
+    }
+
+    running.append(session.start_jobs())
+  }
+
+  expect session.review()
+  for seam in session.layer.grid.seams() {
+    expect session.layer.outcome(seam)
+      == offset_by(F64(takes[seam.second()] - takes[seam.first]), 0.0)
+  }
+
+  sent = session.take_output().messages
+  expect sent.count(message => message is :hold) == sent.count(message => message is :resume)
+}
