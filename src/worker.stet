@@ -1,0 +1,93 @@
+// The event loop. One task owns the session, one reads standard input, and a pool does the jobs.
+import io
+import json
+import queue
+import tasks
+import ./jobs { Bench }
+import ./journal { Journal }
+import ./session { Job, JobResult, Policy, Session }
+
+type Event = line(List<u8>) | end_of_input(io.Error?) | finished(JobResult)
+
+const max_events = 256
+
+shared port Events = queue.Queue<Event> { handle }
+shared port Jobs = queue.Queue<Job> { handle }
+
+fn events(take request: queue.Request<Event>) -> queue.Response<Event> { Events.handle(request) }
+fn job_queue(take request: queue.Request<Job>) -> queue.Response<Job> { Jobs.handle(request) }
+
+// Works until the input has ended and nothing is left to do. Returns the number of the layer that's
+// left unfinished, if one is.
+pub fn run(log: Journal, bench: Bench, policy: Policy) -> Int? {
+  // The pool has a task for every job that the session can start, so no job ever waits in its
+  // queue.
+  pool_size = policy.max_comparisons + 1
+  with Events = queue.Queue<Event>.new(max_events), Jobs = queue.Queue<Job>.new(pool_size) {
+    tasks.cancel_when(
+      () => coordinate(log, policy),
+      () => {
+        _ = tasks.all(() => read_input(), () => tasks.each_index(pool_size, _ => do_jobs(bench)))
+      },
+    )
+  }
+}
+
+fn coordinate(log: Journal, policy: Policy) -> Int? {
+  (current, last_permit) = log.resume()
+  var state = Session.new(current, last_permit, policy), has_input = true
+  loop {
+    for job in take state.start_jobs() {
+      if not queue.put(job_queue, job) { fail NoAnswer {} }
+    }
+
+    is_sound = state.review()
+    flush(edit state, log)
+    if is_sound { finish_layer(edit state, log, policy) }
+    if not has_input and state.is_idle() { break }
+
+    :ok(batch) = queue.pop_many(events, max_events) else fail NoAnswer {}
+    for event in take batch {
+      match take event {
+        :line(line) => state.handle_line(line)
+        :finished(outcome) => state.handle_result(outcome)
+        :end_of_input(none) => has_input = false
+        :end_of_input(some(problem)) => fail problem
+      }
+    }
+  }
+
+  if state.layer.is_untouched() { none } else { state.layer.number }
+}
+
+fn finish_layer(edit state: Session, log: Journal, policy: Policy) {
+  cleared = state.layer.clearance() else panic("a settled layer with no suspects has no open gap")
+  (next, permit) = log.finish(cleared, policy.tolerance)
+  state.permit_cut(permit, next)
+  flush(edit state, log)
+}
+
+// Saves the session's changes, and only then tells the microscope.
+fn flush(edit state: Session, log: Journal) {
+  output = state.take_output()
+  if not output.changes.is_empty() { log.add(state.layer.number, output.changes) }
+  if not output.messages.is_empty() {
+    io.write_stdout(output.messages.map(message => "{json.encode(message)}\n").join(""))
+  }
+}
+
+fn read_input() {
+  io.each_stdin_line(line => { _ = queue.put(events, :line(copy line)) }) catch problem {
+    _ = queue.put(events, :end_of_input(problem))
+    return
+  }
+
+  _ = queue.put(events, :end_of_input(none))
+}
+
+fn do_jobs(bench: Bench) {
+  while queue.pop(job_queue) is :ok(job) {
+    outcome = bench.run(job) catch NoAnswer(_) { return }
+    _ = queue.put(events, :finished(outcome))
+  }
+}
