@@ -114,3 +114,112 @@ test "only one worker at a time uses an output folder" with scenarios {
     expect run_command(command) == refusal("another worker is using out")
   })
 }
+
+const middle = Spot { row: 0, column: 1 }
+const others: List<Spot> = spots.filter(spot => spot != middle)
+const retake = `{"type":"retake","layer":1,"row":0,"column":1,"take":2}`
+
+type Flaw = blank | elsewhere | drifting | truncated
+
+// Returns a bad picture of the middle tile.
+fn Flaw.picture(self) -> List<u8> {
+  (left, top) = true_position(middle)
+  match self {
+    :blank => photograph((_, _) => 90)
+    :elsewhere => good_picture(99, middle)
+    // The specimen moved while the bottom of the tile was scanned.
+    :drifting => photograph((x, y) => tissue(1, left + x + (if y >= 40 { 4 } else { 0 }), top + y))
+    :truncated => copy good_picture(1, middle)[..1000]
+  }
+}
+
+fn flawed_layer(flaw: Flaw) -> Text { shoot(1, middle, 1, flaw.picture()) + shoot_well(1, others) }
+
+test "a bad tile is retaken before the cut, and only its new picture counts" with scenarios {
+  flaw = each(Flaw.all)
+  with_machine(() => {
+    process = start_worker()
+    expect exchange(process, flawed_layer(flaw)) == retake
+    expect read_file("out/layer-000001.json") is none
+    expect exchange(process, shoot_well(1, [middle], 2)) == cut(1)
+    expect_true_positions(1)
+    expect saved_record(1).tiles[1].file == "0-1-2.pgm"
+  })
+}
+
+test "a neighbor whose file has gone is retaken too" with scenarios {
+  with_machine(() => {
+    process = start_worker()
+    _ = exchange(process, flawed_layer(:blank))
+    scenarios.remove_file("in/1-1-1.pgm")
+    expect exchange(process, shoot_well(1, [middle], 2)) == retake.replace(`"row":0`, `"row":1`)
+    expect process.stderr().contains("can't use")
+    expect exchange(process, shoot_well(1, [at(1, 1)], 2)) == cut(1)
+  })
+}
+
+test "an abandoned retake is in the record that precedes the cut" with scenarios {
+  with_machine(() => {
+    process = start_worker()
+    _ = exchange(process, flawed_layer(:blank))
+    abandon = `{"type":"abandon","layer":1,"row":0,"column":1,"reason":"debris"}`
+    expect exchange(process, "{abandon}\n") == "{abandon.replace("abandon", "abandoned")}\n{cut(1)}"
+    expect saved_record(1).tiles[1].abandoned == "debris"
+  })
+}
+
+test "a power cut forgets neither a pending retake nor the limit" with scenarios {
+  with_machine(() => {
+    expect exchange(start_worker("--max-retakes 1"), flawed_layer(:truncated)) == retake
+    scenarios.power_loss()
+
+    process = start_worker("--max-retakes 1")
+    expect process.stdout()
+      == `{"type":"waiting","layer":1,"tiles":[{"row":0,"column":1,"take":2}]}` + "\n"
+    expect exchange(process, shoot(1, middle, 2, Flaw.truncated.picture()))
+      == `{"type":"stuck","layer":1,"tiles":[{"row":0,"column":1}]}`
+  })
+}
+
+test "a cut is repeated only on request, and only until the next layer begins" with scenarios {
+  with_machine(() => {
+    expect exchange(start_worker(), shoot_well(1, spots)) == cut(1)
+    scenarios.power_loss()
+
+    process = start_worker()
+    ask = `{"type":"ask","layer":1}` + "\n"
+    expect not process.stdout().contains("cut")
+    expect exchange(process, ask) == cut(1)
+    expect exchange(process, shoot_well(2, [middle]) + ask)
+      == `{"type":"refused","line":3,"reason":"the current layer is 2"}`
+  })
+}
+
+test "a full disk stops the worker without a cut, and the next run finishes" with scenarios {
+  with_machine(() => {
+    process = start_worker()
+    _ = exchange(process, shoot_well(1, others))
+    last = shoot_well(1, [middle])
+    scenarios.set_disk_fault(:full)
+    expect exchange(process, last) == ""
+    expect process.exit_code() == 3
+
+    scenarios.set_disk_fault(:ok)
+    expect exchange(start_worker(), last) == cut(1)
+  })
+}
+
+test "whatever fails, a cut follows only a whole record with the retake in it" with scenarios {
+  with_machine(() => {
+    expect run_command(command, input: flawed_layer(:drifting)).stdout.contains(retake)
+    input = shoot_well(1, [middle], 2)
+    was_cut = simulate(() => run_command(command, input: input).stdout.contains(cut(1)))
+    if was_cut { expect_true_positions(1) }
+
+    // A fault in reading a file costs a retake, which this microscope supplies.
+    process = start_worker()
+    _ = exchange(process, shoot_well(1, spots, 9))
+    expect exchange(process, `{"type":"ask","layer":1}` + "\n") == cut(1)
+    expect_true_positions(1)
+  })
+}
