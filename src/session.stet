@@ -6,7 +6,7 @@ import ./blame
 import ./grid { Seam, Spot }
 import ./journal { Permit }
 import ./layer { Change, Gap, Layer, Measurement, Shot }
-import ./protocol { Abandonment, Message, Refused, Request, Retake, Stuck, Waiting, Wanted }
+import ./protocol { Abandonment, Message, Reason, Refused, Request, Retake, Stuck, Waiting, Wanted }
 import ./strips { Strip }
 
 pub data Policy {
@@ -186,7 +186,7 @@ fn Session.order_retake(edit self, spot: Spot) {
   @send(:retake(Retake { layer: @layer.number, row, column, take_number }))
 }
 
-fn Session.abandon(edit self, spot: Spot, reason: Str) {
+fn Session.abandon(edit self, spot: Spot, reason: Reason) {
   @change(:abandoned(Gap { spot, reason }))
   @send(:abandoned(Abandonment {
     layer: @layer.number,
