@@ -13,10 +13,10 @@ import ./strips { Frame }
 pub data Setup { grid: Grid, frame: Frame, max_retakes: Size }
 
 data Header { layer: LayerNumber, setup: Setup }
-Header is Json
+Header is Json { is_saved = true }
 
 data Batch { layer: LayerNumber, changes: List<Change> }
-Batch is Json
+Batch is Json { is_saved = true }
 
 pub type Journal { folder: Path, setup: Setup }
 

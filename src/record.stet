@@ -7,7 +7,7 @@ import ./squares
 import ./strips { Frame }
 
 pub data Record { layer: Int, tiles: List<TileEntry>, seams: List<SeamEntry> }
-pub Record is Json
+pub Record is Json { is_saved = true }
 
 pub data TileEntry {
   row: Int,
