@@ -116,6 +116,7 @@ pub fn Change.spot(self) -> Spot {
 
 // Makes the change, and forgets whatever was measured from the tile's earlier picture.
 pub fn Layer.apply(edit self, change: Change) {
+  claim succeeds == is_allowed(old self, change)
   claim if fails { identical(self, old self) }
   claim every other: Spot {
     other == change.spot() or @tile(other) == (old self).tile(other)
@@ -123,6 +124,12 @@ pub fn Layer.apply(edit self, change: Change) {
 
   claim if succeeds {
     follows(change, (old self).tile(change.spot()), @tile(change.spot()))
+  }
+
+  claim if succeeds {
+    every seam, _ in @measurements {
+      seam.first != change.spot() and seam.second() != change.spot()
+    }
   }
 
   spot = change.spot()
@@ -146,12 +153,18 @@ pub fn Layer.apply(edit self, change: Change) {
   @replace_tile(spot, tile)
 }
 
+spec fn is_allowed(layer: Layer, change: Change) -> Bool {
+  was = layer.tile(change.spot())
+  layer.grid.has(change.spot()) and match change {
+    :arrived(shot) => was.shot is not some(last) or last.take_number < shot.take_number
+    :retake_ordered(_) => was.retakes < layer.max_retakes
+    :abandoned(_) => true
+  }
+}
+
 spec fn follows(change: Change, was: Tile, now: Tile) -> Bool {
   match change {
-    :arrived(shot) => {
-      is_newer = was.shot is not some(last) or last.take_number < shot.take_number
-      is_newer and now.status == :unread and now.shot == shot and now.retakes == was.retakes
-    }
+    :arrived(shot) => now.status == :unread and now.shot == shot and now.retakes == was.retakes
     :retake_ordered(_) => {
       now.status == :retake_pending and now.shot == was.shot and now.retakes == was.retakes + 1
     }
@@ -164,8 +177,8 @@ pub fn Layer.mark_readable(edit self, shot: Shot) -> Bool {
   // Reading an old picture never closes a gap.
   claim every spot: Spot {
     was = (old self).tile(spot)
-    is_wanted = was.status == :unread and was.shot == shot
-    @tile(spot) == was or (is_wanted and @tile(spot) == Tile { ..was, status: :readable })
+    is_wanted = spot == shot.spot and was.status == :unread and was.shot == shot
+    @tile(spot) == if is_wanted { Tile { ..was, status: :readable } } else { was }
   }
 
   tile = @tile(shot.spot)
@@ -177,8 +190,9 @@ pub fn Layer.mark_readable(edit self, shot: Shot) -> Bool {
 // Notes that a picture's file is unusable, unless the picture is no longer wanted.
 pub fn Layer.mark_unreadable(edit self, shot: Shot) {
   claim every spot: Spot {
-    @tile(spot) == (old self).tile(spot)
-      or @tile(spot) == Tile { ..(old self).tile(spot), status: :unreadable }
+    was = (old self).tile(spot)
+    is_wanted = spot == shot.spot and was.status is :unread | :readable and was.shot == shot
+    @tile(spot) == if is_wanted { Tile { ..was, status: :unreadable } } else { was }
   }
 
   tile = @tile(shot.spot)
@@ -190,6 +204,7 @@ pub fn Layer.mark_unreadable(edit self, shot: Shot) {
 // Keeps a measurement, unless one of its pictures was replaced while it was being made.
 pub fn Layer.add_measurement(edit self, seam: Seam, measured: Measurement) {
   claim identical(@tiles, old @tiles)
+  claim if is_current(@tiles, seam, measured) { @measurements.has(seam) }
 
   if is_current(@tiles, seam, measured) { @measurements[seam] = measured }
 }
