@@ -18,3 +18,22 @@
 5. A layer's positions and gaps are on disk before its cut is permitted, and a restart forgets no
    retake that was ordered.
 6. The pixels in memory stay within the budget, and a microscope that's held back is always released.
+
+## Other rules
+- A layer is judged only once all its tiles have arrived or been abandoned, so retakes come in rounds.
+  A missing tile never times out.
+- A tile is also retaken if its file is unusable, if it's blank beside a neighbor that has features, or
+  if an overlap with features doesn't match within `--max-shift`.
+- An overlap that's flat, only noise, or unable to fix an offset to within 4 pixels (stripes, a lone
+  edge, a lattice, a heavy blur) is featureless. It causes no retake while another seam has features.
+- When tiles are equally suspect, the one with the fewest retakes goes first. Before a tile is called
+  stuck, each tile that shares its faults gets one retake, unless it's in a square that passed.
+- `--max-abandoned` counts the operator's abandoned tiles too. If the exhausted tiles don't all fit in
+  it, the worker abandons none of them.
+- A higher take is accepted without an order, even for an abandoned tile, until the layer is finished.
+  It doesn't count toward the limit on retakes. A tile for any other layer is refused.
+- A tile that's announced during a hold isn't lost. It waits on disk.
+- Each group of tiles is placed so that on average it's where the stage put it. Layers aren't aligned
+  with each other.
+- The grid, the tile size, the overlap, `--max-shift` and `--max-retakes` can change only between layers.
+- The worker refuses an output folder that another worker is using, or that has records but no journal.
