@@ -1,21 +1,34 @@
 // Picks the tiles that most likely explain a layer's faults.
 import ./grid { Spot }
 import ./layer { Layer }
+import ./soundness
 import ./squares
 
 // The tiles to retake, and the suspects that have no retakes left.
 pub data Suspects { to_retake: Set<Spot> = Set(), exhausted: Set<Spot> = Set() }
+
+pub spec fn Suspects.is_empty(self) -> Bool { @to_retake.is_empty() and @exhausted.is_empty() }
 
 // Something that's wrong, as the tiles that could have caused it.
 type Fault = List<Spot>
 
 // Takes the tile that explains the most faults, again and again, until all are explained.
 pub fn find_suspects(current: Layer, tolerance: F64) -> Suspects {
+  claim result.is_empty() == soundness.has_no_fault(current, tolerance)
+
   faults = find_faults(current, tolerance)
   passes = squares.count_passes(current, tolerance)
   var faults_of = Map<Spot, List<Int>>()
   for index, fault in faults {
-    for spot in fault { faults_of.get_or_insert(spot, []).push(index) }
+    invariant faults_of.is_empty() == (index == 0)
+    invariant every _, indexes in faults_of { not indexes.is_empty() }
+
+    for at, spot in fault {
+      invariant faults_of.is_empty() == (index == 0 and at == 0)
+      invariant every _, indexes in faults_of { not indexes.is_empty() }
+
+      faults_of.get_or_insert(spot, []).push(index)
+    }
   }
 
   // Among equals, a tile that hasn't been retaken yet goes first, so that a wrong guess isn't
@@ -26,8 +39,13 @@ pub fn find_suspects(current: Layer, tolerance: F64) -> Suspects {
 
   var suspects = Suspects {}, is_explained = List.filled(faults.size, false)
   most_faults = faults_of.map((_, indexes) => indexes.size).max() else return suspects
-  for needed in reverse 1..=most_faults {
-    for spot in candidates {
+  prove not candidates.is_empty() and most_faults >= 1
+  for needed in reverse 1..most_faults + 1 {
+    invariant if suspects.is_empty() { needed > 1 and not is_explained.has(true) }
+
+    for at, spot in candidates {
+      invariant if suspects.is_empty() { (needed > 1 or at == 0) and not is_explained.has(true) }
+
       open = faults_of[spot].filter(index => not is_explained[index])
       if open.size < needed { continue }
 
@@ -42,6 +60,8 @@ pub fn find_suspects(current: Layer, tolerance: F64) -> Suspects {
 // An innocent tile between two bad ones can look worse than either. So before a suspect counts as
 // exhausted, each tile that shares its faults gets one retake, unless a square vouches for it.
 fn Suspects.add(edit self, current: Layer, spot: Spot, others: [Spot], passes: Map<Spot, Int>) {
+  claim not @is_empty()
+
   if current.has_retakes_left(spot) {
     @to_retake.add(spot)
     return
@@ -55,17 +75,48 @@ fn Suspects.add(edit self, current: Layer, spot: Spot, others: [Spot], passes: M
 }
 
 fn find_faults(current: Layer, tolerance: F64) -> List<Fault> {
-  var faults = List<Fault>()
-  for spot in current.grid.spots() {
-    if current.tile(spot).status is :unreadable { faults.push([spot]) }
-  }
+  claim result.is_empty() == soundness.has_no_fault(current, tolerance)
+  claim every fault in result { not fault.is_empty() }
 
-  for square in current.grid.squares() {
+  unreadable_tiles(current)
+    + failed_squares(current, tolerance)
+    + mismatches(current)
+    + blank_layer(current)
+}
+
+fn unreadable_tiles(current: Layer) -> List<Fault> {
+  claim result.is_empty() == soundness.has_no_unreadable_tile(current)
+  claim every fault in result { not fault.is_empty() }
+
+  current.grid.spots().filter(spot => current.tile(spot).status is :unreadable).map(spot => [spot])
+}
+
+fn failed_squares(current: Layer, tolerance: F64) -> List<Fault> {
+  claim result.is_empty() == soundness.has_no_failed_square(current, tolerance)
+  claim every fault in result { not fault.is_empty() }
+
+  all_squares = current.grid.squares()
+  var faults = List<Fault>()
+  for at, square in all_squares {
+    invariant faults.is_empty()
+      == every done in all_squares[..at] { not soundness.is_failed(current, done, tolerance) }
+
     if squares.check_square(current, square, tolerance) is :failed { faults.push(square.spots()) }
   }
 
-  measured = current.grid.seams().filter(seam => current.outcome(seam) is not none)
-  for seam in measured {
+  faults
+}
+
+fn mismatches(current: Layer) -> List<Fault> {
+  claim result.is_empty() == soundness.has_no_mismatch(current)
+  claim every fault in result { not fault.is_empty() }
+
+  seams = current.grid.seams()
+  var faults = List<Fault>()
+  for at, seam in seams {
+    invariant faults.is_empty()
+      == every done in seams[..at] { current.outcome(done) is not some(:mismatched(_)) }
+
     if current.outcome(seam) is some(:mismatched(culprit)) {
       faults.push(match culprit {
         :first => [seam.first]
@@ -75,14 +126,26 @@ fn find_faults(current: Layer, tolerance: F64) -> List<Fault> {
     }
   }
 
-  // A layer with no features anywhere is what a dead beam or detector gives.
-  if measured.all(seam => current.outcome(seam) is some(:featureless)) {
-    for spot in Set.of(measured.flat_map(seam => [seam.first, seam.second()])) {
-      faults.push([spot])
-    }
+  faults
+}
+
+// A layer with no features anywhere is what a dead beam or detector gives.
+fn blank_layer(current: Layer) -> List<Fault> {
+  claim result.is_empty() == not soundness.is_blank(current)
+  claim every fault in result { not fault.is_empty() }
+
+  measured = current.grid.seams().filter(seam => current.outcome(seam) is not none)
+  if not measured.all(seam => current.outcome(seam) is some(:featureless)) { return [] }
+
+  var blank = Set<Spot>()
+  for at, seam in measured {
+    invariant blank.is_empty() == (at == 0)
+
+    blank.add(seam.first)
+    blank.add(seam.second())
   }
 
-  faults
+  blank.keys().map(spot => [spot])
 }
 
 // A distorted tile tends to correlate less with its neighbors. One with no match scores 0.

@@ -29,16 +29,60 @@ pub fn Grid.index_of(self, spot: Spot) -> Int { spot.row * @columns + spot.colum
 
 // Lists every spot, row by row.
 pub fn Grid.spots(self) -> List<Spot> {
+  claim every spot: Spot {
+    result.has(spot) == (spot.row < @rows and spot.column < @columns)
+  }
+
+  claim result.size == @rows * @columns and result.all_distinct(spot => spot)
+
   var spots = List<Spot>()
   for row in 0..@rows {
-    for column in 0..@columns { spots.push(Spot { row, column }) }
+    invariant spots.size == row * @columns and spots.all_distinct(spot => spot)
+    invariant every spot: Spot {
+      spots.has(spot) == (spot.row < row and spot.column < @columns)
+    }
+
+    for column in 0..@columns {
+      invariant spots.size == row * @columns + column and spots.all_distinct(spot => spot)
+      invariant every spot: Spot {
+        spots.has(spot)
+          == ((spot.row < row and spot.column < @columns)
+            or (spot.row == row and spot.column < column))
+      }
+
+      spots.push(Spot { row, column })
+    }
   }
 
   spots
 }
 
+pub spec fn Grid.has_seam(self, seam: Seam) -> Bool {
+  match seam.direction {
+    :right => seam.first.row < @rows and seam.first.column + 1 < @columns
+    :down => seam.first.row + 1 < @rows and seam.first.column < @columns
+  }
+}
+
+pub spec fn Grid.has_square(self, square: Square) -> Bool {
+  square.top_left.row + 1 < @rows and square.top_left.column + 1 < @columns
+}
+
 pub fn Grid.seams(self) -> List<Seam> {
-  @spots().flat_map(spot => @seams_of(spot).filter(seam => seam.first == spot))
+  claim every seam: Seam { result.has(seam) == @has_seam(seam) }
+
+  spots = @spots()
+  var seams = List<Seam>()
+  for at, spot in spots {
+    invariant every seam: Seam {
+      seams.has(seam) == (@has_seam(seam) and spots[..at].has(seam.first))
+    }
+
+    if spot.column + 1 < @columns { seams.push(Seam { first: spot, direction: :right }) }
+    if spot.row + 1 < @rows { seams.push(Seam { first: spot, direction: :down }) }
+  }
+
+  seams
 }
 
 pub fn Grid.seams_of(self, spot: Spot) -> List<Seam> {
@@ -58,6 +102,8 @@ pub fn Grid.seams_of(self, spot: Spot) -> List<Seam> {
 }
 
 pub fn Grid.squares(self) -> List<Square> {
+  claim every square: Square { result.has(square) == @has_square(square) }
+
   @spots()
     .filter(spot => spot.row + 1 < @rows and spot.column + 1 < @columns)
     .map(top_left => Square { top_left })

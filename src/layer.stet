@@ -2,6 +2,7 @@
 // across each seam. The rules about cuts and retakes are kept here, where nothing can bypass them.
 import json { Json }
 import ./grid { Grid, Seam, Spot }
+import ./soundness
 
 pub type LayerNumber = Int where it >= 1
 
@@ -78,6 +79,20 @@ pub fn Layer.awaited(self) -> List<Spot> {
 
 // True once nothing is left to arrive, read or measure, so that the layer can be judged.
 pub fn Layer.is_settled(self) -> Bool {
+  claim result
+    == (soundness.is_fully_measured(self) and every spot: Spot {
+      if @grid.has(spot) {
+        @tile(spot).status is :readable | :unreadable | :abandoned(_)
+      }
+    })
+
+  // The count tells whether every spot has a tile.
+  spec spots = @grid.spots()
+  proof pigeonhole(@tiles.keys(), spot => spot, spots)
+  prove if (every spot in spots { @tiles.has(spot) }) { @tiles.size >= spots.size } by {
+    pigeonhole(spots, spot => spot, @tiles.keys())
+  }
+
   if @tiles.size < @grid.tile_count() { return false }
   if @tiles.any((_, tile) => tile.status is :missing | :unread | :retake_pending) { return false }
 

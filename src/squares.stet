@@ -1,6 +1,7 @@
 // The check that the offsets around a square of four tiles agree.
 import ./grid { Seam, Spot, Square }
 import ./layer { Layer, Offset }
+import ./soundness
 
 // A square is unchecked unless all four of its seams matched.
 pub type Verdict = passed | failed | unchecked
@@ -20,6 +21,9 @@ fn disagreement(current: Layer, square: Square) -> F64? {
 }
 
 pub fn check_square(current: Layer, square: Square, tolerance: F64) -> Verdict {
+  proved require current.grid.has_square(square)
+  claim (result is :failed) == soundness.is_failed(current, square, tolerance)
+
   // A featureless overlap never helps a square to pass, or makes one fail.
   claim (result is :unchecked)
     == [square.top(), square.right(), square.left(), square.bottom()].any(
