@@ -7,6 +7,7 @@ import json { Json }
 import ./grid { Grid }
 import ./layer { Change, Clearance, Layer, LayerNumber }
 import ./record
+import ./soundness
 import ./strips { Frame }
 
 // The settings that can't change in the middle of a layer.
@@ -63,6 +64,7 @@ pub fn Journal.add(self, number: LayerNumber, changes: [Change]) {
 
 // Saves the layer's record, and returns the next layer with the permit to cut this one.
 pub fn Journal.finish(self, cleared: Clearance, tolerance: F64) -> (Layer, Permit) {
+  proved require soundness.is_sound(cleared.layer, tolerance)
   claim before Journal.begin(_, _, _) { io.save returned _ }
   claim if succeeds {
     result.1.layer == cleared.layer.number and io.save.calls.size == 2

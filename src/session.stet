@@ -7,6 +7,7 @@ import ./grid { Seam, Spot }
 import ./journal { Permit }
 import ./layer { Change, Gap, Layer, Measurement, Shot }
 import ./protocol { Abandonment, Message, Reason, Refused, Request, Retake, Stuck, Waiting, Wanted }
+import ./soundness
 import ./strips { Strip }
 
 pub data Policy {
@@ -29,7 +30,7 @@ pub data Output { changes: List<Change> = [], messages: List<Message> = [] }
 
 pub type Session {
   pub readonly layer: Layer,
-  policy: Policy,
+  pub readonly policy: Policy,
   backlog: Backlog,
   last_permit: Permit?,
   is_loading: Bool = false,
@@ -151,7 +152,12 @@ pub fn Session.start_jobs(edit self) -> List<Job> {
 // Judges the layer if it has settled, and returns true if nothing is wrong with it. It waits until
 // no job is running, since a late result could be mistaken for one from the next layer.
 pub fn Session.review(edit self) -> Bool {
+  claim if result { soundness.is_sound(@layer, @policy.tolerance) }
+  claim if (old self).is_ready_to_cut() { result }
+
   while @stuck.is_empty() and @is_idle() and @layer.is_settled() {
+    invariant if (old self).is_ready_to_cut() { identical(self, old self) }
+
     suspects = blame.find_suspects(@layer, @policy.tolerance)
     exhausted = in_grid_order(suspects.exhausted)
     if not suspects.to_retake.is_empty() {
@@ -171,6 +177,10 @@ pub fn Session.review(edit self) -> Bool {
   }
 
   false
+}
+
+spec fn Session.is_ready_to_cut(self) -> Bool {
+  @is_idle() and @stuck.is_empty() and soundness.is_sound(@layer, @policy.tolerance)
 }
 
 pub fn Session.permit_cut(edit self, permit: Permit, take next: Layer) {

@@ -6,6 +6,7 @@ import tasks
 import ./jobs { Bench }
 import ./journal { Journal }
 import ./session { Job, JobResult, Policy, Session }
+import ./soundness
 
 type Event = line(List<u8>) | end_of_input(io.Error?) | finished(JobResult)
 
@@ -43,7 +44,7 @@ fn coordinate(log: Journal, policy: Policy) -> Int? {
 
     is_sound = state.review()
     flush(edit state, log)
-    if is_sound { finish_layer(edit state, log, policy) }
+    if is_sound { finish_layer(edit state, log) }
     if not has_input and state.is_idle() { break }
 
     :ok(batch) = queue.pop_many(events, max_events) else fail NoAnswer {}
@@ -60,9 +61,11 @@ fn coordinate(log: Journal, policy: Policy) -> Int? {
   if state.layer.is_untouched() { none } else { state.layer.number }
 }
 
-fn finish_layer(edit state: Session, log: Journal, policy: Policy) {
-  cleared = state.layer.clearance() else panic("a settled layer with no suspects has no open gap")
-  (next, permit) = log.finish(cleared, policy.tolerance)
+fn finish_layer(edit state: Session, log: Journal) {
+  proved require soundness.is_sound(state.layer, state.policy.tolerance)
+
+  cleared = state.layer.clearance() else panic("a sound layer has no open gap")
+  (next, permit) = log.finish(cleared, state.policy.tolerance)
   state.permit_cut(permit, next)
   flush(edit state, log)
 }
