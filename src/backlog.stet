@@ -107,4 +107,12 @@ pub fn Backlog.update_hold(edit self) {
 }
 
 // Frees the strips whose neighbors never came.
-pub fn Backlog.forget_parked(edit self) { @parked.clear() }
+pub fn Backlog.forget_parked(edit self) {
+  claim if (old self).is_empty() { @holds_nothing() }
+
+  @parked.clear()
+}
+
+pub spec fn Backlog.holds_nothing(self) -> Bool {
+  @unread.is_empty() and @parked.is_empty() and @comparisons.is_empty()
+}

@@ -118,6 +118,7 @@ test "only one worker at a time uses an output folder" with scenarios {
 const middle = Spot { row: 0, column: 1 }
 const others: List<Spot> = spots.filter(spot => spot != middle)
 const retake = `{"type":"retake","layer":1,"row":0,"column":1,"take":2}`
+const abandon = `{"type":"abandon","layer":1,"row":0,"column":1,"reason":"debris"}`
 
 type Flaw = blank | elsewhere | drifting | truncated
 
@@ -162,7 +163,6 @@ test "an abandoned retake is in the record that precedes the cut" with scenarios
   with_machine(() => {
     process = start_worker()
     _ = exchange(process, flawed_layer(:blank))
-    abandon = `{"type":"abandon","layer":1,"row":0,"column":1,"reason":"debris"}`
     expect exchange(process, "{abandon}\n") == "{abandon.replace("abandon", "abandoned")}\n{cut(1)}"
     expect saved_record(1).tiles[1].abandoned == "debris"
   })
@@ -221,5 +221,18 @@ test "whatever fails, a cut follows only a whole record with the retake in it" w
     _ = exchange(process, shoot_well(1, spots, 9))
     expect exchange(process, `{"type":"ask","layer":1}` + "\n") == cut(1)
     expect_true_positions(1)
+  })
+}
+
+test "nothing of a layer is measured in the next, though the file names are the same"
+    with scenarios {
+  with_machine(() => {
+    process = start_worker()
+
+    // The strips that face the middle tile are still waiting for it when the layer is cut.
+    expect exchange(process, shoot_well(1, others) + "{abandon}\n").ends_with(cut(1))
+    order = each([middle] + others, others + [middle])
+    expect exchange(process, shoot_well(2, order)) == cut(2)
+    expect_true_positions(2)
   })
 }

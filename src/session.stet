@@ -58,6 +58,13 @@ pub fn Session.is_idle(self) -> Bool {
   @backlog.is_empty() and not @is_loading and @running_comparisons == 0
 }
 
+// The jobs that `start_jobs` has returned, and whose results haven't been handled.
+spec fn Session.running_jobs(self) -> Int {
+  @running_comparisons + if @is_loading { 1 } else { 0 }
+}
+
+pub spec fn Session.has_no_work(self) -> Bool { @running_jobs() == 0 and @backlog.is_empty() }
+
 pub fn Session.take_output(edit self) -> Output { replace(edit @output, Output {}) }
 
 pub fn Session.handle_line(edit self, line: [u8]) {
@@ -107,6 +114,12 @@ fn Session.expect_layer(self, number: Int) {
 }
 
 pub fn Session.handle_result(edit self, take outcome: JobResult) {
+  claim if (old outcome) is :loaded(_, _) | :load_failed(_) {
+    not @is_loading and @running_comparisons == old @running_comparisons
+  } else {
+    @is_loading == old @is_loading and @running_comparisons == old @running_comparisons - 1
+  }
+
   match take outcome {
     :loaded(shot, cut) => {
       @is_loading = false
@@ -129,8 +142,14 @@ pub fn Session.handle_result(edit self, take outcome: JobResult) {
 
 // Returns the jobs that can start now: one load at a time, and several comparisons.
 pub fn Session.start_jobs(edit self) -> List<Job> {
+  claim @running_jobs() == (old self).running_jobs() + result.size
+  claim @running_comparisons == old @running_comparisons + result.count(job => job is :compare(_))
+
   var jobs = List<Job>()
   while @running_comparisons < @policy.max_comparisons {
+    invariant @running_comparisons == old @running_comparisons + jobs.size
+    invariant jobs.count(job => job is :compare(_)) == jobs.size
+
     jobs.push(:compare(@backlog.next_comparison(@layer) else break))
     @running_comparisons += 1
   }
@@ -152,11 +171,17 @@ pub fn Session.start_jobs(edit self) -> List<Job> {
 // Judges the layer if it has settled, and returns true if nothing is wrong with it. It waits until
 // no job is running, since a late result could be mistaken for one from the next layer.
 pub fn Session.review(edit self) -> Bool {
-  claim if result { soundness.is_sound(@layer, @policy.tolerance) }
+  claim if result {
+    soundness.is_sound(@layer, @policy.tolerance) and @has_no_work()
+  }
+
+  claim if not (old self).has_no_work() { not result and identical(self, old self) }
   claim if (old self).is_ready_to_cut() { result }
 
   while @stuck.is_empty() and @is_idle() and @layer.is_settled() {
-    invariant if (old self).is_ready_to_cut() { identical(self, old self) }
+    invariant if (old self).is_ready_to_cut() or not (old self).has_no_work() {
+      identical(self, old self)
+    }
 
     suspects = blame.find_suspects(@layer, @policy.tolerance)
     exhausted = in_grid_order(suspects.exhausted)
@@ -180,10 +205,14 @@ pub fn Session.review(edit self) -> Bool {
 }
 
 spec fn Session.is_ready_to_cut(self) -> Bool {
-  @is_idle() and @stuck.is_empty() and soundness.is_sound(@layer, @policy.tolerance)
+  @has_no_work() and @stuck.is_empty() and soundness.is_sound(@layer, @policy.tolerance)
 }
 
 pub fn Session.permit_cut(edit self, permit: Permit, take next: Layer) {
+  // A shot doesn't name its layer, so no job, picture or strip may be left over from the last one.
+  proved require @has_no_work()
+  claim @running_jobs() == 0 and @backlog.holds_nothing()
+
   @layer = next
   @backlog.forget_parked()
   @last_permit = permit

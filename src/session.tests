@@ -141,3 +141,24 @@ test "however retakes and jobs interleave, only the last takes' offsets are kept
   sent = session.take_output().messages
   expect sent.count(message => message is :hold) == sent.count(message => message is :resume)
 }
+
+test "a layer isn't judged while a job is running, even one whose result is no longer wanted" {
+  var session = new_session(1, 2)
+  for line in first_takes { session.handle_line(line) }
+
+  // This is the first load, the second load, or the comparison.
+  for _ in 0..each(0..3) {
+    for job in session.start_jobs() {
+      session.handle_result(result_of(job, session.layer.grid, _ => false))
+    }
+  }
+
+  [job] = session.start_jobs() else panic("one job can start")
+  session.handle_line(abandon)
+  session.handle_line(abandon.replace(`"column":1`, `"column":0`))
+  expect session.start_jobs() == [] and session.layer.is_settled()
+  expect not session.review()
+
+  session.handle_result(result_of(job, session.layer.grid, _ => false))
+  expect session.start_jobs() == [] and session.review()
+}

@@ -62,7 +62,7 @@ fn coordinate(log: Journal, policy: Policy) -> Int? {
 }
 
 fn finish_layer(edit state: Session, log: Journal) {
-  proved require soundness.is_sound(state.layer, state.policy.tolerance)
+  proved require soundness.is_sound(state.layer, state.policy.tolerance), state.has_no_work()
 
   cleared = state.layer.clearance() else panic("a sound layer has no open gap")
   (next, permit) = log.finish(cleared, state.policy.tolerance)
