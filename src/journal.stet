@@ -35,6 +35,10 @@ pub fn Journal.new(folder: Path, setup: Setup) -> Journal { Journal { folder, se
 
 fn Journal.path(self) -> Path { "{@folder}/journal.jsonl" }
 
+fn Journal.record_path(self, number: LayerNumber) -> Path {
+  "{@folder}/layer-{number.zero_pad(6)}.json"
+}
+
 // Returns the layer that an earlier run was working on, or the first if there was no such run. If
 // that run finished a layer and nothing has happened since, this returns its permit too.
 pub fn Journal.resume(self) -> (Layer, Permit?) {
@@ -59,24 +63,54 @@ pub fn Journal.resume(self) -> (Layer, Permit?) {
 }
 
 pub fn Journal.add(self, number: LayerNumber, changes: [Change]) {
+  claim if succeeds {
+    any io.append_lines(path, line, _, _) returned _ {
+      path == @path() and line == batch_line(number, changes).bytes
+    }
+  }
+
   io.append_lines(@path(), batch_line(number, changes))
 }
 
 // Saves the layer's record, and returns the next layer with the permit to cut this one.
 pub fn Journal.finish(self, cleared: Clearance, tolerance: F64) -> (Layer, Permit) {
   proved require soundness.is_sound(cleared.layer, tolerance)
-  claim before Journal.begin(_, _, _) { io.save returned _ }
-  claim if succeeds {
-    result.1.layer == cleared.layer.number and io.save.calls.size == 2
+
+  // The journal moves on only once the record is on disk, and a permit is given only once it has.
+  claim before Journal.begin(_, next, changes) {
+    next == cleared.layer.number + 1
+      and changes.is_empty()
+      and @has_saved_record(cleared, tolerance)
   }
 
-  claim if succeeds { io.save never failed }
+  claim if succeeds {
+    (next, permit) = result
+    permit.layer == cleared.layer.number
+      and next.number == permit.layer + 1
+      and next.is_untouched()
+      and @has_saved_record(cleared, tolerance)
+      and Journal.begin(self) returned _
+  }
+
+  claim if succeeds { io.save.calls.size == 2 and io.save never failed }
 
   number = cleared.layer.number
   contents = json.encode(record.record_of(cleared, @setup.frame, tolerance))
-  io.save("{@folder}/layer-{number.zero_pad(6)}.json", "{contents}\n")
+  io.save(@record_path(number), "{contents}\n")
   @begin(number + 1, [])
   (@new_layer(number + 1), Permit { layer: number })
+}
+
+spec fn Journal.has_saved_record(self, cleared: Clearance, tolerance: F64) -> Bool {
+  any io.save(path, line, is_durable) returned _ {
+    path == @record_path(cleared.layer.number)
+      and is_durable
+      and is_line_of(line, record.record_of(cleared, @setup.frame, tolerance))
+  }
+}
+
+spec fn is_line_of<T: Json>(line: [u8], value: T) -> Bool {
+  line.last() == '\n' and json.spells(line[..line.size - 1], value)
 }
 
 fn Journal.new_layer(self, number: LayerNumber) -> Layer {
@@ -84,12 +118,21 @@ fn Journal.new_layer(self, number: LayerNumber) -> Layer {
 }
 
 fn Journal.begin(self, number: LayerNumber, changes: [Change]) {
+  claim if succeeds { io.save returned _ and io.save.calls.size == 1 }
+  claim before io.save(path, text, is_durable) {
+    header = "{json.encode(Header { layer: number, setup: @setup })}\n"
+    batch = if changes.is_empty() { "" } else { batch_line(number, changes) }
+    path == @path() and is_durable and text == header.bytes + batch.bytes
+  }
+
   var text = "{json.encode(Header { layer: number, setup: @setup })}\n"
   if not changes.is_empty() { text += batch_line(number, changes) }
   io.save(@path(), text)
 }
 
 fn batch_line(number: LayerNumber, changes: [Change]) -> Text {
+  claim is_line_of(result.bytes, Batch { layer: number, changes })
+
   "{json.encode(Batch { layer: number, changes })}\n"
 }
 

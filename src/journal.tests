@@ -88,3 +88,19 @@ test "whatever fails, there's no permit without a record" {
     expect io.read_text("out/layer-000001.json").ends_with("]}\n")
   }
 }
+
+test "a finished layer's record is saved under its number" {
+  journal = busy_journal()
+  _ = finish_first_layer(journal)
+  expect io.list_names("out") == ["journal.jsonl", "layer-000001.json"]
+  expect json.decode<record.Record>(io.read("out/layer-000001.json")).layer == 1
+}
+
+test "if the record can't be saved, the journal stays at its layer" {
+  journal = busy_journal()
+  io.make_folders("out/layer-000001.json")
+  expect finish_first_layer(journal) fails io.Error { .. }
+
+  (current, permit) = journal.resume()
+  expect current.number == 1 and permit is none
+}

@@ -60,7 +60,13 @@ pub fn Layer.new(number: LayerNumber, grid: Grid, max_retakes: Size) -> Layer {
 
 pub fn Layer.tile(self, spot: Spot) -> Tile { @tiles.get(spot) else Tile {} }
 
-pub fn Layer.is_untouched(self) -> Bool { @tiles.is_empty() }
+pub fn Layer.is_untouched(self) -> Bool {
+  claim if result {
+    every spot: Spot { @tile(spot) == Tile {} }
+  }
+
+  @tiles.is_empty()
+}
 
 pub fn Layer.has_retakes_left(self, spot: Spot) -> Bool { @tile(spot).retakes < @max_retakes }
 
