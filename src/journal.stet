@@ -4,8 +4,8 @@
 // Starting the next layer's journal is the moment at which a cut becomes permitted.
 import io
 import json { Json }
-import ./grid { Grid }
-import ./layer { Change, Clearance, Layer, LayerNumber }
+import ./grid { Grid, Spot }
+import ./layer { Change, Clearance, Layer, LayerNumber, Status }
 import ./record
 import ./soundness
 import ./strips { Frame }
@@ -42,6 +42,26 @@ fn Journal.record_path(self, number: LayerNumber) -> Path {
 // Returns the layer that an earlier run was working on, or the first if there was no such run. If
 // that run finished a layer and nothing has happened since, this returns its permit too.
 pub fn Journal.resume(self) -> (Layer, Permit?) {
+  // A restart neither moves the journal on nor drops a change from it. So a journal names a later
+  // layer than the first only if `finish` has saved the record of the one before.
+  claim before Journal.begin(_, number, changes) {
+    @has_read(number, changes)
+      or (number == 1 and changes.is_empty() and io.read failed io.Error { reason: :missing, .. })
+  }
+
+  claim if succeeds {
+    (current, permit) = result
+    any Journal.begin(_, number, changes) returned _ {
+      current.number == number
+        and is_replay_of(current, changes)
+        and (permit is not none) == (number > 1 and changes.is_empty())
+    }
+  }
+
+  claim if succeeds and result.1 is some(permit) {
+    permit.layer + 1 == result.0.number and result.0.is_untouched()
+  }
+
   saved = io.read(@path()) catch io.Error { reason: :missing, .. } {
     if io.list_names(@folder).any(name => name.starts_with("layer-")) { fail Problem.lost }
     @begin(1, [])
@@ -51,15 +71,56 @@ pub fn Journal.resume(self) -> (Layer, Permit?) {
   (header, changes) = parse(saved)
   if header.setup != @setup and not changes.is_empty() { fail Problem.other_setup }
 
-  var current = @new_layer(header.layer)
-  for change in changes {
-    current.apply(change) catch _ { fail Problem.damaged }
-  }
+  current = @replay(header.layer, changes)
 
   // This drops a torn end, and makes sure that what was just read is really on the disk.
   @begin(header.layer, changes)
   is_between_layers = header.layer > 1 and changes.is_empty()
   (current, if is_between_layers { Permit { layer: header.layer - 1 } } else { none })
+}
+
+spec fn Journal.has_read(self, number: LayerNumber, changes: [Change]) -> Bool {
+  any io.read(path, _) returned saved {
+    path == @path()
+      and parse(saved) returns found
+      and found.0.layer == number
+      and found.1 == changes
+  }
+}
+
+fn Journal.replay(self, number: LayerNumber, changes: [Change]) -> Layer {
+  claim if succeeds { result.number == number and is_replay_of(result, changes) }
+  claim if succeeds and changes.is_empty() { result.is_untouched() }
+
+  var current = @new_layer(number)
+  for at, change in changes {
+    invariant current.number == number and is_replay_of(current, changes[..at])
+    invariant if at == 0 { current.is_untouched() }
+
+    current.apply(change) catch _ { fail Problem.damaged }
+  }
+
+  current
+}
+
+// Each retake that was ordered counts toward its tile's limit, and each tile is as its last change
+// left it.
+spec fn is_replay_of(current: Layer, changes: [Change]) -> Bool {
+  every spot: Spot {
+    current.tile(spot).retakes
+        == changes.count(change => change is :retake_ordered(ordered) and ordered == spot)
+      and current.tile(spot).status == status_after(changes, spot)
+  }
+}
+
+spec fn status_after(changes: [Change], spot: Spot) -> Status {
+  latest = changes.last() else return :missing
+  match latest {
+    :arrived(shot) if shot.spot == spot => :unread
+    :retake_ordered(ordered) if ordered == spot => :retake_pending
+    :abandoned(gap) if gap.spot == spot => :abandoned(gap.reason)
+    else => status_after(changes[..changes.size - 1], spot)
+  }
 }
 
 pub fn Journal.add(self, number: LayerNumber, changes: [Change]) {

@@ -104,3 +104,37 @@ test "if the record can't be saved, the journal stays at its layer" {
   (current, permit) = journal.resume()
   expect current.number == 1 and permit is none
 }
+
+test "any batches are read back, and a tear loses only the last" (
+  batches: List<List<Change>>,
+  last_batch: List<Change>,
+  lost_bytes: u16,
+) {
+  journal = open_journal()
+  journal.begin(3, batches.first() else [])
+  for index in 1..batches.size { journal.add(3, batches[index]) }
+  whole_size = io.read(journal.path()).size
+  journal.add(3, last_batch)
+
+  saved = io.read(journal.path())
+  header = Header { layer: 3, setup: journal.setup }
+  earlier = batches.flat_map(batch => batch)
+  expect parse(saved) == (header, earlier + last_batch)
+
+  // A batch that lacks only its line's end is still whole.
+  torn_size = saved.size - 2 - lost_bytes % (saved.size - whole_size - 1)
+  expect parse(saved[..torn_size]) == (header, earlier)
+}
+
+test "once the next layer has a change of any kind, a restart gives no permit" {
+  journal = busy_journal()
+  _ = finish_first_layer(journal)
+  expect journal.resume().1?.layer == 1
+
+  changes: List<Change> = [
+    :arrived(shot_of(at(0, 0))),
+    :abandoned(Gap { spot: at(0, 0), reason: "dust" }),
+  ]
+  journal.add(2, [each(changes)])
+  expect journal.resume().1 is none
+}
