@@ -190,8 +190,11 @@ test "a cut is repeated only on request, and only until the next layer begins" w
     ask = `{"type":"ask","layer":1}` + "\n"
     expect not process.stdout().contains("cut")
     expect exchange(process, ask) == cut(1)
-    expect exchange(process, shoot_well(2, [middle]) + ask)
+    expect exchange(process, ask.replace("1", "2")).starts_with(`{"type":"waiting","layer":2,`)
+    expect exchange(process, ask.replace("1", "3"))
       == `{"type":"refused","line":3,"reason":"the current layer is 2"}`
+    expect exchange(process, shoot_well(2, [middle]) + ask)
+      == `{"type":"refused","line":5,"reason":"the current layer is 2"}`
   })
 }
 

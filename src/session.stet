@@ -37,12 +37,20 @@ pub type Session {
   running_comparisons: Size = 0,
   stuck: List<Spot> = [],
   lines_read: Int = 0,
-  output: Output = Output {},
+  pub readonly output: Output = Output {},
 }
+  // The only layer that a message ever says to cut is the one just before the current one.
+  claim if @last_permit is some(permit) { permit.layer + 1 == @layer.number }
+  claim every message in @output.messages {
+    if message is :cut(permit) { @last_permit == permit }
+  }
 
 type Rejection { reason: Text }
 
 pub fn Session.new(take current: Layer, last_permit: Permit?, policy: Policy) -> Session {
+  proved require if last_permit is some(permit) { permit.layer + 1 == current.number }
+  claim result.cuts_sent() == 0
+
   var waiting_work = Backlog.new(policy.capacity)
   for spot in current.grid.spots() {
     tile = current.tile(spot)
@@ -65,7 +73,15 @@ spec fn Session.running_jobs(self) -> Int {
 
 pub spec fn Session.has_no_work(self) -> Bool { @running_jobs() == 0 and @backlog.is_empty() }
 
-pub fn Session.take_output(edit self) -> Output { replace(edit @output, Output {}) }
+spec fn Session.cuts_sent(self) -> Int { @output.messages.count(message => message is :cut(_)) }
+
+pub spec fn Output.is_empty(self) -> Bool { @changes.is_empty() and @messages.is_empty() }
+
+pub fn Session.take_output(edit self) -> Output {
+  claim result == old @output and @output.is_empty()
+
+  replace(edit @output, Output {})
+}
 
 pub fn Session.handle_line(edit self, line: [u8]) {
   @lines_read += 1
@@ -83,6 +99,13 @@ pub fn Session.handle_line(edit self, line: [u8]) {
 }
 
 fn Session.handle_request(edit self, request: Request) {
+  // A cut is repeated exactly when that's the layer asked about, and the next hasn't begun.
+  spec is_repeat = request is :ask(question)
+    and question.layer + 1 == (old @layer).number
+    and (old @last_permit) is not none
+    and (old @layer).is_untouched()
+  claim @cuts_sent() == (old self).cuts_sent() + if is_repeat { 1 } else { 0 }
+
   match request {
     :tile(arrival) => {
       @expect_layer(arrival.layer)
@@ -96,7 +119,6 @@ fn Session.handle_request(edit self, request: Request) {
       @abandon(Spot { row: gap.row, column: gap.column }, gap.reason)
     }
     :ask(question) => {
-      // Once the next layer has begun, a second cut would destroy it.
       if @last_permit is some(permit) and permit.layer == question.layer and @layer.is_untouched() {
         return @send(:cut(permit))
       }
@@ -177,6 +199,7 @@ pub fn Session.review(edit self) -> Bool {
 
   claim if not (old self).has_no_work() { not result and identical(self, old self) }
   claim if (old self).is_ready_to_cut() { result }
+  claim @cuts_sent() == (old self).cuts_sent()
 
   while @stuck.is_empty() and @is_idle() and @layer.is_settled() {
     invariant if (old self).is_ready_to_cut() or not (old self).has_no_work() {
@@ -212,6 +235,11 @@ pub fn Session.permit_cut(edit self, permit: Permit, take next: Layer) {
   // A shot doesn't name its layer, so no job, picture or strip may be left over from the last one.
   proved require @has_no_work()
   claim @running_jobs() == 0 and @backlog.holds_nothing()
+
+  // The permit is for the layer that was judged, and its cut is announced once.
+  proved require permit.layer == @layer.number, next.number == @layer.number + 1
+  proved require next.is_untouched(), @output.is_empty()
+  claim @output.messages == [:cut(permit)] and identical(@layer, old next)
 
   @layer = next
   @backlog.forget_parked()
@@ -257,7 +285,12 @@ fn Session.send_waiting(edit self) {
 
 fn Session.send_stuck(edit self) { @send(:stuck(Stuck { layer: @layer.number, tiles: @stuck })) }
 
-fn Session.send(edit self, take message: Message) { @output.messages.push(message) }
+fn Session.send(edit self, take message: Message) {
+  // Once the next layer has begun, a cut would destroy it.
+  proved require if message is :cut(permit) { @last_permit == permit and @layer.is_untouched() }
+
+  @output.messages.push(message)
+}
 
 fn in_grid_order(spots: Set<Spot>) -> List<Spot> {
   spots.keys().sorted_by(spot => (spot.row, spot.column))

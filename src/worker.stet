@@ -63,6 +63,7 @@ fn coordinate(log: Journal, policy: Policy) -> Int? {
 
 fn finish_layer(edit state: Session, log: Journal) {
   proved require soundness.is_sound(state.layer, state.policy.tolerance), state.has_no_work()
+  proved require state.output.is_empty()
 
   cleared = state.layer.clearance() else panic("a sound layer has no open gap")
   (next, permit) = log.finish(cleared, state.policy.tolerance)
