@@ -9,12 +9,18 @@ pub data Suspects { to_retake: Set<Spot> = Set(), exhausted: Set<Spot> = Set() }
 
 pub spec fn Suspects.is_empty(self) -> Bool { @to_retake.is_empty() and @exhausted.is_empty() }
 
+pub spec fn Suspects.agrees_with_limit(self, current: Layer) -> Bool {
+  (every spot in @to_retake { current.tile(spot).retakes < current.max_retakes })
+    and every spot in @exhausted { current.tile(spot).retakes >= current.max_retakes }
+}
+
 // Something that's wrong, as the tiles that could have caused it.
 type Fault = List<Spot>
 
 // Takes the tile that explains the most faults, again and again, until all are explained.
 pub fn find_suspects(current: Layer, tolerance: F64) -> Suspects {
   claim result.is_empty() == soundness.has_no_fault(current, tolerance)
+  claim result.agrees_with_limit(current)
 
   faults = find_faults(current, tolerance)
   passes = squares.count_passes(current, tolerance)
@@ -41,9 +47,11 @@ pub fn find_suspects(current: Layer, tolerance: F64) -> Suspects {
   most_faults = faults_of.map((_, indexes) => indexes.size).max() else return suspects
   prove not candidates.is_empty() and most_faults >= 1
   for needed in reverse 1..most_faults + 1 {
+    invariant suspects.agrees_with_limit(current)
     invariant if suspects.is_empty() { needed > 1 and not is_explained.has(true) }
 
     for at, spot in candidates {
+      invariant suspects.agrees_with_limit(current)
       invariant if suspects.is_empty() { (needed > 1 or at == 0) and not is_explained.has(true) }
 
       open = faults_of[spot].filter(index => not is_explained[index])
@@ -61,6 +69,7 @@ pub fn find_suspects(current: Layer, tolerance: F64) -> Suspects {
 // exhausted, each tile that shares its faults gets one retake, unless a square vouches for it.
 fn Suspects.add(edit self, current: Layer, spot: Spot, others: [Spot], passes: Map<Spot, Int>) {
   claim not @is_empty()
+  claim if (old self).agrees_with_limit(current) { @agrees_with_limit(current) }
 
   if current.has_retakes_left(spot) {
     @to_retake.add(spot)

@@ -197,23 +197,35 @@ pub fn Session.review(edit self) -> Bool {
     soundness.is_sound(@layer, @policy.tolerance) and @has_no_work()
   }
 
-  claim if not (old self).has_no_work() { not result and identical(self, old self) }
   claim if (old self).is_ready_to_cut() { result }
+  claim if not (old self).is_ready_to_judge() { not result and identical(self, old self) }
   claim @cuts_sent() == (old self).cuts_sent()
+  claim abandons_within(old @layer, @layer, @policy.max_abandoned)
 
   while @stuck.is_empty() and @is_idle() and @layer.is_settled() {
-    invariant if (old self).is_ready_to_cut() or not (old self).has_no_work() {
+    invariant if (old self).is_ready_to_cut() or not (old self).is_ready_to_judge() {
       identical(self, old self)
     }
+
+    invariant abandons_within(old @layer, @layer, @policy.max_abandoned)
 
     suspects = blame.find_suspects(@layer, @policy.tolerance)
     exhausted = in_grid_order(suspects.exhausted)
     if not suspects.to_retake.is_empty() {
-      for spot in in_grid_order(suspects.to_retake) { @order_retake(spot) }
+      for spot in in_grid_order(suspects.to_retake) {
+        invariant abandons_within(old @layer, @layer, @policy.max_abandoned)
+
+        @order_retake(spot)
+      }
     } else if exhausted.is_empty() {
       return true
     } else if @abandoned_count() + exhausted.size <= @policy.max_abandoned {
-      for spot in exhausted {
+      for done, spot in exhausted {
+        invariant abandons_within(old @layer, @layer, @policy.max_abandoned)
+        invariant abandoned_among(@layer, @layer.grid.spots()) + exhausted.size - done
+          <= @policy.max_abandoned
+        invariant every other in exhausted { @layer.tile(other).retakes >= @layer.max_retakes }
+
         @abandon(spot, "it was still suspect after its last retake") catch _ {
           panic("a suspect is in the grid")
         }
@@ -227,8 +239,43 @@ pub fn Session.review(edit self) -> Bool {
   false
 }
 
+spec fn Session.is_ready_to_judge(self) -> Bool { @has_no_work() and @layer.is_settled() }
+
 spec fn Session.is_ready_to_cut(self) -> Bool {
   @has_no_work() and @stuck.is_empty() and soundness.is_sound(@layer, @policy.tolerance)
+}
+
+// The worker gives up only tiles that have had all their retakes, and never so many that the layer
+// has more gaps than the allowance.
+spec fn abandons_within(was: Layer, now: Layer, allowance: Int) -> Bool {
+  gaps = abandoned_among(now, now.grid.spots())
+  now.grid == was.grid
+    and gaps <= max(abandoned_among(was, was.grid.spots()), allowance)
+    and every spot: Spot {
+      if is_abandoned(now, spot) and not is_abandoned(was, spot) {
+        now.tile(spot).retakes >= now.max_retakes
+      }
+    }
+}
+
+spec fn is_abandoned(current: Layer, spot: Spot) -> Bool {
+  current.tile(spot).status is :abandoned(_)
+}
+
+spec fn abandoned_among(current: Layer, spots: [Spot]) -> Int {
+  spots.count(spot => is_abandoned(current, spot))
+}
+
+proof fn one_change_adds_one_gap(was: Layer, now: Layer, changed: Spot, spots: [Spot]) {
+  require spots.all_distinct(spot => spot)
+  require every other: Spot { other == changed or now.tile(other) == was.tile(other) }
+  claim abandoned_among(now, spots)
+    <= abandoned_among(was, spots)
+      + if spots.has(changed) and is_abandoned(now, changed) { 1 } else { 0 }
+
+  if not spots.is_empty() {
+    one_change_adds_one_gap(was, now, changed, spots[..spots.size - 1])
+  }
 }
 
 pub fn Session.permit_cut(edit self, permit: Permit, take next: Layer) {
@@ -264,7 +311,13 @@ fn Session.abandon(edit self, spot: Spot, reason: Reason) {
 }
 
 fn Session.change(edit self, change: Change) {
+  claim abandoned_among(@layer, @layer.grid.spots())
+    <= abandoned_among(old @layer, @layer.grid.spots())
+      + if change is :abandoned(_) { 1 } else { 0 }
+
+  spec was = @layer
   @layer.apply(change)
+  proof one_change_adds_one_gap(was, @layer, change.spot(), @layer.grid.spots())
   @output.changes.push(change)
   @stuck.clear()
 }

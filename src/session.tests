@@ -30,21 +30,17 @@ fn result_of(job: Job, shape: Grid, is_blank: fn(Shot) -> Bool) -> JobResult {
   }
 }
 
+fn Session.finish_work(edit self, is_blank: fn(Shot) -> Bool) {
+  while not @is_idle() {
+    for job in @start_jobs() { @handle_result(result_of(job, @layer.grid, is_blank)) }
+  }
+}
+
 // Handles the lines and all the work that follows, and returns what was sent. Each take of the tile
 // at row 0 and column 1 is blank, up to `blank_takes`.
 fn Session.reply(edit self, lines: [Text], blank_takes: Int = 0) -> List<Text> {
   for line in lines { @handle_line(line) }
-  while not @is_idle() {
-    for job in @start_jobs() {
-      @handle_result(
-        result_of(
-          job,
-          @layer.grid,
-          shot => shot.spot == at(0, 1) and shot.take_number <= blank_takes,
-        )
-      )
-    }
-  }
+  @finish_work(shot => shot.spot == at(0, 1) and shot.take_number <= blank_takes)
 
   is_sound = @review()
   var sent = @take_output().messages.map(message => json.encode(message))
@@ -58,6 +54,7 @@ const stuck = `{"type":"stuck","layer":1,"tiles":[{"row":0,"column":1}]}`
 const ask = `{"type":"ask","layer":1}`
 const abandon = `{"type":"abandon","layer":1,"row":0,"column":1,"reason":"dust"}`
 const abandoned = `{"type":"abandoned","layer":1,"row":0,"column":1,"reason":"dust"}`
+const given_up = abandoned.replace("dust", "it was still suspect after its last retake")
 
 test "a bad tile is retaken, and the layer is sound once the retake fits" {
   var session = new_session(1, 2)
@@ -82,8 +79,7 @@ test "with its retakes used up, a tile waits for the operator" {
 test "within its allowance, the worker abandons such a tile itself" {
   var session = new_session(1, 2, max_abandoned: 1)
   _ = session.reply(first_takes, blank_takes: 2)
-  expect session.reply([tile_line(1, at(0, 1), 2)], blank_takes: 2)
-    == [abandoned.replace("dust", "it was still suspect after its last retake"), "sound"]
+  expect session.reply([tile_line(1, at(0, 1), 2)], blank_takes: 2) == [given_up, "sound"]
 }
 
 test "only the operator abandons a tile that never came" {
@@ -161,4 +157,25 @@ test "a layer isn't judged while a job is running, even one whose result is no l
 
   session.handle_result(result_of(job, session.layer.grid, _ => false))
   expect session.start_jobs() == [] and session.review()
+}
+
+test "the allowance covers the operator's gaps and the exhausted tiles together" {
+  (allowance, is_enough) = each((1, false), (2, true))
+  var session = new_session(1, 3, max_abandoned: allowance)
+  _ = session.reply(first_takes + [abandon.replace(`"column":1`, `"column":2`)], blank_takes: 2)
+  sent = session.reply([tile_line(1, at(0, 1), 2)], blank_takes: 2)
+  expect sent == if is_enough { [given_up, "sound"] } else { [stuck] }
+}
+
+test "if the exhausted tiles don't all fit in the allowance, none is abandoned" {
+  var session = new_session(1, 2, max_abandoned: 1)
+  for take_number in 1..=2 {
+    for spot in session.layer.grid.spots() { session.handle_line(tile_line(1, spot, take_number)) }
+    session.finish_work(_ => true)
+    expect not session.review()
+  }
+
+  expect session.output.messages.last()
+    == Message.stuck(Stuck { layer: 1, tiles: [at(0, 0), at(0, 1)] })
+  expect session.abandoned_count() == 0
 }
