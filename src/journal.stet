@@ -42,6 +42,8 @@ fn Journal.record_path(self, number: LayerNumber) -> Path {
 // Returns the layer that an earlier run was working on, or the first if there was no such run. If
 // that run finished a layer and nothing has happened since, this returns its permit too.
 pub fn Journal.resume(self) -> (Layer, Permit?) {
+  claim never uses files except [files.read, Journal.begin]
+
   // A restart neither moves the journal on nor drops a change from it. So a journal names a later
   // layer than the first only if `finish` has saved the record of the one before.
   claim before Journal.begin(_, number, changes) {
@@ -124,6 +126,8 @@ spec fn status_after(changes: [Change], spot: Spot) -> Status {
 }
 
 pub fn Journal.add(self, number: LayerNumber, changes: [Change]) {
+  claim never uses files except [io.append_lines]
+  claim io.append_lines.calls.size <= 1
   claim if succeeds {
     any io.append_lines(path, line, _, _) returned _ {
       path == @path() and line == batch_line(number, changes).bytes
@@ -136,6 +140,7 @@ pub fn Journal.add(self, number: LayerNumber, changes: [Change]) {
 // Saves the layer's record, and returns the next layer with the permit to cut this one.
 pub fn Journal.finish(self, cleared: Clearance, tolerance: F64) -> (Layer, Permit) {
   proved require soundness.is_sound(cleared.layer, tolerance)
+  claim never uses files except [io.save]
 
   // The journal moves on only once the record is on disk, and a permit is given only once it has.
   claim before Journal.begin(_, next, changes) {

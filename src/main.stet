@@ -9,10 +9,27 @@ import ./backlog { Capacity }
 import ./grid { Grid, Length }
 import ./jobs { Bench }
 import ./journal { Journal, Setup }
+import ./layer
 import ./matching { Thresholds }
 import ./session { Policy }
 import ./strips { Frame }
 import ./worker
+
+// There's no other way to tell the microscope something, to change a layer, or to write a file.
+claim never uses Stdout except [worker.flush, cli.read, cli.report]
+claim never uses session.Session.take_output except [worker.flush]
+claim never uses layer.Layer.apply except [session.Session.change, Journal.replay]
+
+claim never uses files except [
+  files.read,
+  io.make_folders,
+  io.lock,
+  Journal.resume,
+  Journal.add,
+  Journal.finish,
+]
+
+claim never uses Journal.begin except [Journal.resume, Journal.finish]
 
 // Fits microscope tiles together as they arrive, orders retakes, and permits each cut.
 data Options {

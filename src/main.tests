@@ -239,3 +239,39 @@ test "nothing of a layer is measured in the next, though the file names are the 
     expect_true_positions(2)
   })
 }
+
+test "a gap that can't be saved isn't announced" with scenarios {
+  with_machine(() => {
+    process = start_worker()
+    scenarios.set_disk_fault(:full)
+    expect exchange(process, "{abandon}\n") == ""
+    expect process.exit_code() == 3
+    scenarios.set_disk_fault(:ok)
+  })
+}
+
+// Cuts the power, and returns the first thing that the next run says.
+fn first_message_after_power_loss() -> Text {
+  scenarios.power_loss()
+  start_worker().stdout().cut('\n').0
+}
+
+test "whatever fails, a retake that was ordered is still awaited" with scenarios {
+  with_machine(() => {
+    _ = run_command(command, input: shoot_well(1, others))
+    input = shoot(1, middle, 1, Flaw.truncated.picture())
+    was_ordered = simulate(() => run_command(command, input: input).stdout.contains(retake))
+    waiting = first_message_after_power_loss()
+    if was_ordered { expect waiting.contains(`{"row":0,"column":1,"take":2}`) }
+  })
+}
+
+test "whatever fails, a gap that was announced is still abandoned" with scenarios {
+  with_machine(() => {
+    was_announced =
+      simulate(() => run_command(command, input: "{abandon}\n").stdout.contains("abandoned"))
+    waiting = first_message_after_power_loss()
+    expect waiting.starts_with(`{"type":"waiting","layer":1,`)
+    if was_announced { expect not waiting.contains(`"row":0,"column":1,`) }
+  })
+}

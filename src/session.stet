@@ -45,6 +45,33 @@ pub type Session {
     if message is :cut(permit) { @last_permit == permit }
   }
 
+  // Each retake and each gap that's announced comes with a change to save.
+  claim every spot: Spot { @output.retakes_sent(spot) <= @output.retakes_kept(spot) }
+  claim every message in @output.messages { @output.supports(message, @layer.number) }
+
+spec fn Output.retakes_sent(self, spot: Spot) -> Int {
+  @messages.count(
+    message => message is :retake(order) and order.row == spot.row and order.column == spot.column
+  )
+}
+
+spec fn Output.retakes_kept(self, spot: Spot) -> Int {
+  @changes.count(change => change is :retake_ordered(ordered) and ordered == spot)
+}
+
+spec fn Output.supports(self, message: Message, number: Int) -> Bool {
+  match message {
+    :retake(order) => order.layer == number
+    :abandoned(told) => told.layer == number and any change in @changes {
+      change is :abandoned(gap)
+        and gap.spot.row == told.row
+        and gap.spot.column == told.column
+        and gap.reason == told.reason
+    }
+    else => true
+  }
+}
+
 type Rejection { reason: Text }
 
 pub fn Session.new(take current: Layer, last_permit: Permit?, policy: Policy) -> Session {
@@ -207,29 +234,17 @@ pub fn Session.review(edit self) -> Bool {
       identical(self, old self)
     }
 
+    invariant @cuts_sent() == (old self).cuts_sent()
     invariant abandons_within(old @layer, @layer, @policy.max_abandoned)
 
     suspects = blame.find_suspects(@layer, @policy.tolerance)
     exhausted = in_grid_order(suspects.exhausted)
     if not suspects.to_retake.is_empty() {
-      for spot in in_grid_order(suspects.to_retake) {
-        invariant abandons_within(old @layer, @layer, @policy.max_abandoned)
-
-        @order_retake(spot)
-      }
+      @order_retakes(in_grid_order(suspects.to_retake))
     } else if exhausted.is_empty() {
       return true
     } else if @abandoned_count() + exhausted.size <= @policy.max_abandoned {
-      for done, spot in exhausted {
-        invariant abandons_within(old @layer, @layer, @policy.max_abandoned)
-        invariant abandoned_among(@layer, @layer.grid.spots()) + exhausted.size - done
-          <= @policy.max_abandoned
-        invariant every other in exhausted { @layer.tile(other).retakes >= @layer.max_retakes }
-
-        @abandon(spot, "it was still suspect after its last retake") catch _ {
-          panic("a suspect is in the grid")
-        }
-      }
+      @abandon_exhausted(exhausted)
     } else {
       @stuck = exhausted
       @send_stuck()
@@ -248,15 +263,18 @@ spec fn Session.is_ready_to_cut(self) -> Bool {
 // The worker gives up only tiles that have had all their retakes, and never so many that the layer
 // has more gaps than the allowance.
 spec fn abandons_within(was: Layer, now: Layer, allowance: Int) -> Bool {
-  gaps = abandoned_among(now, now.grid.spots())
   now.grid == was.grid
-    and gaps <= max(abandoned_among(was, was.grid.spots()), allowance)
+    and now.max_retakes == was.max_retakes
+    and gap_count(now) <= max(gap_count(was), allowance)
     and every spot: Spot {
-      if is_abandoned(now, spot) and not is_abandoned(was, spot) {
-        now.tile(spot).retakes >= now.max_retakes
-      }
+      now.tile(spot).retakes >= was.tile(spot).retakes
+        and if is_abandoned(now, spot) and not is_abandoned(was, spot) {
+          now.tile(spot).retakes >= now.max_retakes
+        }
     }
 }
+
+spec fn gap_count(current: Layer) -> Int { abandoned_among(current, current.grid.spots()) }
 
 spec fn is_abandoned(current: Layer, spot: Spot) -> Bool {
   current.tile(spot).status is :abandoned(_)
@@ -294,13 +312,50 @@ pub fn Session.permit_cut(edit self, permit: Permit, take next: Layer) {
   @send(:cut(permit))
 }
 
+fn Session.order_retakes(edit self, spots: [Spot]) {
+  claim @cuts_sent() == (old self).cuts_sent() and abandons_within(old @layer, @layer, 0)
+
+  for spot in spots {
+    invariant @cuts_sent() == (old self).cuts_sent() and abandons_within(old @layer, @layer, 0)
+
+    @order_retake(spot)
+  }
+}
+
+fn Session.abandon_exhausted(edit self, spots: [Spot]) {
+  proved require every spot in spots { @layer.tile(spot).retakes >= @layer.max_retakes }
+  claim @cuts_sent() == (old self).cuts_sent()
+  claim abandons_within(old @layer, @layer, gap_count(old @layer) + spots.size)
+
+  for done, spot in spots {
+    invariant @cuts_sent() == (old self).cuts_sent()
+    invariant abandons_within(old @layer, @layer, gap_count(old @layer) + done)
+    invariant every other in spots { @layer.tile(other).retakes >= @layer.max_retakes }
+
+    @abandon(spot, "it was still suspect after its last retake") catch _ {
+      panic("a suspect is in the grid")
+    }
+  }
+}
+
 fn Session.order_retake(edit self, spot: Spot) {
+  claim @cuts_sent() == (old self).cuts_sent() and abandons_within(old @layer, @layer, 0)
+
   @change(:retake_ordered(spot)) catch _ { panic("only a tile with retakes left is picked") }
   Wanted { row, column, take_number } = @wanted(spot)
   @send(:retake(Retake { layer: @layer.number, row, column, take_number }))
 }
 
 fn Session.abandon(edit self, spot: Spot, reason: Reason) {
+  claim @cuts_sent() == (old self).cuts_sent()
+  claim every other: Spot {
+    @layer.tile(other).retakes == (old @layer).tile(other).retakes
+  }
+
+  claim if @layer.tile(spot).retakes >= @layer.max_retakes {
+    abandons_within(old @layer, @layer, gap_count(old @layer) + 1)
+  }
+
   @change(:abandoned(Gap { spot, reason }))
   @send(:abandoned(Abandonment {
     layer: @layer.number,
@@ -311,9 +366,13 @@ fn Session.abandon(edit self, spot: Spot, reason: Reason) {
 }
 
 fn Session.change(edit self, change: Change) {
-  claim abandoned_among(@layer, @layer.grid.spots())
-    <= abandoned_among(old @layer, @layer.grid.spots())
-      + if change is :abandoned(_) { 1 } else { 0 }
+  claim if succeeds {
+    @output.changes == old @output.changes + [change]
+  } else {
+    identical(self, old self)
+  }
+
+  claim gap_count(@layer) <= gap_count(old @layer) + if change is :abandoned(_) { 1 } else { 0 }
 
   spec was = @layer
   @layer.apply(change)
@@ -323,6 +382,8 @@ fn Session.change(edit self, change: Change) {
 }
 
 fn Session.abandoned_count(self) -> Int {
+  claim result == gap_count(@layer)
+
   @layer.grid.spots().count(spot => @layer.tile(spot).status is :abandoned(_))
 }
 
@@ -341,6 +402,11 @@ fn Session.send_stuck(edit self) { @send(:stuck(Stuck { layer: @layer.number, ti
 fn Session.send(edit self, take message: Message) {
   // Once the next layer has begun, a cut would destroy it.
   proved require if message is :cut(permit) { @last_permit == permit and @layer.is_untouched() }
+  proved require @output.supports(message, @layer.number)
+  proved require if message is :retake(order) {
+    spot = Spot { row: order.row, column: order.column }
+    @output.retakes_sent(spot) < @output.retakes_kept(spot)
+  }
 
   @output.messages.push(message)
 }

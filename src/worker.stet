@@ -5,6 +5,7 @@ import queue
 import tasks
 import ./jobs { Bench }
 import ./journal { Journal }
+import ./protocol { Message }
 import ./session { Job, JobResult, Policy, Session }
 import ./soundness
 
@@ -73,11 +74,30 @@ fn finish_layer(edit state: Session, log: Journal) {
 
 // Saves the session's changes, and only then tells the microscope.
 fn flush(edit state: Session, log: Journal) {
+  claim before io.write_stdout(lines) {
+    has_saved_changes(old state, log) and lines == lines_of((old state).output.messages).bytes
+  }
+
+  claim io.write_stdout.calls.size <= 1
+  claim if succeeds {
+    has_saved_changes(old state, log)
+      and ((old state).output.messages.is_empty() or io.write_stdout returned _)
+  }
+
   output = state.take_output()
   if not output.changes.is_empty() { log.add(state.layer.number, output.changes) }
-  if not output.messages.is_empty() {
-    io.write_stdout(output.messages.map(message => "{json.encode(message)}\n").join(""))
-  }
+  if not output.messages.is_empty() { io.write_stdout(lines_of(output.messages)) }
+}
+
+spec fn has_saved_changes(state: Session, log: Journal) -> Bool {
+  state.output.changes.is_empty()
+    or any Journal.add(to, number, changes) returned _ {
+      identical(to, log) and number == state.layer.number and changes == state.output.changes
+    }
+}
+
+fn lines_of(messages: [Message]) -> Text {
+  messages.map(message => "{json.encode(message)}\n").join("")
 }
 
 fn read_input() {
