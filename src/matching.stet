@@ -11,7 +11,7 @@ import ./strips { Frame, Strip }
 pub data Thresholds {
   min_contrast: F64,  // in gray levels: the root mean square below which an overlap is flat
   min_score: F64,     // the correlation that a match has to reach
-}
+} where min_score > 0.0
 
 // Anything much wider than this is taken for lighting, and not for the specimen.
 const detail_radius = 8
@@ -44,6 +44,13 @@ pub fn measure(
   frame: Frame,
   thresholds: Thresholds,
 ) -> Outcome {
+  // Neither tile is flat at the shift that matched.
+  claim if result is :matched(found) {
+    found.score >= thresholds.min_score
+      and (has_contrast_at(found.score, detail_of(first), detail_of(second), frame, thresholds)
+        or has_contrast_at(found.score, detail_of(second), detail_of(first), frame, thresholds))
+  }
+
   details = [detail_of(first), detail_of(second)]
   cores = details.map(detail => core_of(detail, frame))
   textures = cores.map(core => texture_of(core))
@@ -64,6 +71,32 @@ pub fn measure(
     :other_is_blank => :mismatched(if is_first_chosen { Culprit.second } else { Culprit.first })
     :different => :mismatched(:either)
   }
+}
+
+// One tile's core has enough contrast, and so has the part of the other that it covers at a shift
+// with this score.
+spec fn has_contrast_at(
+  score: F64,
+  one: Plane,
+  other: Plane,
+  frame: Frame,
+  thresholds: Thresholds,
+) -> Bool {
+  core = core_of(one, frame)
+  texture_of(core).contrast >= thresholds.min_contrast
+    and any shift, value in scores_of(core, texture_of(core), other, thresholds).values {
+      F64(value) == score and covers_contrast(core, other, shift, thresholds)
+    }
+}
+
+spec fn covers_contrast(
+  template: Plane,
+  window: Plane,
+  shift: Int,
+  thresholds: Thresholds,
+) -> Bool {
+  window.box_power(template.rows, template.columns).values.get(shift) is some(power)
+    and F64(power).sqrt() >= thresholds.min_contrast
 }
 
 // Returns the most memory that `measure` uses, apart from the strips themselves.
@@ -143,17 +176,25 @@ fn texture_of(core: Plane) -> Texture {
 
 // Returns the normalized correlation at each shift. It's 0 wherever either side is flat.
 fn scores_of(template: Plane, texture: Texture, window: Plane, thresholds: Thresholds) -> Plane {
+  claim every shift, score in result.values {
+    score == 0.0 or covers_contrast(template, window, shift, thresholds)
+  }
+
   sums = fourier.correlate(template, window)
   power = window.box_power(template.rows, template.columns)
-  Plane.build(sums.rows, sums.columns, (row, column) => {
-    contrast = F64(power.at(row, column)).sqrt()
-    covariance = F64(sums.at(row, column)) / F64(template.values.size)
+  values = List.filled_by(sums.values.size, shift => {
+    contrast = F64(power.values[shift]).sqrt()
+    covariance = F64(sums.values[shift]) / F64(template.values.size)
     has_contrast = contrast >= thresholds.min_contrast and not texture.is_flat(thresholds)
     if has_contrast { F32(covariance / (contrast * texture.contrast)) } else { 0.0 }
   })
+
+  Plane { rows: sums.rows, columns: sums.columns, values }
 }
 
 fn find_peak(scores: Plane) -> Peak {
+  claim any value in scores.values { identical(F64(value), result.score) }
+
   best = scores.values.find_max_by(score => score) else panic("there's always a shift to try")
   (row, column) = (best / scores.columns, best % scores.columns)
   score = F64(scores.values[best])

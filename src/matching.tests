@@ -138,3 +138,18 @@ test "a shift beyond the limit doesn't match" {
   expect outcome_of_scene(each(Direction.all), shift, 0, (x, y) => tissue(1, x, y))
     == :mismatched(:either)
 }
+
+test "a tile with too little contrast doesn't match, though it shows the same specimen" {
+  direction = each(Direction.all)
+  expect outcome_of(direction, 1, 2, (x, y) => tissue(1, x, y), (x, y) => Scene.faint.gray(x, y))
+    == :mismatched(:second)
+  expect outcome_of(direction, 1, 2, (x, y) => Scene.faint.gray(x, y), (x, y) => tissue(1, x, y))
+    == :mismatched(:first)
+}
+
+test "an overlap just above the least contrast can match, but costs no retake if it doesn't" {
+  direction = each(Direction.all)
+  expect is_near(outcome_of_scene(direction, 1, 2, (x, y) => tissue(1, x, y) / 20), 1.0, 2.0)
+  expect outcome_of(direction, 1, 2, (x, y) => tissue(1, x, y) / 20, (x, y) => tissue(2, x, y) / 20)
+    == :featureless
+}
