@@ -225,7 +225,16 @@ pub fn Layer.mark_unreadable(edit self, shot: Shot) {
 // Keeps a measurement, unless one of its pictures was replaced while it was being made.
 pub fn Layer.add_measurement(edit self, seam: Seam, measured: Measurement) {
   claim identical(@tiles, old @tiles)
-  claim if is_current(@tiles, seam, measured) { @measurements.has(seam) }
+  claim if @readable_shot(seam.first) == measured.first
+      and @readable_shot(seam.second()) == measured.second {
+    @outcome(seam) is some(kept) and identical(kept, measured.outcome)
+  } else {
+    identical(self, old self)
+  }
+
+  claim every other: Seam {
+    other == seam or identical(@outcome(other), (old self).outcome(other))
+  }
 
   if is_current(@tiles, seam, measured) { @measurements[seam] = measured }
 }

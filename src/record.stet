@@ -41,6 +41,19 @@ pub data SeamEntry {
 pub type SeamOutcome = matched | featureless | mismatched | unmeasured
 
 pub fn record_of(cleared: Clearance, frame: Frame, tolerance: F64) -> Record {
+  claim result.layer == cleared.layer.number
+  claim result.tiles.size == cleared.layer.grid.tile_count()
+  claim every spot: Spot {
+    if cleared.layer.grid.has(spot) {
+      any entry in result.tiles { entry.describes(cleared.layer, spot) }
+    }
+  }
+
+  // The record shows no match but those that were measured.
+  claim every entry in result.seams {
+    any seam: Seam { entry.describes(cleared.layer, seam) }
+  }
+
   current = cleared.layer
   positions = layout.fit(current, frame)
   passes = squares.count_passes(current, tolerance)
@@ -52,12 +65,36 @@ pub fn record_of(cleared: Clearance, frame: Frame, tolerance: F64) -> Record {
   Record { layer: current.number, tiles, seams }
 }
 
+spec fn TileEntry.describes(self, current: Layer, spot: Spot) -> Bool {
+  tile = current.tile(spot)
+  @row == spot.row
+    and @column == spot.column
+    and @retakes == tile.retakes
+    and @file == tile.shot?.file
+    and @take_number == tile.shot?.take_number
+    and if tile.status is :abandoned(reason) { @abandoned == reason } else { @abandoned is none }
+}
+
+spec fn SeamEntry.describes(self, current: Layer, seam: Seam) -> Bool {
+  @row == seam.first.row
+    and @column == seam.first.column
+    and @direction == seam.direction
+    and match current.outcome(seam) {
+      some(:matched(_)) => @outcome is :matched
+      some(:featureless) => @outcome is :featureless
+      some(:mismatched(_)) => @outcome is :mismatched
+      none => @outcome is :unmeasured
+    }
+}
+
 fn tile_entry(
   current: Layer,
   spot: Spot,
   position: Position,
   is_in_passed_square: Bool,
 ) -> TileEntry {
+  claim result.describes(current, spot)
+
   tile = current.tile(spot)
   has_match =
     current.grid.seams_of(spot).any(seam => squares.matched_offset(current, seam) is not none)
@@ -77,6 +114,8 @@ fn tile_entry(
 }
 
 fn seam_entry(current: Layer, seam: Seam) -> SeamEntry {
+  claim result.describes(current, seam)
+
   Spot { row, column } = seam.first
   entry = SeamEntry { row, column, direction: seam.direction, outcome: :unmeasured }
   match current.outcome(seam) else return entry {

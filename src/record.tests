@@ -22,3 +22,21 @@ test "a record says which tiles were abandoned, and how the rest were placed" {
     == "square square stage square square seam"
   expect record.seams.count(seam => seam.outcome is :unmeasured) == 2
 }
+
+test "a featureless seam is recorded as one, and supports no position" {
+  record = record_for(
+    measured_layer(2, 2, seam => if seam.first == at(0, 0) and seam.direction is :right {
+      offset_by(2.0, 0.0)
+    } else {
+      :featureless
+    })
+  )
+
+  expect record.seams.map(seam => seam.outcome)
+    == [:matched, :featureless, :featureless, :featureless]
+  expect record.seams[1..].all(seam => seam.x is none and seam.y is none and seam.score is none)
+  expect record.tiles.map(tile => tile.placed_by) == [:seam, :seam, :stage, :stage]
+  expect record.tiles.map(tile => (tile.x, tile.y))
+    == [(-1.0, 0.0), (49.0, 0.0), (0.0, 40.0), (48.0, 40.0)]
+  expect Set.of(record.tiles.map(tile => tile.group)).size == 3
+}
