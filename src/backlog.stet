@@ -20,7 +20,7 @@ pub data Side { shot: Shot, strip: Strip? }
 pub data Comparison { seam: Seam, first: Side, second: Side }
 
 pub type Backlog {
-  capacity: Capacity,  // in strips
+  pub readonly capacity: Capacity,  // in strips
   unread: Deque<Shot> = Deque(),
   parked: Map<Seam, Side> = Map(),
   comparisons: Deque<Comparison> = Deque(),
@@ -46,6 +46,8 @@ pub fn Backlog.add_unread(edit self, take shot: Shot) { @unread.push_back(shot) 
 
 // Returns the next picture to read, if there's room for it. Only one may be read at a time.
 pub fn Backlog.next_unread(edit self, current: Layer) -> Shot? {
+  claim if result is not none { @has_room() } else { @unread.is_empty() or not @has_room() }
+
   if not @has_room() { return none }
   while @unread.pop_front() is some(shot) {
     tile = current.tile(shot.spot)
@@ -89,6 +91,8 @@ fn Backlog.add_side(edit self, current: Layer, seam: Seam, take side: Side) {
 }
 
 pub fn Backlog.next_comparison(edit self, current: Layer) -> Comparison? {
+  claim if result is none { @comparisons.is_empty() }
+
   while @comparisons.pop_front() is some(next) {
     is_wanted = current.readable_shot(next.seam.first) == next.first.shot
       and current.readable_shot(next.seam.second()) == next.second.shot

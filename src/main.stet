@@ -11,13 +11,14 @@ import ./jobs { Bench }
 import ./journal { Journal, Setup }
 import ./layer
 import ./matching { Thresholds }
-import ./session { Policy }
+import ./session { JobCount, Policy }
 import ./strips { Frame }
 import ./worker
 
 // There's no other way to tell the microscope something, to change a layer, or to write a file.
 claim never uses Stdout except [worker.flush, cli.read, cli.report]
 claim never uses session.Session.take_output except [worker.flush]
+claim never uses backlog.Backlog.update_hold except [session.Session.start_jobs]
 claim never uses layer.Layer.apply except [session.Session.change, Journal.replay]
 
 claim never uses files except [
@@ -58,7 +59,6 @@ Options is cli.Cli {
 
 type Positive = F64 where 0.0 < it < F64.infinity(), "must be above 0"
 type Score = F64 where 0.0 < it <= 1.0, "must be above 0, and at most 1"
-type JobCount = Int where 1 <= it <= 256
 
 type BadOptions { message: Text }
 
@@ -80,6 +80,14 @@ fn frame_of(options: Options) -> Frame {
 
 // Returns how many strips can wait in the memory that the running jobs leave.
 fn capacity_of(options: Options, shape: Grid, frame: Frame) -> Capacity {
+  claim if succeeds {
+    settings.SizeBase.binary.parse_size(options.memory) is some(allowed)
+      and result * jobs.strip_bytes(frame)
+          + jobs.working_bytes(frame, options.jobs)
+          + shape.tile_count() * bookkeeping_bytes
+        <= allowed
+  }
+
   budget = settings.SizeBase.binary.parse_size(options.memory)
     else fail BadOptions { message: "--memory must be a size, such as 512M" }
   reserved = jobs.working_bytes(frame, options.jobs) + shape.tile_count() * bookkeeping_bytes

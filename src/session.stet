@@ -10,10 +10,12 @@ import ./protocol { Abandonment, Message, Reason, Refused, Request, Retake, Stuc
 import ./soundness
 import ./strips { Strip }
 
+pub type JobCount = Int where 1 <= it <= 256
+
 pub data Policy {
   tolerance: F64,       // how far the offsets around a square may disagree, in pixels
   max_abandoned: Size,  // the worker abandons no tile that would take a layer past this many
-  max_comparisons: Int,
+  max_comparisons: JobCount,
   capacity: Capacity,
 }
 
@@ -39,6 +41,9 @@ pub type Session {
   lines_read: Int = 0,
   pub readonly output: Output = Output {},
 }
+  // No more strips wait, and no more comparisons run, than the memory was reserved for.
+  claim @backlog.capacity == @policy.capacity and @running_comparisons <= @policy.max_comparisons
+
   // The only layer that a message ever says to cut is the one just before the current one.
   claim if @last_permit is some(permit) { permit.layer + 1 == @layer.number }
   claim every message in @output.messages {
@@ -193,6 +198,16 @@ pub fn Session.handle_result(edit self, take outcome: JobResult) {
 pub fn Session.start_jobs(edit self) -> List<Job> {
   claim @running_jobs() == (old self).running_jobs() + result.size
   claim @running_comparisons == old @running_comparisons + result.count(job => job is :compare(_))
+
+  // Work never waits, and the microscope is never held, unless a job is running.
+  claim if @running_jobs() == 0 { @backlog.is_empty() and not @backlog.is_holding }
+  claim if not @backlog.has_room() { @backlog.is_holding and @is_loading == old @is_loading }
+  claim @output.messages
+    == old @output.messages + match (old @backlog.is_holding, @backlog.is_holding) {
+      (false, true) => [Message.hold]
+      (true, false) => [Message.resume]
+      else => []
+    }
 
   var jobs = List<Job>()
   while @running_comparisons < @policy.max_comparisons {
