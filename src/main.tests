@@ -5,6 +5,7 @@ import server/scenarios {
 }
 import ./fixtures { at, photograph, shot_of, tile_line, tissue }
 import ./grid { Spot }
+import ./protocol { Abandonment, Message, Question, Request }
 import ./record { Record }
 
 const command = "--tiles in --out out --rows 2 --columns 3 --width 72 --height 64 --overlap 24"
@@ -273,5 +274,127 @@ test "whatever fails, a gap that was announced is still abandoned" with scenario
     waiting = first_message_after_power_loss()
     expect waiting.starts_with(`{"type":"waiting","layer":1,`)
     if was_announced { expect not waiting.contains(`"row":0,"column":1,`) }
+  })
+}
+
+type Place = Int where 0 <= it < 6  // an index into `spots`
+
+type Step =
+  | shoot_owed
+  | shoot_good(Place)
+  | shoot_broken(Place)
+  | give_up(Place)
+  | ask_again
+  | power_loss
+
+type Steps = List<Step> where it.size <= 16
+
+// What the controller knows of a tile, from what it has sent and heard.
+data Known { take_number: Int = 0, retakes: Int = 0, state: KnownState = :owed }
+type KnownState = owed | good | broken | abandoned
+
+type Controller {
+  process: HostProcess,
+  number: Int = 1,
+  tiles: List<Known> = List.filled(6, Known {}),
+}
+
+fn Controller.take_step(edit self, step: Step) {
+  match step {
+    :shoot_owed => {
+      owed = [0, 1, 2, 3, 4, 5].filter(place => @tiles[place].state is :owed)
+      @send(owed.map(place => @shoot(place, :good)).join(""))
+    }
+    :shoot_good(place) => @send(@shoot(place, :good))
+    :shoot_broken(place) => @send(@shoot(place, :broken))
+    :give_up(place) => {
+      Spot { row, column } = spots[place]
+      @send_request(:abandon(Abandonment { layer: @number, row, column, reason: "debris" }))
+    }
+    :ask_again => if @number > 1 {
+      reply = exchange(@process, "{json.encode(Request.ask(Question { layer: @number - 1 }))}\n")
+      expect (reply == cut(@number - 1)) == @tiles.all(tile => tile == Known {})
+    }
+    :power_loss => {
+      scenarios.power_loss()
+      @process = start_worker("--max-retakes 1")
+      @hear(@process.stdout())
+    }
+  }
+}
+
+fn Controller.shoot(edit self, place: Int, state: KnownState) -> Text {
+  edit tile = @tiles[place]
+  tile.take_number += 1
+  tile.state = state
+  picture = if state is :good {
+    good_picture(@number, spots[place])
+  } else {
+    Flaw.truncated.picture()
+  }
+
+  shoot(@number, spots[place], tile.take_number, picture)
+}
+
+fn Controller.send_request(edit self, request: Request) { @send("{json.encode(request)}\n") }
+
+fn Controller.send(edit self, lines: Str) { @hear(exchange(@process, lines)) }
+
+fn Controller.spots_in(self, state: KnownState) -> List<Spot> {
+  spots.filter(spot => @tiles[3 * spot.row + spot.column].state == state)
+}
+
+fn Controller.hear(edit self, said: Str) {
+  for line in said.lines() {
+    match json.decode<Message>(line) {
+      :waiting(waiting) => {
+        expect waiting.layer == @number
+        expect waiting.tiles.map(tile => at(tile.row, tile.column)) == @spots_in(:owed)
+      }
+      :retake(order) => {
+        edit tile = @tiles[3 * order.row + order.column]
+        expect order.layer == @number and order.take_number == tile.take_number + 1
+        expect tile.state is :broken and tile.retakes == 0
+        tile.retakes += 1
+        tile.state = :owed
+      }
+      :abandoned(gap) => @tiles[3 * gap.row + gap.column].state = :abandoned
+      :stuck(stuck) => expect stuck.tiles == @spots_in(:broken)
+      :cut(permit) => {
+        expect permit.layer == @number
+        @cut()
+      }
+      :hold | :resume | :refused(_) => panic("the worker had no reason to say {line}")
+    }
+  }
+
+  // A layer with nothing wrong isn't kept waiting.
+  expect @tiles.any(tile => tile.state is :owed | :broken)
+}
+
+fn Controller.cut(edit self) {
+  entries = saved_record(@number).tiles
+  for place, tile in @tiles {
+    entry = entries[place]
+    expect tile.state is :good | :abandoned
+    expect (entry.abandoned is not none) == (tile.state is :abandoned)
+    expect (entry.take_number else 0) == tile.take_number and entry.retakes == tile.retakes
+  }
+
+  @number += 1
+  @tiles = List.filled(6, Known {})
+}
+
+test "in any history, a layer is cut once, when each tile is good or abandoned" (steps: Steps)
+    with scenarios {
+  with_machine(() => {
+    var controller = Controller { process: start_worker("--max-retakes 1") }
+    for step in steps { controller.take_step(step) }
+
+    // Whatever has happened, good pictures finish the layer.
+    number = controller.number
+    controller.send([0, 1, 2, 3, 4, 5].map(place => controller.shoot(place, :good)).join(""))
+    expect controller.number == number + 1
+    expect_true_positions(number)
   })
 }
