@@ -3,10 +3,10 @@ import json
 import server/scenarios {
   CommandResult, HostProcess, read_file, run_command, start_command, write_file,
 }
-import ./fixtures { at, photograph, shot_of, tile_line, tissue }
+import ./fixtures { at, noise, photograph, shot_of, tile_line, tissue }
 import ./grid { Spot }
 import ./protocol { Abandonment, Message, Question, Request }
-import ./record { Record }
+import ./record { Record, SeamOutcome }
 
 const command = "--tiles in --out out --rows 2 --columns 3 --width 72 --height 64 --overlap 24"
 const spots: List<Spot> = Grid { rows: 2, columns: 3 }.spots()
@@ -396,5 +396,52 @@ test "in any history, a layer is cut once, when each tile is good or abandoned" 
     controller.send([0, 1, 2, 3, 4, 5].map(place => controller.shoot(place, :good)).join(""))
     expect controller.number == number + 1
     expect_true_positions(number)
+  })
+}
+
+test "--tolerance decides whether a drifting tile is retaken" with scenarios {
+  (tolerance, expected) = each((3, retake), (5, cut(1)))
+  with_machine(() => {
+    expect exchange(start_worker("--tolerance {tolerance}"), flawed_layer(:drifting)) == expected
+  })
+}
+
+test "a layer that's too faint for --min-contrast is retaken whole" with scenarios {
+  with_machine(() => {
+    sent = exchange(start_worker("--min-contrast 100"), shoot_well(1, spots)).lines()
+    expect sent.size == spots.size and sent.all(line => line.starts_with(`{"type":"retake"`))
+  })
+}
+
+test "a seam below --min-score isn't recorded as a match" with scenarios {
+  (min_score, outcome) = each(("0.5", SeamOutcome.matched), ("0.99", SeamOutcome.featureless))
+  (left, top) = true_position(middle)
+  noisy = photograph((x, y) => tissue(1, left + x, top + y) + noise(1001, x, y) / 4)
+  with_machine(() => {
+    lines = shoot(1, middle, 1, noisy) + shoot_well(1, others)
+    expect exchange(start_worker("--min-score {min_score}"), lines) == cut(1)
+    expect saved_record(1).seams[0].outcome == outcome
+  })
+}
+
+test "with --max-abandoned, an exhausted tile is recorded as a gap before the cut" with scenarios {
+  with_machine(() => {
+    process = start_worker("--max-retakes 0 --max-abandoned 1")
+    reason = "it was still suspect after its last retake"
+    announced = abandon.replace("abandon", "abandoned").replace("debris", reason)
+    expect exchange(process, flawed_layer(:truncated)) == "{announced}\n{cut(1)}"
+    expect saved_record(1).tiles[1].abandoned == reason
+  })
+}
+
+test "a journal that can't be trusted stops the worker before it says anything" with scenarios {
+  with_machine(() => {
+    expect run_command(command, input: flawed_layer(:truncated)).stdout.contains(retake)
+    expect run_command("{command} --max-retakes 3") == refusal(
+      "can't use out: its current layer was begun with another grid, frame or limit on retakes"
+    )
+
+    write_file("out/journal.jsonl", "\{}\n")
+    expect run_command(command) == refusal("can't use out: its journal is damaged")
   })
 }
