@@ -18,6 +18,12 @@ import ./worker
 // There's no other way to tell the microscope something, to change a layer, or to write a file.
 claim never uses Stdout except [worker.flush, cli.read, cli.report]
 claim never uses session.Session.take_output except [worker.flush]
+
+claim never uses session.Session.send_cut except [
+  session.Session.handle_request,
+  session.Session.permit_cut,
+]
+
 claim never uses backlog.Backlog.update_hold except [session.Session.start_jobs]
 claim never uses layer.Layer.apply except [session.Session.change, Journal.replay]
 

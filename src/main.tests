@@ -385,8 +385,7 @@ fn Controller.cut(edit self) {
   @tiles = List.filled(6, Known {})
 }
 
-test "in any history, a layer is cut once, when each tile is good or abandoned" (steps: Steps)
-    with scenarios {
+fn check_history(steps: [Step]) {
   with_machine(() => {
     var controller = Controller { process: start_worker("--max-retakes 1") }
     for step in steps { controller.take_step(step) }
@@ -397,6 +396,31 @@ test "in any history, a layer is cut once, when each tile is good or abandoned" 
     expect controller.number == number + 1
     expect_true_positions(number)
   })
+}
+
+test "in any history, a layer is cut once, when each tile is good or abandoned" (steps: Steps)
+    with scenarios {
+  check_history(steps)
+}
+
+test "a retake, a stuck tile and a gap that's filled after all each survive a power cut"
+    with scenarios {
+  check_history([
+    :shoot_broken(4),
+    :shoot_owed,
+    :power_loss,
+    :shoot_broken(4),
+    :power_loss,
+    :give_up(4),
+    :ask_again,
+    :power_loss,
+    :ask_again,
+    :give_up(2),
+    :power_loss,
+    :ask_again,
+    :shoot_good(2),
+    :shoot_owed,
+  ])
 }
 
 test "--tolerance decides whether a drifting tile is retaken" with scenarios {

@@ -152,7 +152,7 @@ fn Session.handle_request(edit self, request: Request) {
     }
     :ask(question) => {
       if @last_permit is some(permit) and permit.layer == question.layer and @layer.is_untouched() {
-        return @send(:cut(permit))
+        return @send_cut(permit)
       }
 
       @expect_layer(question.layer)
@@ -324,7 +324,7 @@ pub fn Session.permit_cut(edit self, permit: Permit, take next: Layer) {
   @layer = next
   @backlog.forget_parked()
   @last_permit = permit
-  @send(:cut(permit))
+  @send_cut(permit)
 }
 
 fn Session.order_retakes(edit self, spots: [Spot]) {
@@ -354,6 +354,7 @@ fn Session.abandon_exhausted(edit self, spots: [Spot]) {
 }
 
 fn Session.order_retake(edit self, spot: Spot) {
+  claim @output.retakes_sent(spot) == (old @output).retakes_sent(spot) + 1
   claim @cuts_sent() == (old self).cuts_sent() and abandons_within(old @layer, @layer, 0)
 
   @change(:retake_ordered(spot)) catch _ { panic("only a tile with retakes left is picked") }
@@ -414,9 +415,15 @@ fn Session.send_waiting(edit self) {
 
 fn Session.send_stuck(edit self) { @send(:stuck(Stuck { layer: @layer.number, tiles: @stuck })) }
 
-fn Session.send(edit self, take message: Message) {
+fn Session.send_cut(edit self, permit: Permit) {
   // Once the next layer has begun, a cut would destroy it.
-  proved require if message is :cut(permit) { @last_permit == permit and @layer.is_untouched() }
+  proved require @last_permit == permit, @layer.is_untouched()
+
+  @output.messages.push(:cut(permit))
+}
+
+fn Session.send(edit self, take message: Message) {
+  proved require message is not :cut(_)
   proved require @output.supports(message, @layer.number)
   proved require if message is :retake(order) {
     spot = Spot { row: order.row, column: order.column }
