@@ -111,7 +111,7 @@ fn judge(evidence: Evidence, thresholds: Thresholds) -> Verdict {
     evidence.template.contrast >= thresholds.min_contrast
       and evidence.peak.score >= thresholds.min_score
       and evidence.peak.score >= evidence.chance_score
-      and evidence.peak.rival_score <= max_rival_share * evidence.peak.score
+      and evidence.peak.rival_score <= 0.8 * evidence.peak.score
   }
 
   Evidence { template, other, peak, chance_score } = evidence

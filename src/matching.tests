@@ -13,6 +13,7 @@ fn outcome_of(
   y: Int,
   first: fn(Int, Int) -> Int,
   second: fn(Int, Int) -> Int,
+  min_score: F64 = 0.5,
 ) -> Outcome {
   Frame { width, height, overlap, .. } = small_frame
   (left, top) = if direction is :right {
@@ -28,7 +29,7 @@ fn outcome_of(
     strips.cut(pgm.parse(files[1], width, height), small_frame, seam.second(), seam),
     direction,
     small_frame,
-    Thresholds { min_contrast: 2.0, min_score: 0.5 },
+    Thresholds { min_contrast: 2.0, min_score },
   )
 }
 
@@ -152,4 +153,25 @@ test "an overlap just above the least contrast can match, but costs no retake if
   expect is_near(outcome_of_scene(direction, 1, 2, (x, y) => tissue(1, x, y) / 20), 1.0, 2.0)
   expect outcome_of(direction, 1, 2, (x, y) => tissue(1, x, y) / 20, (x, y) => tissue(2, x, y) / 20)
     == :featureless
+}
+
+test "noise doesn't match, however low --min-score is" {
+  seed = each(0..40)
+  outcome = outcome_of(
+    :right,
+    0,
+    0,
+    (x, y) => noise(seed, x, y),
+    (x, y) => noise(seed + 256, x, y),
+    min_score: 0.01,
+  )
+  expect outcome == :featureless
+}
+
+test "a rival is a shift that's 4 pixels or more from the best" {
+  (row, column, is_rival) = each((3, 3, false), (-3, 0, false), (4, 0, true), (-1, -4, true))
+  var scores = Plane.zeros(21, 21)
+  scores.values[10 * 21 + 10] = 1.0
+  scores.values[(10 + row) * 21 + 10 + column] = 0.5
+  expect find_peak(scores).rival_score == if is_rival { 0.5 } else { 0.0 }
 }
