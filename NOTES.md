@@ -6,6 +6,8 @@
   with an allowance (`--max-abandoned`). It never abandons a tile that hasn't arrived.
 - **Should a layer in which nothing matches be cut?** It may be bare resin, or a beam that's off, and
   the pixels can't tell which. The worker treats every tile of such a layer as bad.
+- **Should a failing tiles disk cost retakes?** The worker can't tell it from a bad file, so each tile
+  that it can't read is retaken. With `--max-abandoned`, a long outage can also use up that allowance.
 - **How does the microscope talk?** The spec names no protocol or image format. The worker uses JSON
   lines and binary PGM files, which README.md describes.
 
@@ -24,6 +26,7 @@
   A missing tile never times out.
 - A tile is also retaken if its file is unusable, if it's blank beside a neighbor that has features, or
   if an overlap with features doesn't match within `--max-shift`.
+- A file that can't be read within 30 seconds counts as unusable.
 - An overlap that's flat, only noise, or unable to fix an offset to within 4 pixels (stripes, a lone
   edge, a lattice, a heavy blur) is featureless. It causes no retake while another seam has features.
 - When tiles are equally suspect, the one with the fewest retakes goes first. Before a tile is called

@@ -72,7 +72,11 @@ pub fn strip_bytes(frame: Frame) -> Int { 2 * frame.strip_depth() * max(frame.wi
 
 // Returns the most memory that one load and this many comparisons take at once. A strip that's
 // loaded is counted twice, because it's copied from its helper thread.
-pub fn working_bytes(frame: Frame, comparisons: Int) -> Int {
+pub fn working_bytes(frame: Frame, comparisons: Size) -> Int {
+  // Each job may be reading a whole 16-bit picture, and each comparison may be matching.
+  claim result >= (1 + comparisons) * 2 * frame.width * frame.height
+  claim result >= 2 * frame.width * frame.height + comparisons * matching.scratch_bytes(frame)
+
   load = file_bytes(frame) + 2 * 4 * strip_bytes(frame)
   comparison = max(file_bytes(frame), matching.scratch_bytes(frame)) + 2 * 2 * strip_bytes(frame)
   load + comparisons * comparison

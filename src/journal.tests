@@ -68,6 +68,16 @@ test "the setup can change only between layers" {
   expect current.number == 2 and current.awaited().size == 3 and permit?.layer == 1
 }
 
+test "nor can the frame or the limit on retakes change within a layer" {
+  setup = busy_journal().setup
+  other = each(
+    Setup { ..setup, frame: Frame { ..small_frame, max_shift: 5 } },
+    Setup { ..setup, frame: Frame { ..small_frame, overlap: 26 } },
+    Setup { ..setup, max_retakes: 3 },
+  )
+  expect Journal.new("out", other).resume() fails Problem.other_setup
+}
+
 test "without its journal, a folder's records aren't overwritten" {
   journal = busy_journal()
   _ = finish_first_layer(journal)

@@ -104,6 +104,15 @@ fn capacity_of(options: Options, shape: Grid, frame: Frame) -> Capacity {
 }
 
 fn run(options: Options) -> u8 {
+  // The worker gets the limits that were asked for, and that the memory was divided up for.
+  claim before worker.run(_, bench, policy) {
+    policy.max_comparisons == options.jobs
+      and policy.max_abandoned == options.max_abandoned
+      and identical(policy.tolerance, options.tolerance)
+      and capacity_of(options, bench.grid, bench.frame) returns allowance
+      and policy.capacity == allowance
+  }
+
   Options { tolerance, min_score, min_contrast, max_retakes, max_abandoned, .. } = options
   shape = Grid { rows: options.rows, columns: options.columns }
   frame = frame_of(options)

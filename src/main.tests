@@ -36,10 +36,10 @@ fn shoot_well(number: Int, places: [Spot], take_number: Int = 1) -> Text {
 }
 
 // Sends the lines, and returns all that the worker says in response.
-fn exchange(process: HostProcess, lines: Str) -> Text {
+fn exchange(process: HostProcess, lines: Str, patience: Duration = 1m) -> Text {
   before = process.stdout().size
   process.type_text(lines)
-  scenarios.wait(1m)
+  scenarios.wait(patience)
   copy process.stdout()[before..].trim()
 }
 
@@ -467,5 +467,51 @@ test "a journal that can't be trusted stops the worker before it says anything" 
 
     write_file("out/journal.jsonl", "\{}\n")
     expect run_command(command) == refusal("can't use out: its journal is damaged")
+  })
+}
+
+test "--max-shift decides whether tiles that are 4 pixels off fit" with scenarios {
+  (max_shift, is_cut) = each((3, false), (4, true))
+  with_machine(() => {
+    sent = exchange(start_worker("--max-shift {max_shift}"), shoot_well(1, spots))
+    expect (sent == cut(1)) == is_cut and sent.contains("retake") != is_cut
+  })
+}
+
+test "a file that's larger than a tile can be isn't read into memory" with scenarios {
+  with_machine(() => {
+    process = start_worker()
+    padded = concat([good_picture(1, middle), List.filled(80_000, u8(0))])
+    expect exchange(process, shoot(1, middle, 1, padded) + shoot_well(1, others)) == retake
+    expect process.stderr().contains("too large")
+  })
+}
+
+test "a comparison that hangs holds up the cut, but not the other jobs" with scenarios {
+  with_machine(() => {
+    process = start_worker()
+    expect exchange(process, flawed_layer(:blank)) == retake
+
+    // The new picture is compared with three neighbors, whose files are read again.
+    line = shoot_well(1, [middle], 2)
+    scenarios.remove_file("in/1-1-1.pgm")
+    scenarios.set_disk_fault(:stalled("in/0-0-1.pgm"))
+    expect exchange(process, line, 1s) == ""
+    expect process.stderr().contains("1-1-1.pgm")
+    expect exchange(process, shoot_well(1, [at(1, 1)], 2), 1s) == ""
+
+    scenarios.set_disk_fault(:ok)
+    expect exchange(process, "") == cut(1)
+  })
+}
+
+test "a file that can't be read in 30 seconds costs a retake" with scenarios {
+  with_machine(() => {
+    process = start_worker()
+    lines = shoot_well(1, spots)
+    scenarios.set_disk_fault(:stalled("in/0-1-1.pgm"))
+    expect exchange(process, lines, 29s) == ""
+    expect exchange(process, "", 2s) == retake
+    scenarios.set_disk_fault(:ok)
   })
 }
