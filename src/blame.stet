@@ -29,12 +29,7 @@ pub fn find_suspects(current: Layer, tolerance: F64) -> Suspects {
     invariant faults_of.is_empty() == (index == 0)
     invariant every _, indexes in faults_of { not indexes.is_empty() }
 
-    for at, spot in fault {
-      invariant faults_of.is_empty() == (index == 0 and at == 0)
-      invariant every _, indexes in faults_of { not indexes.is_empty() }
-
-      faults_of.get_or_insert(spot, []).push(index)
-    }
+    for spot in fault { faults_of.get_or_insert(spot, []).push(index) }
   }
 
   // Among equals, a tile that hasn't been retaken yet goes first, so that a wrong guess isn't
@@ -45,13 +40,10 @@ pub fn find_suspects(current: Layer, tolerance: F64) -> Suspects {
 
   var suspects = Suspects {}, is_explained = List.filled(faults.size, false)
   most_faults = faults_of.map((_, indexes) => indexes.size).max() else return suspects
-  prove not candidates.is_empty() and most_faults >= 1
   for needed in reverse 1..most_faults + 1 {
-    invariant suspects.agrees_with_limit(current)
     invariant if suspects.is_empty() { needed > 1 and not is_explained.has(true) }
 
     for at, spot in candidates {
-      invariant suspects.agrees_with_limit(current)
       invariant if suspects.is_empty() { (needed > 1 or at == 0) and not is_explained.has(true) }
 
       open = faults_of[spot].filter(index => not is_explained[index])

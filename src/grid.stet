@@ -37,13 +37,7 @@ pub fn Grid.spots(self) -> List<Spot> {
 
   var spots = List<Spot>()
   for row in 0..@rows {
-    invariant spots.size == row * @columns and spots.all_distinct(spot => spot)
-    invariant every spot: Spot {
-      spots.has(spot) == (spot.row < row and spot.column < @columns)
-    }
-
     for column in 0..@columns {
-      invariant spots.size == row * @columns + column and spots.all_distinct(spot => spot)
       invariant every spot: Spot {
         spots.has(spot)
           == ((spot.row < row and spot.column < @columns)

@@ -97,7 +97,6 @@ fn Journal.replay(self, number: LayerNumber, changes: [Change]) -> Layer {
   var current = @new_layer(number)
   for at, change in changes {
     invariant current.number == number and is_replay_of(current, changes[..at])
-    invariant if at == 0 { current.is_untouched() }
 
     current.apply(change) catch _ { fail Problem.damaged }
   }

@@ -211,9 +211,6 @@ pub fn Session.start_jobs(edit self) -> List<Job> {
 
   var jobs = List<Job>()
   while @running_comparisons < @policy.max_comparisons {
-    invariant @running_comparisons == old @running_comparisons + jobs.size
-    invariant jobs.count(job => job is :compare(_)) == jobs.size
-
     jobs.push(:compare(@backlog.next_comparison(@layer) else break))
     @running_comparisons += 1
   }
@@ -250,7 +247,6 @@ pub fn Session.review(edit self) -> Bool {
     }
 
     invariant @cuts_sent() == (old self).cuts_sent()
-    invariant abandons_within(old @layer, @layer, @policy.max_abandoned)
 
     suspects = blame.find_suspects(@layer, @policy.tolerance)
     exhausted = in_grid_order(suspects.exhausted)
@@ -299,18 +295,6 @@ spec fn abandoned_among(current: Layer, spots: [Spot]) -> Int {
   spots.count(spot => is_abandoned(current, spot))
 }
 
-proof fn one_change_adds_one_gap(was: Layer, now: Layer, changed: Spot, spots: [Spot]) {
-  require spots.all_distinct(spot => spot)
-  require every other: Spot { other == changed or now.tile(other) == was.tile(other) }
-  claim abandoned_among(now, spots)
-    <= abandoned_among(was, spots)
-      + if spots.has(changed) and is_abandoned(now, changed) { 1 } else { 0 }
-
-  if not spots.is_empty() {
-    one_change_adds_one_gap(was, now, changed, spots[..spots.size - 1])
-  }
-}
-
 pub fn Session.permit_cut(edit self, permit: Permit, take next: Layer) {
   // A shot doesn't name its layer, so no job, picture or strip may be left over from the last one.
   proved require @has_no_work()
@@ -330,11 +314,7 @@ pub fn Session.permit_cut(edit self, permit: Permit, take next: Layer) {
 fn Session.order_retakes(edit self, spots: [Spot]) {
   claim @cuts_sent() == (old self).cuts_sent() and abandons_within(old @layer, @layer, 0)
 
-  for spot in spots {
-    invariant @cuts_sent() == (old self).cuts_sent() and abandons_within(old @layer, @layer, 0)
-
-    @order_retake(spot)
-  }
+  for spot in spots { @order_retake(spot) }
 }
 
 fn Session.abandon_exhausted(edit self, spots: [Spot]) {
@@ -343,9 +323,7 @@ fn Session.abandon_exhausted(edit self, spots: [Spot]) {
   claim abandons_within(old @layer, @layer, gap_count(old @layer) + spots.size)
 
   for done, spot in spots {
-    invariant @cuts_sent() == (old self).cuts_sent()
     invariant abandons_within(old @layer, @layer, gap_count(old @layer) + done)
-    invariant every other in spots { @layer.tile(other).retakes >= @layer.max_retakes }
 
     @abandon(spot, "it was still suspect after its last retake") catch _ {
       panic("a suspect is in the grid")
@@ -390,9 +368,7 @@ fn Session.change(edit self, change: Change) {
 
   claim gap_count(@layer) <= gap_count(old @layer) + if change is :abandoned(_) { 1 } else { 0 }
 
-  spec was = @layer
   @layer.apply(change)
-  proof one_change_adds_one_gap(was, @layer, change.spot(), @layer.grid.spots())
   @output.changes.push(change)
   @stuck.clear()
 }
