@@ -183,7 +183,7 @@ spec fn is_allowed(layer: Layer, change: Change) -> Bool {
   }
 }
 
-spec fn follows(change: Change, was: Tile, now: Tile) -> Bool {
+pub spec fn follows(change: Change, was: Tile, now: Tile) -> Bool {
   match change {
     :arrived(shot) => now.status == :unread and now.shot == shot and now.retakes == was.retakes
     :retake_ordered(_) => {

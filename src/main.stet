@@ -24,6 +24,7 @@ claim never uses session.Session.send_cut except [
   session.Session.permit_cut,
 ]
 
+claim never uses session.Session.permit_cut except [worker.finish_layer]
 claim never uses backlog.Backlog.update_hold except [session.Session.start_jobs]
 claim never uses layer.Layer.apply except [session.Session.change, Journal.replay]
 

@@ -362,6 +362,7 @@ fn Session.abandon(edit self, spot: Spot, reason: Reason) {
 fn Session.change(edit self, change: Change) {
   claim if succeeds {
     @output.changes == old @output.changes + [change]
+      and layer.follows(change, (old @layer).tile(change.spot()), @layer.tile(change.spot()))
   } else {
     identical(self, old self)
   }

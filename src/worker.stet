@@ -36,6 +36,13 @@ pub fn run(log: Journal, bench: Bench, policy: Policy) -> Int? {
 }
 
 fn coordinate(log: Journal, policy: Policy) -> Int? {
+  claim before Session.new(first, permit, limits) {
+    identical(limits, policy)
+      and any Journal.resume(_) returned resumed {
+        identical(resumed.0, first) and resumed.1 == permit
+      }
+  }
+
   (current, last_permit) = log.resume()
   var state = Session.new(current, last_permit, policy), has_input = true
   loop {
@@ -65,6 +72,12 @@ fn coordinate(log: Journal, policy: Policy) -> Int? {
 fn finish_layer(edit state: Session, log: Journal) {
   proved require soundness.is_sound(state.layer, state.policy.tolerance), state.has_no_work()
   proved require state.output.is_empty()
+  claim before Journal.finish(_, judged, _) { identical(judged.layer, (old state).layer) }
+  claim before Session.permit_cut(_, given, _) {
+    any Journal.finish(_, _, _) returned finished { finished.1 == given }
+  }
+
+  claim if succeeds { Session.permit_cut called and state.output.is_empty() }
 
   cleared = state.layer.clearance() else panic("a sound layer has no open gap")
   (next, permit) = log.finish(cleared, state.policy.tolerance)
@@ -78,7 +91,7 @@ fn flush(edit state: Session, log: Journal) {
     has_saved_changes(old state, log) and lines == lines_of((old state).output.messages).bytes
   }
 
-  claim io.write_stdout.calls.size <= 1
+  claim io.write_stdout.calls.size <= 1 and state.output.is_empty()
   claim if succeeds {
     has_saved_changes(old state, log)
       and ((old state).output.messages.is_empty() or io.write_stdout returned _)
