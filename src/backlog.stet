@@ -38,6 +38,7 @@ fn Backlog.used(self) -> Int { @parked.size + 2 * @comparisons.size }
 // Each strip of another tile may turn into a comparison, which holds two.
 pub fn Backlog.has_room(self) -> Bool {
   claim if @comparisons.is_empty() { result }
+  claim result == (@parked.size + 2 * (@comparisons.size + 4) <= @capacity)
 
   @used() + 2 * strips_per_tile <= @capacity
 }
