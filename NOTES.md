@@ -20,6 +20,9 @@
 5. A layer's positions and gaps are on disk before its cut is permitted, and a restart forgets no
    retake that was ordered.
 6. The pixels in memory stay within the budget, and a microscope that's held back is always released.
+7. No cut is permitted until every seam between readable tiles has been measured, or while a square
+   fails or a seam is mismatched.
+8. A cut names only the layer that was just finished, and no picture of that layer is measured in the next.
 
 ## Other rules
 - A layer is judged only once all its tiles have arrived or been abandoned, so retakes come in rounds.

@@ -53,21 +53,48 @@ Before each cut, the worker saves a file such as `layers/layer-000001.json`.
 - `seams` has each seam's `outcome`, and for a match its `score`, and its offset from the nominal one.
 
 ## What's proved, and what's tested
-Proved:
-- A layer is cleared for its cut exactly when every tile has been read or abandoned, so never while
-  one is missing or awaits a retake. Finishing a layer takes that clearance, and gives the permit only
-  after the record has been saved.
-- A retake, a new picture or an abandonment drops every offset of that tile, and a late result for
-  the old picture is never kept.
-- A layer never accepts more retakes of a tile than the limit.
-- An overlap isn't a match if its measured contrast or correlation is too low, or if a distant shift
-  fits nearly as well. A square passes only if all four of its seams matched. Measuring those numbers
-  from the pixels is only tested.
-- The waiting strips of pixels never outnumber their allowance. The backlog calls for a hold when it
-  has no room for a tile, and ends it when no work waits. Turning `--memory` into that allowance is an
-  estimate, which was checked by hand.
+Each item says what's proved, and then where its proof stops.
 
-Only tested: the offsets and positions, which tiles get blamed, what the record and the messages say,
-and restarts, including a repeated `cut`. The tests include kills, power cuts and disk faults on a
-simulated machine, and run the built program on 4096-pixel tiles and on a grid of 10,000. All of their
-pictures are synthetic, so tune `--min-score` and `--min-contrast` on real ones.
+- **When a layer is cut.** A layer is finished only if every tile has been read or abandoned, every
+  seam between two readable tiles has been measured, no square has failed, no seam is mismatched, and
+  at least one seam matched, if any was measured. Such a layer passes its review once no work is left,
+  unless the worker is waiting for an operator. Which tiles get the blame for a fault is only tested.
+- **Which layer is cut.** A `cut` only ever names the layer before the one that the worker now expects,
+  and only while that new layer has no tile or gap. It's sent once when a layer is finished, and
+  otherwise only for an `ask` about that same layer.
+- **The record comes first.** The record is saved durably before the journal moves on to the next layer,
+  and the permit is given only after both. The record has every tile, with its file, take, retakes and
+  any reason for a gap, and calls a seam matched only if it was. The positions and offsets in it, and
+  how the file's name is spelled, are only tested.
+- **Nothing is announced before it's saved.** Each `retake` and `abandoned` has its change in the
+  journal before the message is written. The messages' JSON, and the tiles that `waiting` and `stuck`
+  list, are only tested.
+- **Restarts.** A restart rebuilds each tile's state and count of retakes from the changes that it read,
+  and never moves the journal on. It has a permit only for the layer before the journal's, and only
+  if the journal has no changes. It takes the journal's word that the record was saved, and doesn't look
+  for it. Reading the journal's lines back, and what a crash leaves on the disk, are only tested.
+- **Retakes.** A retake, a new picture or an abandonment drops every offset of that tile, and a late
+  result for the old picture is never kept. Every `retake` is counted, and a layer never accepts more
+  for a tile than the limit. That a job measures the pixels of the pictures that it names is only tested.
+- **Giving up.** When the worker reviews a layer, it abandons only tiles that have had all their
+  retakes, and only once every tile has arrived or been abandoned. It never takes the layer past
+  `--max-abandoned`, counting the operator's gaps too.
+- **Layers don't mix.** The next layer begins only when no job is running, and with no picture or strip
+  left waiting. That goes by the worker's count of its jobs. That each job reports back exactly once is
+  only tested.
+- **Featureless overlaps.** An overlap isn't a match if the measured contrast of either tile or the
+  correlation is too low, or if a distant shift scores over 80% as much. A square passes only if all
+  four of its seams matched. Measuring those numbers from the pixels is only tested, and so is that a
+  good overlap does match.
+- **Memory.** The waiting strips never outnumber their allowance, nor the running comparisons `--jobs`,
+  and the memory that's set aside for both fits in `--memory`. Each time that the worker starts jobs, it
+  sends `hold` if there's newly no room for a tile, and `resume` if a hold has ended. It keeps the hold
+  only if a job is running. That every job ends, and that the worker then looks again, is only tested.
+  How many bytes a job needs is an estimate, which was checked by hand.
+
+Checked at run time: there's still room for a tile's strips when its picture has been read, and sums
+and indexes are in range.
+
+The tests include kills, power cuts, disk faults and hung files on a simulated machine, and generated
+histories of several layers. They also run the built program on 4096-pixel tiles and on a grid of
+10,000. All of their pictures are synthetic, so tune `--min-score` and `--min-contrast` on real ones.
