@@ -515,3 +515,15 @@ test "a file that can't be read in 30 seconds costs a retake" with scenarios {
     scenarios.set_disk_fault(:ok)
   })
 }
+
+test "a layer with the beam off isn't cut because two stray bright pixels line up" with scenarios {
+  with_machine(() => {
+    lines = spots.map(spot => {
+      hit = if spot == at(0, 0) { (60, 20) } else if spot == middle { (14, 22) } else { (-1, -1) }
+      shoot(1, spot, 1, photograph((x, y) => if (x, y) == hit { 255 } else { 0 }))
+    })
+
+    sent = exchange(start_worker(), lines.join("")).lines()
+    expect sent.size == spots.size and sent.all(line => line.starts_with(`{"type":"retake"`))
+  })
+}
