@@ -1,3 +1,4 @@
+import random
 import ./fixtures { at, noise, photograph, small_frame, tissue }
 import ./grid { Seam }
 import ./pgm
@@ -117,6 +118,48 @@ test "bare resin is featureless, however noisy the detector" (direction: Directi
   outcome =
     outcome_of(direction, 0, 0, (x, y) => noise(seed, x, y), (x, y) => noise(seed + 256, x, y))
   expect outcome == :featureless
+}
+
+type HitCount = Int where 0 <= it <= 3
+
+// Returns the points of the specimen where a detector shows stray bright spots, of up to 2 by 2
+// pixels. They're all where a tile at the origin overlaps both of its neighbors.
+fn stray_hits(edit rng: random.Rng, count: HitCount) -> Set<(Int, Int)> {
+  var points = Set<(Int, Int)>()
+  for _ in 0..count {
+    (left, top, side) = (48 + rng.below(24), 40 + rng.below(14), 1 + rng.below(2))
+    for x in left..left + side {
+      for y in top..top + side { points.add((x, y)) }
+    }
+  }
+
+  points
+}
+
+test "stray bright spots neither match nor cost a retake" (
+  direction: Direction,
+  counts: [HitCount; 2],
+  seed: u16,
+) {
+  var rng = random.new(seed)
+  hits = [stray_hits(edit rng, counts[0]), stray_hits(edit rng, counts[1])]
+  divisor = each(200, 20)
+  outcome = outcome_of(
+    direction,
+    0,
+    0,
+    (x, y) => if hits[0].has((x, y)) { 255 } else { noise(1001, x, y) / divisor },
+    (x, y) => if hits[1].has((x, y)) { 255 } else { noise(1002, x, y) / divisor },
+  )
+  expect outcome == :featureless
+}
+
+test "one particle on bare resin is enough for a match" {
+  outcome = outcome_of_scene(each(Direction.all), 2, -1, (x, y) => {
+    if (x - 58).pow(2) + (y - 49).pow(2) <= 9 { 220 } else { 40 }
+  })
+
+  expect is_near(outcome, 2.0, -1.0)
 }
 
 test "a blank tile beside tissue is the one at fault" {
