@@ -31,7 +31,8 @@
   if an overlap with features doesn't match within `--max-shift`.
 - A file that can't be read within 30 seconds counts as unusable.
 - An overlap that's flat, only noise, or unable to fix an offset to within 4 pixels (stripes, a lone
-  edge, a lattice, a heavy blur) is featureless. It causes no retake while another seam has features.
+  edge, a lattice, a heavy blur) is featureless. So is one whose detail is fewer than about 16 stray
+  pixels. It causes no retake while another seam has features.
 - When tiles are equally suspect, the one with the fewest retakes goes first. Before a tile is called
   stuck, each tile that shares its faults gets one retake, unless it's in a square that passed.
 - `--max-abandoned` counts the operator's abandoned tiles too. If the exhausted tiles don't all fit in

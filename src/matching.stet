@@ -23,17 +23,30 @@ const max_rival_share = 0.8
 // Unrelated noise correlates by about 1 / sqrt(pixels), and a match needs this many times as much.
 const min_significance = 6.0
 
+// What rests on fewer pixels than this is a detector's stray bright spots, and not the specimen.
+const min_support = 16.0
+
 // Below this, a core is mostly noise.
 const min_structure = 0.25
 
 // `structure` is the correlation between diagonal neighbors, which is 0 for noise. It's also about
 // the least that the core should score against another picture of the same place.
-data Texture { contrast: F64, structure: F64 }
+// `support` is the number of pixels that its contrast rests on.
+data Texture { contrast: F64, structure: F64, support: F64 }
 
 // The best shift. `across` is away from the template's tile, and `along` is down the seam.
-data Peak { across: F64, along: F64, score: F64, rival_score: F64, is_too_far: Bool }
+// `top` and `left` are where it puts the template in the other strip.
+data Peak {
+  top: Int,
+  left: Int,
+  across: F64,
+  along: F64,
+  score: F64,
+  rival_score: F64,
+  is_too_far: Bool,
+}
 
-data Evidence { template: Texture, other: Texture, peak: Peak, chance_score: F64 }
+data Evidence { template: Texture, other: Texture, peak: Peak, chance_score: F64, support: F64 }
 
 type Verdict = matched | featureless | other_is_blank | different
 
@@ -59,7 +72,14 @@ pub fn measure(
 
   peak = find_peak(scores_of(cores[chosen], textures[chosen], details[other], thresholds))
   chance_score = min_significance / F64(cores[chosen].values.size).sqrt()
-  evidence = Evidence { template: textures[chosen], other: textures[other], peak, chance_score }
+  support = support_of(cores[chosen], details[other], peak.top, peak.left)
+  evidence = Evidence {
+    template: textures[chosen],
+    other: textures[other],
+    peak,
+    chance_score,
+    support,
+  }
 
   match judge(evidence, thresholds) {
     :matched => {
@@ -111,16 +131,17 @@ fn judge(evidence: Evidence, thresholds: Thresholds) -> Verdict {
     evidence.template.contrast >= thresholds.min_contrast
       and evidence.peak.score >= thresholds.min_score
       and evidence.peak.score >= evidence.chance_score
+      and evidence.support >= 16.0
       and evidence.peak.rival_score <= 0.8 * evidence.peak.score
   }
 
-  Evidence { template, other, peak, chance_score } = evidence
+  Evidence { template, other, peak, chance_score, support } = evidence
   if template.is_flat(thresholds) { return :featureless }
 
   if peak.score >= thresholds.min_score and peak.score >= chance_score {
     // Stripes, a lone straight edge and a repeating pattern all fit in more than one place.
     is_distinct = peak.rival_score <= max_rival_share * peak.score
-    return if not is_distinct {
+    return if not (is_distinct and support >= min_support) {
       :featureless
     } else if peak.is_too_far {
       :different
@@ -130,8 +151,8 @@ fn judge(evidence: Evidence, thresholds: Thresholds) -> Verdict {
   }
 
   // Nothing matched. That's only a fault if the template plainly had something to show, so that a
-  // faint overlap doesn't cost a retake.
-  if template.contrast < 2.0 * thresholds.min_contrast { return :featureless }
+  // faint or speckled overlap doesn't cost a retake.
+  if not template.is_vivid(thresholds) { return :featureless }
   if other.is_flat(thresholds) { return :other_is_blank }
   if template.structure < min_structure or peak.score >= template.structure { return :featureless }
   if other.structure < min_structure / 2.0 { :other_is_blank } else { :different }
@@ -139,6 +160,10 @@ fn judge(evidence: Evidence, thresholds: Thresholds) -> Verdict {
 
 fn Texture.is_flat(self, thresholds: Thresholds) -> Bool {
   not (@contrast >= thresholds.min_contrast)
+}
+
+fn Texture.is_vivid(self, thresholds: Thresholds) -> Bool {
+  @contrast >= 2.0 * thresholds.min_contrast and @support >= min_support
 }
 
 fn Texture.rank(self, thresholds: Thresholds) -> F64 {
@@ -171,7 +196,27 @@ fn texture_of(core: Plane) -> Texture {
   }
 
   covariance = products / F64((core.rows - 1) * (core.columns - 1))
-  Texture { contrast: power.sqrt(), structure: if power > 0.0 { covariance / power } else { 0.0 } }
+  Texture {
+    contrast: power.sqrt(),
+    structure: if power > 0.0 { covariance / power } else { 0.0 },
+    support: support_of(core, core, 0, 0),
+  }
+}
+
+// Returns about how many pixels the correlation at one shift rests on. It's n if n pixels each add
+// the same amount, and the rest add nothing.
+fn support_of(template: Plane, window: Plane, top: Int, left: Int) -> F64 {
+  var sum = 0.0, squares = 0.0
+  for row in 0..template.rows {
+    covered = window.row(top + row)[left..left + template.columns]
+    for column, value in template.row(row) {
+      product = F64(value) * F64(covered[column])
+      sum += product
+      squares += product * product
+    }
+  }
+
+  if squares > 0.0 { sum * sum / squares } else { 0.0 }
 }
 
 // Returns the normalized correlation at each shift. It's 0 wherever either side is flat.
@@ -213,7 +258,7 @@ fn find_peak(scores: Plane) -> Peak {
     along -= vertex(scores.at(row, column - 1), score, scores.at(row, column + 1))
   }
 
-  Peak { across, along, score, rival_score, is_too_far }
+  Peak { top: row, left: column, across, along, score, rival_score, is_too_far }
 }
 
 // Returns where the parabola through three neighboring scores peaks, from -0.5 to 0.5.
