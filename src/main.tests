@@ -527,3 +527,10 @@ test "a layer with the beam off isn't cut because two stray bright pixels line u
     expect sent.size == spots.size and sent.all(line => line.starts_with(`{"type":"retake"`))
   })
 }
+
+test "a tile that shows only the detector's hum is retaken" with scenarios {
+  hum = photograph((x, y) => if (x + y) % 16 < 8 { 40 } else { 46 })
+  with_machine(() => {
+    expect exchange(start_worker(), shoot(1, middle, 1, hum) + shoot_well(1, others)) == retake
+  })
+}
