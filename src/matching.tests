@@ -171,6 +171,63 @@ test "a blank tile beside tissue is the one at fault" {
     == :mismatched(:first)
 }
 
+// What a detector shows with the beam off.
+type Artifact = static | hum | blotches
+
+// Returns a gray level from 0 to `range`.
+fn Artifact.gray(self, range: Int, x: Int, y: Int) -> Int {
+  match self {
+    :static => noise(1001, x + 9, y + 9) * range / 200
+    :hum => if (x + y).floor_mod(16) < 8 { 0 } else { range }
+    :blotches => noise(1001, (x + 9) / 4, (y + 9) / 4) * range / 200
+  }
+}
+
+type Grain = Int where 1 <= it <= 3
+
+// The outcome of a seam that has tissue with grains of this size on only one side.
+fn outcome_with_dead_tile(
+  direction: Direction,
+  is_first_dead: Bool,
+  grain: Grain,
+  dead: readonly fn(Int, Int) -> Int,
+) -> Outcome {
+  if is_first_dead {
+    outcome_of(direction, 0, 0, dead, (x, y) => noise(1, x / grain, y / grain))
+  } else {
+    outcome_of(direction, 0, 0, (x, y) => noise(1, x / grain, y / grain), dead)
+  }
+}
+
+type FaintRange = Int where 0 <= it <= 30
+
+test "a dead tile beside any tissue is a fault, whatever faint thing it shows" (
+  direction: Direction,
+  is_first_dead: Bool,
+  grain: Grain,
+  artifact: Artifact,
+  range: FaintRange,
+) {
+  expect outcome_with_dead_tile(
+    direction,
+    is_first_dead,
+    grain,
+    (x, y) => artifact.gray(range, x, y),
+  ) is :mismatched(_)
+}
+
+test "so is one beside tissue that's only a little stronger" {
+  range = each(0..=8)
+  outcome = outcome_of(
+    each(Direction.all),
+    0,
+    0,
+    (x, y) => tissue(1, x, y) / 9,
+    (x, y) => Artifact.hum.gray(range, x, y),
+  )
+  expect outcome is :mismatched(_)
+}
+
 test "pictures of different places don't match" (direction: Direction, seed: u8) {
   outcome =
     outcome_of(direction, 0, 0, (x, y) => tissue(seed, x, y), (x, y) => tissue(seed + 256, x, y))
