@@ -28,7 +28,8 @@
 - A layer is judged only once all its tiles have arrived or been abandoned, so retakes come in rounds.
   A missing tile never times out.
 - A tile is also retaken if its file is unusable, if it's blank beside a neighbor that has features, or
-  if an overlap with features doesn't match within `--max-shift`.
+  if an overlap with features doesn't match within `--max-shift`. An overlap counts as having features
+  if it has three times the contrast in one tile that it has in the other, unless it's faint in both.
 - A file that can't be read within 30 seconds counts as unusable.
 - An overlap that's flat, only noise, or unable to fix an offset to within 4 pixels (stripes, a lone
   edge, a lattice, a heavy blur) is featureless. So is one whose detail is fewer than about 16 stray

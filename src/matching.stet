@@ -29,6 +29,9 @@ const min_support = 16.0
 // Below this, a core is mostly noise.
 const min_structure = 0.25
 
+// Two pictures of one place differ in contrast by less than this factor.
+const max_contrast_ratio = 3.0
+
 // `structure` is the correlation between diagonal neighbors, which is 0 for noise. It's also about
 // the least that the core should score against another picture of the same place.
 // `support` is the number of pixels that its contrast rests on.
@@ -67,7 +70,8 @@ pub fn measure(
   details = [detail_of(first), detail_of(second)]
   cores = details.map(detail => core_of(detail, frame))
   textures = cores.map(core => texture_of(core))
-  is_first_chosen = textures[0].rank(thresholds) >= textures[1].rank(thresholds)
+  is_first_chosen =
+    textures[0].rank(textures[1], thresholds) >= textures[1].rank(textures[0], thresholds)
   (chosen, other) = if is_first_chosen { (0, 1) } else { (1, 0) }
 
   peak = find_peak(scores_of(cores[chosen], textures[chosen], details[other], thresholds))
@@ -154,8 +158,12 @@ fn judge(evidence: Evidence, thresholds: Thresholds) -> Verdict {
   // faint or speckled overlap doesn't cost a retake.
   if not template.is_vivid(thresholds) { return :featureless }
   if other.is_flat(thresholds) { return :other_is_blank }
-  if template.structure < min_structure or peak.score >= template.structure { return :featureless }
-  if other.structure < min_structure / 2.0 { :other_is_blank } else { :different }
+  if template.has_features(thresholds) and peak.score < template.structure {
+    return if other.structure < min_structure / 2.0 { :other_is_blank } else { :different }
+  }
+
+  // Very fine tissue can't be told from noise, except by how much fainter the other tile is.
+  if template.outshines(other, thresholds) { :different } else { :featureless }
 }
 
 fn Texture.is_flat(self, thresholds: Thresholds) -> Bool {
@@ -166,8 +174,18 @@ fn Texture.is_vivid(self, thresholds: Thresholds) -> Bool {
   @contrast >= 2.0 * thresholds.min_contrast and @support >= min_support
 }
 
-fn Texture.rank(self, thresholds: Thresholds) -> F64 {
-  if @is_flat(thresholds) { -F64.infinity() } else { @structure }
+fn Texture.has_features(self, thresholds: Thresholds) -> Bool {
+  @is_vivid(thresholds) and @structure >= min_structure
+}
+
+fn Texture.outshines(self, other: Texture, thresholds: Thresholds) -> Bool {
+  @is_vivid(thresholds) and @contrast >= max_contrast_ratio * other.contrast
+}
+
+// Only the template can show that a seam is at fault, so a core that could goes first. A dead
+// tile's faint hum may well have more structure than tissue has.
+fn Texture.rank(self, other: Texture, thresholds: Thresholds) -> (Bool, Bool, Bool, F64) {
+  (not @is_flat(thresholds), @outshines(other, thresholds), @has_features(thresholds), @structure)
 }
 
 fn detail_of(strip: Strip) -> Plane {
