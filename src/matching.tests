@@ -114,6 +114,25 @@ test "a slanting edge is featureless at the corner of the search too" {
   expect outcome_of_scene(:down, each(5, 6), 6, (x, y) => Scene.diagonal.gray(x, y)) == :featureless
 }
 
+// Returns the outcome for a lone edge that crosses the seam, with a little noise in each tile.
+fn outcome_of_edge(height: Int, slope: Int, seed: Int) -> Outcome {
+  outcome_of(
+    :right,
+    0,
+    0,
+    (x, y) => edge_gray(height, slope, x, y) + noise(seed, x, y) / 70,
+    (x, y) => edge_gray(height, slope, x, y) + noise(seed + 256, x, y) / 70,
+  )
+}
+
+fn edge_gray(height: Int, slope: Int, x: Int, y: Int) -> Int {
+  if slope * (x - 58) + 4 * (y - 32) < 0 { 100 } else { 100 + height }
+}
+
+test "a lone edge with just the least contrast is featureless" {
+  expect outcome_of_edge(height: 10, slope: 0, seed: 10) == :featureless
+}
+
 test "bare resin is featureless, however noisy the detector" (direction: Direction, seed: u8) {
   outcome =
     outcome_of(direction, 0, 0, (x, y) => noise(seed, x, y), (x, y) => noise(seed + 256, x, y))
