@@ -133,6 +133,24 @@ test "a lone edge with just the least contrast is featureless" {
   expect outcome_of_edge(height: 10, slope: 0, seed: 10) == :featureless
 }
 
+test "and so is one of any strength, from flat to plain" {
+  (height, slope) = (each(6..=16), each(-2..=2))
+  for seed in 0..24 { expect outcome_of_edge(height, slope, seed) == :featureless }
+}
+
+test "stripes are featureless at any strength too" {
+  direction = each(Direction.all)
+  slope = each(3..=5)
+  for hundredths in 250..=290 {
+    outcome = outcome_of_scene(direction, 0, 0, (x, y) => {
+      wave = F64(hundredths) / 100.0 * (F64(slope * x + 5 * y) / 12.0).sin()
+      (100.5 + wave).to_int_clamped(0, 255)
+    })
+
+    expect outcome == :featureless
+  }
+}
+
 test "bare resin is featureless, however noisy the detector" (direction: Direction, seed: u8) {
   outcome =
     outcome_of(direction, 0, 0, (x, y) => noise(seed, x, y), (x, y) => noise(seed + 256, x, y))
