@@ -38,18 +38,17 @@ const max_contrast_ratio = 3.0
 data Texture { contrast: F64, structure: F64, support: F64 }
 
 // The best shift. `across` is away from the template's tile, and `along` is down the seam.
-// `top` and `left` are where it puts the template in the other strip.
-data Peak {
-  top: Int,
-  left: Int,
-  across: F64,
-  along: F64,
-  score: F64,
-  rival_score: F64,
-  is_too_far: Bool,
-}
+// `shift` is its index among the scores.
+data Peak { shift: Int, across: F64, along: F64, score: F64, rival_score: F64, is_too_far: Bool }
 
-data Evidence { template: Texture, other: Texture, peak: Peak, chance_score: F64, support: F64 }
+data Evidence {
+  template: Texture,
+  other: Texture,
+  peak: Peak,
+  chance_score: F64,
+  covered_contrast: F64,  // of what the template covers at the peak
+  support: F64,           // the number of pixels that the peak's score rests on
+}
 
 type Verdict = matched | featureless | other_is_blank | different
 
@@ -74,15 +73,16 @@ pub fn measure(
     textures[0].rank(textures[1], thresholds) >= textures[1].rank(textures[0], thresholds)
   (chosen, other) = if is_first_chosen { (0, 1) } else { (1, 0) }
 
-  peak = find_peak(scores_of(cores[chosen], textures[chosen], details[other], thresholds))
-  chance_score = min_significance / F64(cores[chosen].values.size).sqrt()
-  support = support_of(cores[chosen], details[other], peak.top, peak.left)
+  power = details[other].box_power(cores[chosen].rows, cores[chosen].columns)
+  peak = find_peak(scores_of(cores[chosen], textures[chosen], details[other], power, thresholds))
+  (top, left) = (peak.shift / power.columns, peak.shift % power.columns)
   evidence = Evidence {
     template: textures[chosen],
     other: textures[other],
     peak,
-    chance_score,
-    support,
+    chance_score: min_significance / F64(cores[chosen].values.size).sqrt(),
+    covered_contrast: F64(power.values[peak.shift]).sqrt(),
+    support: support_of(cores[chosen], details[other], top, left),
   }
 
   match judge(evidence, thresholds) {
@@ -107,20 +107,13 @@ spec fn has_contrast_at(
   thresholds: Thresholds,
 ) -> Bool {
   core = core_of(one, frame)
+  power = other.box_power(core.rows, core.columns)
   texture_of(core).contrast >= thresholds.min_contrast
-    and any shift, value in scores_of(core, texture_of(core), other, thresholds).values {
-      F64(value) == score and covers_contrast(core, other, shift, thresholds)
+    and any shift, value in scores_of(core, texture_of(core), other, power, thresholds).values {
+      F64(value) == score
+        and power.values.get(shift) is some(covered)
+        and F64(covered).sqrt() >= thresholds.min_contrast
     }
-}
-
-spec fn covers_contrast(
-  template: Plane,
-  window: Plane,
-  shift: Int,
-  thresholds: Thresholds,
-) -> Bool {
-  window.box_power(template.rows, template.columns).values.get(shift) is some(power)
-    and F64(power).sqrt() >= thresholds.min_contrast
 }
 
 // Returns the most memory that `measure` uses, apart from the strips themselves.
@@ -133,16 +126,18 @@ fn judge(evidence: Evidence, thresholds: Thresholds) -> Verdict {
   // A match is never flat, never as weak as noise, and never one of several equally good shifts.
   claim if result is :matched {
     evidence.template.contrast >= thresholds.min_contrast
+      and evidence.covered_contrast >= thresholds.min_contrast
       and evidence.peak.score >= thresholds.min_score
       and evidence.peak.score >= evidence.chance_score
       and evidence.support >= 16.0
       and evidence.peak.rival_score <= 0.8 * evidence.peak.score
   }
 
-  Evidence { template, other, peak, chance_score, support } = evidence
+  Evidence { template, other, peak, chance_score, covered_contrast, support } = evidence
   if template.is_flat(thresholds) { return :featureless }
 
-  if peak.score >= thresholds.min_score and peak.score >= chance_score {
+  is_strong = peak.score >= thresholds.min_score and peak.score >= chance_score
+  if is_strong and covered_contrast >= thresholds.min_contrast {
     // Stripes, a lone straight edge and a repeating pattern all fit in more than one place.
     is_distinct = peak.rival_score <= max_rival_share * peak.score
     return if not (is_distinct and support >= min_support) {
@@ -237,26 +232,29 @@ fn support_of(template: Plane, window: Plane, top: Int, left: Int) -> F64 {
   if squares > 0.0 { sum * sum / squares } else { 0.0 }
 }
 
-// Returns the normalized correlation at each shift. It's 0 wherever either side is flat.
-fn scores_of(template: Plane, texture: Texture, window: Plane, thresholds: Thresholds) -> Plane {
-  claim every shift, score in result.values {
-    score == 0.0 or covers_contrast(template, window, shift, thresholds)
-  }
-
+// Returns the normalized correlation at each shift. `power` is the window's, under the template.
+// Below the least contrast a score fades, and mustn't drop to 0, or that would hide a match's
+// rivals.
+fn scores_of(
+  template: Plane,
+  texture: Texture,
+  window: Plane,
+  power: Plane,
+  thresholds: Thresholds,
+) -> Plane {
   sums = fourier.correlate(template, window)
-  power = window.box_power(template.rows, template.columns)
+  template_contrast = max(texture.contrast, thresholds.min_contrast)
   values = List.filled_by(sums.values.size, shift => {
-    contrast = F64(power.values[shift]).sqrt()
+    contrast = max(F64(power.values[shift]).abs().sqrt(), thresholds.min_contrast)
     covariance = F64(sums.values[shift]) / F64(template.values.size)
-    has_contrast = contrast >= thresholds.min_contrast and not texture.is_flat(thresholds)
-    if has_contrast { F32(covariance / (contrast * texture.contrast)) } else { 0.0 }
+    F32(covariance / contrast / template_contrast)
   })
 
   Plane { rows: sums.rows, columns: sums.columns, values }
 }
 
 fn find_peak(scores: Plane) -> Peak {
-  claim any value in scores.values { identical(F64(value), result.score) }
+  claim scores.values.get(result.shift) is some(value) and identical(F64(value), result.score)
 
   best = scores.values.find_max_by(score => score) else panic("there's always a shift to try")
   (row, column) = (best / scores.columns, best % scores.columns)
@@ -276,7 +274,7 @@ fn find_peak(scores: Plane) -> Peak {
     along -= vertex(scores.at(row, column - 1), score, scores.at(row, column + 1))
   }
 
-  Peak { top: row, left: column, across, along, score, rival_score, is_too_far }
+  Peak { shift: best, across, along, score, rival_score, is_too_far }
 }
 
 // Returns where the parabola through three neighboring scores peaks, from -0.5 to 0.5.
