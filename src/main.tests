@@ -534,3 +534,20 @@ test "a tile that shows only the detector's hum is retaken" with scenarios {
     expect exchange(start_worker(), shoot(1, middle, 1, hum) + shoot_well(1, others)) == retake
   })
 }
+
+test "a bad tile in very fine tissue is retaken, and not its neighbors" with scenarios {
+  with_machine(() => {
+    lines = spots.map(spot => {
+      (left, top) = true_position(spot)
+      picture = if spot == middle {
+        photograph((x, y) => if (x + y) % 16 < 8 { 40 } else { 100 })
+      } else {
+        photograph((x, y) => noise(1, left + x + 9, top + y + 9))
+      }
+
+      shoot(1, spot, 1, picture)
+    })
+
+    expect exchange(start_worker(), lines.join("")) == retake
+  })
+}
