@@ -265,6 +265,16 @@ test "so is one beside tissue that's only a little stronger" {
   expect outcome is :mismatched(_)
 }
 
+test "tissue never takes the whole blame for a dead tile with half its contrast or less" {
+  (is_first_dead, grain, artifact) = (each(true, false), each(1..=3), each(Artifact.all))
+  live = if is_first_dead { Culprit.second } else { Culprit.first }
+  for range in 0..=60 by 5 {
+    outcome =
+      outcome_with_dead_tile(:right, is_first_dead, grain, (x, y) => artifact.gray(range, x, y))
+    expect outcome != :mismatched(live)
+  }
+}
+
 test "pictures of different places don't match" (direction: Direction, seed: u8) {
   outcome =
     outcome_of(direction, 0, 0, (x, y) => tissue(seed, x, y), (x, y) => tissue(seed + 256, x, y))
