@@ -154,7 +154,9 @@ fn judge(evidence: Evidence, thresholds: Thresholds) -> Verdict {
   if not template.is_vivid(thresholds) { return :featureless }
   if other.is_flat(thresholds) { return :other_is_blank }
   if template.has_features(thresholds) and peak.score < template.structure {
-    return if other.structure < min_structure / 2.0 { :other_is_blank } else { :different }
+    // A tile with no structure is blank, unless it's so much stronger that it may be fine tissue.
+    is_blank = other.structure < min_structure / 2.0 and other.contrast < 1.5 * template.contrast
+    return if is_blank { :other_is_blank } else { :different }
   }
 
   // Very fine tissue can't be told from noise, except by how much fainter the other tile is.
