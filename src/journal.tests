@@ -59,6 +59,13 @@ test "damage anywhere else is refused" {
   expect journal.resume() fails Problem.damaged
 }
 
+test "a restart doesn't turn damage into a torn end" {
+  journal = busy_journal()
+  _ = journal.resume()
+  overwrite(text => text.replace("arrived", "a"))
+  expect journal.resume() fails Problem.damaged
+}
+
 test "the setup can change only between layers" {
   journal = busy_journal()
   expect open_journal(columns: 3).resume() fails Problem.other_setup
