@@ -66,6 +66,18 @@ test "a restart doesn't turn damage into a torn end" {
   expect journal.resume() fails Problem.damaged
 }
 
+test "what a restart has saved is read back whole or refused, wherever it's cut or spoiled" {
+  journal = busy_journal()
+  _ = journal.resume()
+  var saved = io.read(journal.path())
+  changes = parse(saved).1
+
+  position = each(0..saved.size)
+  if each(true, false) { saved.truncate(position) } else { saved[position] = 0 }
+  (_, found) = parse(saved) catch Problem.damaged { return }
+  expect found == changes
+}
+
 test "the setup can change only between layers" {
   journal = busy_journal()
   expect open_journal(columns: 3).resume() fails Problem.other_setup
