@@ -13,7 +13,8 @@ import ./strips { Frame }
 // The settings that can't change in the middle of a layer.
 pub data Setup { grid: Grid, frame: Frame, max_retakes: Size }
 
-data Header { layer: LayerNumber, setup: Setup }
+// `carried` counts the changes that were saved in one piece with the header, by a restart.
+data Header { layer: LayerNumber, setup: Setup, carried: Size = 0 }
 Header is Json { is_saved = true }
 
 data Batch { layer: LayerNumber, changes: List<Change> }
@@ -185,12 +186,12 @@ fn Journal.new_layer(self, number: LayerNumber) -> Layer {
 fn Journal.begin(self, number: LayerNumber, changes: [Change]) {
   claim if succeeds { io.save returned _ and io.save.calls.size == 1 }
   claim before io.save(path, text, is_durable) {
-    header = "{json.encode(Header { layer: number, setup: @setup })}\n"
+    header = "{json.encode(Header { layer: number, setup: @setup, carried: changes.size })}\n"
     batch = if changes.is_empty() { "" } else { batch_line(number, changes) }
     path == @path() and is_durable and text == header.bytes + batch.bytes
   }
 
-  var text = "{json.encode(Header { layer: number, setup: @setup })}\n"
+  var text = "{json.encode(Header { layer: number, setup: @setup, carried: changes.size })}\n"
   if not changes.is_empty() { text += batch_line(number, changes) }
   io.save(@path(), text)
 }
@@ -202,7 +203,8 @@ fn batch_line(number: LayerNumber, changes: [Change]) -> Text {
 }
 
 // A crash can leave anything at the end, even lines of an earlier journal. Nobody was told about
-// that batch, so it's dropped. But a bad line before a good one isn't the work of a crash.
+// that batch, so it's dropped. But no crash leaves a bad line before a good one, or tears the
+// changes that were saved with the header.
 fn parse(saved: [u8]) -> (Header, List<Change>) {
   text = saved.utf8_lossy()
   lines = text.split('\n').list()
@@ -218,5 +220,6 @@ fn parse(saved: [u8]) -> (Header, List<Change>) {
     }
   }
 
+  if changes.size < header.carried { fail Problem.damaged }
   (header, changes)
 }

@@ -78,6 +78,13 @@ test "what a restart has saved is read back whole or refused, wherever it's cut 
   expect found == changes
 }
 
+test "a journal whose header has no count is still read" {
+  journal = busy_journal()
+  overwrite(text => text.replace(`,"carried":0`, ""))
+  expect not io.read_text(journal.path()).contains("carried")
+  expect journal.resume().0.awaited() == [at(0, 0)]
+}
+
 test "the setup can change only between layers" {
   journal = busy_journal()
   expect open_journal(columns: 3).resume() fails Problem.other_setup
@@ -146,7 +153,7 @@ test "any batches are read back, and a tear loses only the last" (
   journal.add(3, last_batch)
 
   saved = io.read(journal.path())
-  header = Header { layer: 3, setup: journal.setup }
+  header = Header { layer: 3, setup: journal.setup, carried: batches.first()?.size else 0 }
   earlier = batches.flat_map(batch => batch)
   expect parse(saved) == (header, earlier + last_batch)
 
