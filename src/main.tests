@@ -551,3 +551,16 @@ test "a bad tile in very fine tissue is retaken, and not its neighbors" with sce
     expect exchange(start_worker(), lines.join("")) == retake
   })
 }
+
+test "an old journal that's put back doesn't permit a cut, or replace later records"
+    with scenarios {
+  with_machine(() => {
+    _ = run_command(command, input: shoot_well(1, spots))
+    backup = read_file("out/journal.jsonl") else panic("the worker keeps a journal")
+    for number in 2..=3 { _ = run_command(command, input: shoot_well(number, spots)) }
+
+    write_file("out/journal.jsonl", backup)
+    expect run_command(command, input: `{"type":"ask","layer":1}` + "\n")
+      == refusal("can't use out: it has the record of a later layer than its journal is for")
+  })
+}
