@@ -111,6 +111,18 @@ test "without its journal, a folder's records aren't overwritten" {
   expect journal.resume() fails Problem.lost
 }
 
+test "a run never starts below a layer that has a record" {
+  (current, recorded) = (each(1, 2, 9, 10, 1_000_000), each(1, 2, 9, 10, 1_000_000))
+  journal = open_journal()
+  journal.begin(current, [])
+  io.save(journal.record_path(recorded), "")
+  io.save("out/layer-9999999-0-0.pgm", "")
+
+  // A crash can leave the current layer's own record, just before the journal moves on.
+  starts = (journal.resume().0.number == current) catch Problem(_) { false }
+  expect starts == (recorded <= current)
+}
+
 test "whatever fails, there's no permit without a record" {
   journal = busy_journal()
   was_permitted = simulate(() => sim.with_crashes(() => {
