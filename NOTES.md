@@ -44,4 +44,5 @@
 - Each group of tiles is placed so that on average it's where the stage put it. Layers aren't aligned
   with each other.
 - The grid, the tile size, the overlap, `--max-shift` and `--max-retakes` can change only between layers.
-- The worker refuses an output folder that another worker is using, or that has records but no journal.
+- The worker refuses an output folder that another worker is using, that has records but no journal,
+  or that has the record of a later layer than the journal's.

@@ -28,6 +28,7 @@ pub Permit is Json
 
 pub table Problem | message: Str {
   lost            | "it has records but no journal, so the current layer isn't known"
+  outdated        | "it has the record of a later layer than its journal is for"
   damaged         | "its journal is damaged"
   other_setup     | "its current layer was begun with another grid, frame or limit on retakes"
 }
@@ -38,6 +39,14 @@ fn Journal.path(self) -> Path { "{@folder}/journal.jsonl" }
 
 fn Journal.record_path(self, number: LayerNumber) -> Path {
   "{@folder}/layer-{number.zero_pad(6)}.json"
+}
+
+// Returns the highest layer that has a record, or 0.
+fn Journal.last_recorded(self) -> Int {
+  numbers = io.list_names(@folder)
+    .filter_map(name => { name.strip_prefix("layer-")?.strip_suffix(".json")?.to_int() })
+
+  numbers.max() else 0
 }
 
 // Returns the layer that an earlier run was working on, or the first if there was no such run. If
@@ -72,6 +81,7 @@ pub fn Journal.resume(self) -> (Layer, Permit?) {
   }
 
   (header, changes) = parse(saved)
+  if @last_recorded() > header.layer { fail Problem.outdated }
   if header.setup != @setup and not changes.is_empty() { fail Problem.other_setup }
 
   current = @replay(header.layer, changes)
