@@ -109,6 +109,12 @@ test "options that can't work are refused" with scenarios {
   })
 }
 
+test "a --memory that the program itself wouldn't fit in is refused" with scenarios {
+  with_machine(() => {
+    expect run_command("{command} --memory 2M").stderr.contains("--memory must be at least")
+  })
+}
+
 test "only one worker at a time uses an output folder" with scenarios {
   with_machine(() => {
     _ = start_worker()
