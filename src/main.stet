@@ -72,6 +72,10 @@ type BadOptions { message: Text }
 // What's kept about each tile besides its pixels, at its largest, while a record is written.
 const bookkeeping_bytes = 4096
 
+// The program itself, and memory that's been freed but not yet given back. On four cores, they
+// took up to 43M more than the rest of the estimate. slow/memory.py measures that.
+const overhead_bytes = 64 * 1024 * 1024
+
 fn frame_of(options: Options) -> Frame {
   Options { width, height, overlap, .. } = options
   max_shift = options.max_shift else overlap.ceil_div(4)
@@ -92,12 +96,15 @@ fn capacity_of(options: Options, shape: Grid, frame: Frame) -> Capacity {
       and result * jobs.strip_bytes(frame)
           + jobs.working_bytes(frame, options.jobs)
           + shape.tile_count() * bookkeeping_bytes
+          + overhead_bytes
         <= allowed
   }
 
   budget = settings.SizeBase.binary.parse_size(options.memory)
     else fail BadOptions { message: "--memory must be a size, such as 512M" }
-  reserved = jobs.working_bytes(frame, options.jobs) + shape.tile_count() * bookkeeping_bytes
+  reserved = jobs.working_bytes(frame, options.jobs)
+    + shape.tile_count() * bookkeeping_bytes
+    + overhead_bytes
   Capacity.of((budget - reserved) / jobs.strip_bytes(frame)) else {
     least = (reserved + backlog.min_capacity * jobs.strip_bytes(frame)).ceil_div(1024)
     fail BadOptions { message: "--memory must be at least {least}K for this grid and --jobs" }

@@ -43,6 +43,6 @@ for row, column in surface.positions:
 roomy_replies, roomy_record = replay("roomy")
 assert roomy_replies == ["waiting", "cut"], roomy_replies
 
-tight_replies, tight_record = replay("tight", "--jobs", "1", "--memory", "72M")
+tight_replies, tight_record = replay("tight", "--jobs", "1", "--memory", "136M")
 assert tight_replies == ["waiting", "hold", "resume", "cut"], tight_replies
 assert tight_record == roomy_record, "the record depends on memory or on the number of jobs"
