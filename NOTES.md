@@ -1,6 +1,17 @@
 # Notes
 
 ## Open questions
+- **Should the worker abandon a tile that borders on blank ones?** If the beam dies in mid-layer, only
+  the blank tiles beside good ones are suspects, and the rest pass for bare resin. Once those few are
+  abandoned, the layer is cut. So on a 10 by 10 grid, `--max-abandoned 3` can lose 98 tiles and record 3.
+  Waiting for an operator instead would also stop at each bad tile on the specimen's edge.
+- **Should a tile that matches none of its neighbors always be retaken once?** Very fine or noisy tissue
+  looks like a detector's noise. Beside it, a misplaced or blurred tile is featureless, and is cut with no
+  retake. Retaking such tiles would cost a retake for each tile of bare resin that borders on tissue.
+- **Should an unsure blame wait for an operator?** A good tile between two that stay bad can be called
+  stuck in their place. With `--max-abandoned`, it's abandoned, and the bad ones are cut.
+- **Should the inside of a tile be checked?** Only overlaps are, and one can match on half its length.
+  So a tile with a black middle is cut, and so is one in the last row whose lower half is black.
 - **May the worker abandon a tile by itself?** The spec limits retakes, but doesn't say what follows
   the last one. A cut can't be undone, so the worker waits for an operator, unless it was started
   with an allowance (`--max-abandoned`). It never abandons a tile that hasn't arrived.
@@ -8,6 +19,8 @@
   the pixels can't tell which. The worker treats every tile of such a layer as bad.
 - **Should a failing tiles disk cost retakes?** The worker can't tell it from a bad file, so each tile
   that it can't read is retaken. With `--max-abandoned`, a long outage can also use up that allowance.
+- **Should a restart look for the last record?** It doesn't, so that records can be moved away. It
+  repeats a `cut` on request even if that layer's record has been deleted.
 - **How does the microscope talk?** The spec names no protocol or image format. The worker uses JSON
   lines and binary PGM files, which README.md describes.
 
@@ -28,9 +41,9 @@
 - A layer is judged only once all its tiles have arrived or been abandoned, so retakes come in rounds.
   A missing tile never times out.
 - A tile is also retaken if its file is unusable, if it's blank beside a neighbor that has features, or
-  if an overlap with features doesn't match within `--max-shift`. An overlap counts as having features
-  if it has three times the contrast in one tile that it has in the other, unless it's faint in both.
-- A file that can't be read within 30 seconds counts as unusable.
+  if an overlap with features doesn't match within `--max-shift`. Even an overlap that looks like noise
+  has to match if one tile has three times the other's contrast there, unless it's faint in both.
+- A file is unusable if it can't be read within 30 seconds, or is a link that leaves the tiles folder.
 - An overlap that's flat, only noise, or unable to fix an offset to within 4 pixels (stripes, a lone
   edge, a lattice, a heavy blur) is featureless. So is one whose detail is fewer than about 16 stray
   pixels. It causes no retake while another seam has features.
@@ -39,10 +52,14 @@
 - `--max-abandoned` counts the operator's abandoned tiles too. If the exhausted tiles don't all fit in
   it, the worker abandons none of them.
 - A higher take is accepted without an order, even for an abandoned tile, until the layer is finished.
-  It doesn't count toward the limit on retakes. A tile for any other layer is refused.
+  It doesn't count toward the limit on retakes. A take above 1,000,000,000 is refused, and so is a tile
+  for any other layer.
 - A tile that's announced during a hold isn't lost. It waits on disk.
 - Each group of tiles is placed so that on average it's where the stage put it. Layers aren't aligned
   with each other.
 - The grid, the tile size, the overlap, `--max-shift` and `--max-retakes` can change only between layers.
+- 64M of `--memory` is set aside for the program itself.
+- Changes that are missing or damaged at the very end of the journal are taken for a crash, and dropped,
+  unless a restart had already read them. Any other damage stops the worker.
 - The worker refuses an output folder that another worker is using, that has records but no journal,
   or that has the record of a later layer than the journal's.

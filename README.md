@@ -59,6 +59,8 @@ Each item says what's proved, and then where its proof stops.
   seam between two readable tiles has been measured, no square has failed, no seam is mismatched, and
   at least one seam matched, if any was measured. Such a layer passes its review once no work is left,
   unless the worker is waiting for an operator. Which tiles get the blame for a fault is only tested.
+  This doesn't mean that every picture is good, since a bad tile passes if its overlaps match or look
+  featureless. NOTES.md lists the known cases.
 - **Which layer is cut.** A `cut` only ever names the layer before the one that the worker now expects,
   and only while that new layer has no tile or gap. It's sent once when a layer is finished, and
   otherwise only for an `ask` about that same layer.
@@ -72,25 +74,28 @@ Each item says what's proved, and then where its proof stops.
 - **Restarts.** A restart rebuilds each tile's state and count of retakes from the changes that it read,
   and never moves the journal on. It has a permit only for the layer before the journal's, and only
   if the journal has no changes. It takes the journal's word that the record was saved, and doesn't look
-  for it. Reading the journal's lines back, and what a crash leaves on the disk, are only tested.
+  for it. Reading the journal's lines back, refusing one that's damaged or older than the records, and
+  what a crash leaves on the disk, are only tested.
 - **Retakes.** A retake, a new picture or an abandonment drops every offset of that tile, and a late
   result for the old picture is never kept. Every `retake` is counted, and a layer never accepts more
   for a tile than the limit. That a job measures the pixels of the pictures that it names is only tested.
 - **Giving up.** When the worker reviews a layer, it abandons only tiles that have had all their
   retakes, and only once every tile has arrived or been abandoned. It never takes the layer past
-  `--max-abandoned`, counting the operator's gaps too.
+  `--max-abandoned`, counting the operator's gaps too. That limits the recorded gaps, and not what's
+  lost: blank tiles that touch only abandoned or blank ones pass for bare resin.
 - **Layers don't mix.** The next layer begins only when no job is running, and with no picture or strip
   left waiting. That goes by the worker's count of its jobs. That each job reports back exactly once is
   only tested.
 - **Featureless overlaps.** An overlap isn't a match if the measured contrast of either tile or the
-  correlation is too low, or if a distant shift scores over 80% as much. A square passes only if all
-  four of its seams matched. Measuring those numbers from the pixels is only tested, and so is that a
-  good overlap does match.
+  correlation is too low, if the correlation rests on fewer than 16 pixels, or if a distant shift scores
+  over 80% as much. A square passes only if all four of its seams matched. Measuring those numbers from
+  the pixels is only tested, and so is that a good overlap does match, and that a bad one is a mismatch.
 - **Memory.** The waiting strips never outnumber their allowance, nor the running comparisons `--jobs`,
   and the memory that's set aside for both fits in `--memory`. Each time that the worker starts jobs, it
   sends `hold` if there's newly no room for a tile, and `resume` if a hold has ended. It keeps the hold
   only if a job is running. That every job ends, and that the worker then looks again, is only tested.
-  How many bytes a job needs is an estimate, which was checked by hand.
+  How many bytes a job and the program itself need is an estimate, made on four cores. To check it on
+  your machine, run `python3 slow/memory.py tmp/main`.
 
 Checked at run time: there's still room for a tile's strips when its picture has been read, and sums
 and indexes are in range.
