@@ -173,22 +173,34 @@ fn stray_hits(edit rng: random.Rng, count: HitCount) -> Set<(Int, Int)> {
   points
 }
 
-test "stray bright spots neither match nor cost a retake" (
+// The detector's noise is divided by `divisor`.
+fn outcome_of_hits(
   direction: Direction,
   counts: [HitCount; 2],
   seed: u16,
-) {
+  divisor: Int,
+) -> Outcome {
   var rng = random.new(seed)
   hits = [stray_hits(edit rng, counts[0]), stray_hits(edit rng, counts[1])]
-  divisor = each(200, 20)
-  outcome = outcome_of(
+  outcome_of(
     direction,
     0,
     0,
     (x, y) => if hits[0].has((x, y)) { 255 } else { noise(1001, x, y) / divisor },
     (x, y) => if hits[1].has((x, y)) { 255 } else { noise(1002, x, y) / divisor },
   )
-  expect outcome == :featureless
+}
+
+test "stray bright spots neither match nor cost a retake" (
+  direction: Direction,
+  counts: [HitCount; 2],
+  seed: u16,
+) {
+  expect outcome_of_hits(direction, counts, seed, divisor: each(200, 20)) == :featureless
+}
+
+test "nor does a spot that lies just outside the core" {
+  expect outcome_of_hits(:down, [2, 2], seed: 17, divisor: 20) == :featureless
 }
 
 test "one particle on bare resin is enough for a match" {
