@@ -45,7 +45,7 @@
   has to match if one tile has three times the other's contrast there, unless it's faint in both.
 - A file is unusable if it can't be read within 30 seconds, or is a link that leaves the tiles folder.
 - An overlap that's flat, only noise, or unable to fix an offset to within 4 pixels (stripes, a lone
-  edge, a lattice, a heavy blur) is featureless. So is one whose detail is fewer than about 16 stray
+  edge, a lattice, a heavy blur) is featureless. So is one whose detail is fewer than about 20 stray
   pixels. It causes no retake while another seam has features.
 - When tiles are equally suspect, the one with the fewest retakes goes first. Before a tile is called
   stuck, each tile that shares its faults gets one retake, unless it's in a square that passed.

@@ -87,7 +87,7 @@ Each item says what's proved, and then where its proof stops.
   left waiting. That goes by the worker's count of its jobs. That each job reports back exactly once is
   only tested.
 - **Featureless overlaps.** An overlap isn't a match if the measured contrast of either tile or the
-  correlation is too low, if the correlation rests on fewer than 16 pixels, or if a distant shift scores
+  correlation is too low, if the correlation rests on fewer than 20 pixels, or if a distant shift scores
   over 80% as much. A square passes only if all four of its seams matched. Measuring those numbers from
   the pixels is only tested, and so is that a good overlap does match, and that a bad one is a mismatch.
 - **Memory.** The waiting strips never outnumber their allowance, nor the running comparisons `--jobs`,

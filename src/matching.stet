@@ -24,7 +24,7 @@ const max_rival_share = 0.8
 const min_significance = 6.0
 
 // What rests on fewer pixels than this is a detector's stray bright spots, and not the specimen.
-const min_support = 16.0
+const min_support = 20.0
 
 // Below this, a core is mostly noise.
 const min_structure = 0.25
@@ -68,7 +68,7 @@ pub fn measure(
 
   details = [detail_of(first), detail_of(second)]
   cores = details.map(detail => core_of(detail, frame))
-  textures = cores.map(core => texture_of(core))
+  textures = [texture_of(cores[0], details[0]), texture_of(cores[1], details[1])]
   is_first_chosen =
     textures[0].rank(textures[1], thresholds) >= textures[1].rank(textures[0], thresholds)
   (chosen, other) = if is_first_chosen { (0, 1) } else { (1, 0) }
@@ -108,8 +108,9 @@ spec fn has_contrast_at(
 ) -> Bool {
   core = core_of(one, frame)
   power = other.box_power(core.rows, core.columns)
-  texture_of(core).contrast >= thresholds.min_contrast
-    and any shift, value in scores_of(core, texture_of(core), other, power, thresholds).values {
+  texture = texture_of(core, one)
+  texture.contrast >= thresholds.min_contrast
+    and any shift, value in scores_of(core, texture, other, power, thresholds).values {
       F64(value) == score
         and power.values.get(shift) is some(covered)
         and F64(covered).sqrt() >= thresholds.min_contrast
@@ -129,7 +130,7 @@ fn judge(evidence: Evidence, thresholds: Thresholds) -> Verdict {
       and evidence.covered_contrast >= thresholds.min_contrast
       and evidence.peak.score >= thresholds.min_score
       and evidence.peak.score >= evidence.chance_score
-      and evidence.support >= 16.0
+      and evidence.support >= 20.0
       and evidence.peak.rival_score <= 0.8 * evidence.peak.score
   }
 
@@ -140,7 +141,8 @@ fn judge(evidence: Evidence, thresholds: Thresholds) -> Verdict {
   if is_strong and covered_contrast >= thresholds.min_contrast {
     // Stripes, a lone straight edge and a repeating pattern all fit in more than one place.
     is_distinct = peak.rival_score <= max_rival_share * peak.score
-    return if not (is_distinct and support >= min_support) {
+    is_supported = support >= min_support and template.support >= min_support
+    return if not (is_distinct and is_supported) {
       :featureless
     } else if peak.is_too_far {
       :different
@@ -201,7 +203,7 @@ fn core_of(detail: Plane, frame: Frame) -> Plane {
   )
 }
 
-fn texture_of(core: Plane) -> Texture {
+fn texture_of(core: Plane, detail: Plane) -> Texture {
   power = core.values.sum(value => F64(value) * F64(value)) / F64(core.values.size)
   var products = 0.0
   for row in 1..core.rows {
@@ -214,7 +216,8 @@ fn texture_of(core: Plane) -> Texture {
   Texture {
     contrast: power.sqrt(),
     structure: if power > 0.0 { covariance / power } else { 0.0 },
-    support: support_of(core, core, 0, 0),
+    // The whole strip counts too, since a spot just outside the core leaves a wide halo in it.
+    support: min(support_of(core, core, 0, 0), support_of(detail, detail, 0, 0)),
   }
 }
 
