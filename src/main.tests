@@ -5,7 +5,7 @@ import server/scenarios {
 }
 import ./fixtures { at, noise, photograph, shot_of, tile_line, tissue }
 import ./grid { Spot }
-import ./protocol { Abandonment, Message, Question, Request }
+import ./protocol { Abandonment, Message, Question, Request, Stuck }
 import ./record { Record, SeamOutcome }
 
 const command = "--tiles in --out out --rows 2 --columns 3 --width 72 --height 64 --overlap 24"
@@ -568,5 +568,71 @@ test "an old journal that's put back doesn't permit a cut, or replace later reco
     write_file("out/journal.jsonl", backup)
     expect run_command(command, input: `{"type":"ask","layer":1}` + "\n")
       == refusal("can't use out: it has the record of a later layer than its journal is for")
+  })
+}
+
+// Shoots a grid that's drawn with a character for each tile: # for a good picture, . for a black
+// one, and ? for one of the wrong place. Any other tile is announced, but has no file.
+fn shoot_drawing(drawing: [Text]) -> Text {
+  shape_of(drawing)
+    .spots()
+    .map(spot => match drawing[spot.row][spot.column] {
+      '#' => shoot_well(1, [spot])
+      '.' => shoot(1, spot, 1, photograph((_, _) => 0))
+      '?' => shoot(1, spot, 1, good_picture(99 + spot.column, spot))
+      else => tile_line(1, spot)
+    })
+    .join("")
+}
+
+fn shape_of(drawing: [Text]) -> Grid { Grid { rows: drawing.size, columns: drawing[0].size } }
+
+// Runs the worker to the end of its input. Returns its exit code, and what it said after `waiting`.
+fn run_grid(shape: Grid, options: Str, input: Str) -> (Int, List<Text>) {
+  sized = command.replace("--rows 2 --columns 3", "--rows {shape.rows} --columns {shape.columns}")
+  ended = run_command("{sized} {options}".trim(), input: input)
+  (ended.exit_code, ended.stdout.lines()[1..].map(line => "{line}"))
+}
+
+fn run_with_allowance(allowance: Int, drawing: [Text]) -> (Int, List<Text>) {
+  options = "--max-retakes 0 --max-abandoned {allowance}"
+  run_grid(shape_of(drawing), options, shoot_drawing(drawing))
+}
+
+fn stuck_at(tiles: [Spot]) -> Text { json.encode(Message.stuck(Stuck { layer: 1, tiles })) }
+
+test "a beam that dies in mid-row leaves the layer stuck" with scenarios {
+  with_machine(() => {
+    expect run_with_allowance(1, ["##.."]) == (1, [stuck_at([at(0, 2)])])
+  })
+}
+
+test "three gaps don't stand in for 98 black tiles" with scenarios {
+  with_machine(() => {
+    expect run_with_allowance(3, ["##........"] + List.filled(9, ".........."))
+      == (1, [stuck_at([at(0, 2), at(1, 0), at(1, 1)])])
+  })
+}
+
+test "a good tile isn't given up in place of the two bad ones beside it" with scenarios {
+  with_machine(() => {
+    expect run_with_allowance(1, ["?#?"]) == (1, [stuck_at([at(0, 1)])])
+  })
+}
+
+test "a black tile is given up if the tiles beside it match others" with scenarios {
+  given_up = `{"type":"abandoned","layer":1,"row":0,"column":2,"reason":"it was still suspect after its last retake"}`
+  with_machine(() => {
+    expect run_with_allowance(1, ["##.##"]) == (0, [given_up, cut(1)])
+  })
+}
+
+test "an operator may abandon a tile whose neighbor matches nothing" with scenarios {
+  gap = abandon.replace(`"column":1`, `"column":2`)
+  with_machine(() => {
+    input =
+      "{gap}\n" + shoot_well(1, [at(0, 0), at(0, 1)]) + shoot(1, at(0, 3), 1, Flaw.blank.picture())
+    expect run_grid(Grid { rows: 1, columns: 4 }, "", input)
+      == (0, [gap.replace("abandon", "abandoned"), cut(1)])
   })
 }
