@@ -7,7 +7,7 @@ import ./grid { Seam, Spot }
 import ./journal { Permit }
 import ./layer { Change, Gap, Layer, Measurement, Shot }
 import ./protocol { Abandonment, Message, Reason, Refused, Request, Retake, Stuck, Waiting, Wanted }
-import ./soundness
+import ./soundness { is_abandoned }
 import ./strips { Strip }
 
 pub type JobCount = Int where 1 <= it <= 256
@@ -240,6 +240,7 @@ pub fn Session.review(edit self) -> Bool {
   claim if not (old self).is_ready_to_judge() { not result and identical(self, old self) }
   claim @cuts_sent() == (old self).cuts_sent()
   claim abandons_within(old @layer, @layer, @policy.max_abandoned)
+  claim soundness.strands_no_tile(old @layer, @layer)
 
   while @stuck.is_empty() and @is_idle() and @layer.is_settled() {
     invariant if (old self).is_ready_to_cut() or not (old self).is_ready_to_judge() {
@@ -286,10 +287,6 @@ spec fn abandons_within(was: Layer, now: Layer, allowance: Int) -> Bool {
 }
 
 spec fn gap_count(current: Layer) -> Int { abandoned_among(current, current.grid.spots()) }
-
-spec fn is_abandoned(current: Layer, spot: Spot) -> Bool {
-  current.tile(spot).status is :abandoned(_)
-}
 
 spec fn abandoned_among(current: Layer, spots: [Spot]) -> Int {
   spots.count(spot => is_abandoned(current, spot))

@@ -1,5 +1,5 @@
 import random
-import ./fixtures { at, offset_by, tile_line }
+import ./fixtures { at, deliver, measure_all, offset_by, tile_line }
 import ./grid { Grid }
 import ./layer { Outcome }
 
@@ -178,4 +178,44 @@ test "if the exhausted tiles don't all fit in the allowance, none is abandoned" 
   expect session.output.messages.last()
     == Message.stuck(Stuck { layer: 1, tiles: [at(0, 0), at(0, 1)] })
   expect session.abandoned_count() == 0
+}
+
+type Picture = good | black | misplaced
+
+// What's measured across a seam in ordinary tissue.
+table outcome_between(first: Picture, second: Picture) -> Outcome {
+  :good  | :good  => offset_by(0.0, 0.0)
+  :black | :black => :featureless
+  :black | _      => :mismatched(:first)
+  _      | :black => :mismatched(:second)
+  _      | _      => :mismatched(:either)
+}
+
+// Returns a session whose layer has these pictures, row by row, and is ready for its review. It
+// allows no retakes, and has an allowance for every tile.
+fn session_with(shape: Grid, pictures: [Picture]) -> Session {
+  var current = Layer.new(1, shape, 0)
+  for spot in shape.spots() { deliver(edit current, spot) }
+  measure_all(edit current, seam => {
+    outcome_between(pictures[shape.index_of(seam.first)], pictures[shape.index_of(seam.second())])
+  })
+
+  Session.new(current, none, new_session(1, 1, max_abandoned: pictures.size).policy)
+}
+
+test "whichever tiles are bad, each is recorded as a gap, or else the layer is stuck" {
+  shape =
+    each(Grid { rows: 1, columns: 6 }, Grid { rows: 2, columns: 3 }, Grid { rows: 3, columns: 2 })
+  kinds = Picture.all
+  for number in 0..kinds.size.pow(6) {
+    pictures = List.filled_by(6, place => kinds[number / kinds.size.pow(place) % kinds.size])
+    var session = session_with(shape, pictures)
+    if session.review() {
+      for place, spot in shape.spots() {
+        expect pictures[place] is :good or session.layer.tile(spot).status is :abandoned(_)
+      }
+    } else {
+      expect session.output.changes == [] and session.output.messages.last() is some(:stuck(_))
+    }
+  }
 }

@@ -1,6 +1,7 @@
-// What has to be true of a layer before it's cut. Only claims use these definitions. They repeat
-// the geometry and the arithmetic on purpose, so that a slip in the code doesn't change them too.
-import ./grid { Direction, Index, Seam, Spot, Square }
+// What has to be true of a layer before it's cut, or a tile is given up. Only claims use these
+// definitions. They repeat the geometry and the arithmetic on purpose, so that a slip in the code
+// doesn't change them too.
+import ./grid { Direction, Grid, Index, Seam, Spot, Square }
 import ./layer { Layer, Outcome }
 
 pub spec fn is_sound(current: Layer, tolerance: F64) -> Bool {
@@ -76,4 +77,32 @@ pub spec fn is_blank(current: Layer) -> Bool {
     and every seam: Seam {
       if current.grid.has_seam(seam) { current.outcome(seam) is none | some(:featureless) }
     }
+}
+
+pub spec fn are_neighbors(shape: Grid, one: Spot, other: Spot) -> Bool {
+  shape.has(one)
+    and shape.has(other)
+    and (one.row - other.row).abs() + (one.column - other.column).abs() == 1
+}
+
+// The tiles are neighbors, and the seam between them matched.
+pub spec fn are_matched(current: Layer, one: Spot, other: Spot) -> Bool {
+  direction: Direction = if one.row == other.row { :right } else { :down }
+  are_neighbors(current.grid, one, other)
+    and outcome_at(current, min(one.row, other.row), min(one.column, other.column), direction)
+      is some(:matched(_))
+}
+
+pub spec fn is_abandoned(current: Layer, spot: Spot) -> Bool {
+  current.tile(spot).status is :abandoned(_)
+}
+
+// Each tile that's left beside a new gap had matched another tile that's left.
+pub spec fn strands_no_tile(was: Layer, now: Layer) -> Bool {
+  every gap: Spot, neighbor: Spot {
+    is_new_gap = is_abandoned(now, gap) and not is_abandoned(was, gap)
+    if is_new_gap and are_neighbors(was.grid, gap, neighbor) and not is_abandoned(now, neighbor) {
+      any partner: Spot { are_matched(was, neighbor, partner) and not is_abandoned(now, partner) }
+    }
+  }
 }
