@@ -1,15 +1,9 @@
 # Notes
 
 ## Open questions
-- **Should the worker abandon a tile that borders on blank ones?** If the beam dies in mid-layer, only
-  the blank tiles beside good ones are suspects, and the rest pass for bare resin. Once those few are
-  abandoned, the layer is cut. So on a 10 by 10 grid, `--max-abandoned 3` can lose 98 tiles and record 3.
-  Waiting for an operator instead would also stop at each bad tile on the specimen's edge.
 - **Should a tile that matches none of its neighbors always be retaken once?** Very fine or noisy tissue
   looks like a detector's noise. Beside it, a misplaced or blurred tile is featureless, and is cut with no
   retake. Retaking such tiles would cost a retake for each tile of bare resin that borders on tissue.
-- **Should an unsure blame wait for an operator?** A good tile between two that stay bad can be called
-  stuck in their place. With `--max-abandoned`, it's abandoned, and the bad ones are cut.
 - **Should the inside of a tile be checked?** Only overlaps are, and one can match on half its length.
   So a tile with a black middle is cut, and so is one in the last row whose lower half is black.
 - **May the worker abandon a tile by itself?** The spec limits retakes, but doesn't say what follows
@@ -36,6 +30,7 @@
 7. No cut is permitted until every seam between readable tiles has been measured, or while a square
    fails or a seam is mismatched.
 8. A cut names only the layer that was just finished, and no picture of that layer is measured in the next.
+9. The worker never gives up by itself a tile whose remaining neighbor matches nothing else.
 
 ## Other rules
 - A layer is judged only once all its tiles have arrived or been abandoned, so retakes come in rounds.
@@ -49,8 +44,10 @@
   pixels. It causes no retake while another seam has features.
 - When tiles are equally suspect, the one with the fewest retakes goes first. Before a tile is called
   stuck, each tile that shares its faults gets one retake, unless it's in a square that passed.
-- `--max-abandoned` counts the operator's abandoned tiles too. If the exhausted tiles don't all fit in
-  it, the worker abandons none of them.
+- The worker abandons its exhausted tiles only if they all fit in `--max-abandoned`, which counts the
+  operator's gaps too, and each of their neighbors that would be left has a matched seam with another
+  tile that would be left. Otherwise it abandons none, and `stuck` names them all. Neighbors share a
+  seam, and left means neither abandoned nor about to be. An operator can abandon any tile.
 - A higher take is accepted without an order, even for an abandoned tile, until the layer is finished.
   It doesn't count toward the limit on retakes. A take above 1,000,000,000 is refused, and so is a tile
   for any other layer.

@@ -14,20 +14,36 @@ pub spec fn Suspects.agrees_with_limit(self, current: Layer) -> Bool {
     and every spot in @exhausted { current.tile(spot).retakes >= current.max_retakes }
 }
 
+pub spec fn Suspects.are_pictured(self, current: Layer) -> Bool {
+  (every spot in @to_retake { is_pictured(current, spot) })
+    and every spot in @exhausted { is_pictured(current, spot) }
+}
+
+// Only a tile whose picture is still wanted can be at fault, and never a gap.
+spec fn is_pictured(current: Layer, spot: Spot) -> Bool {
+  current.grid.has(spot) and current.tile(spot).status is :readable | :unreadable
+}
+
+spec fn can_explain(current: Layer, fault: [Spot]) -> Bool {
+  not fault.is_empty() and every spot in fault { is_pictured(current, spot) }
+}
+
 // Something that's wrong, as the tiles that could have caused it.
 type Fault = List<Spot>
 
 // Takes the tile that explains the most faults, again and again, until all are explained.
 pub fn find_suspects(current: Layer, tolerance: F64) -> Suspects {
   claim result.is_empty() == soundness.has_no_fault(current, tolerance)
-  claim result.agrees_with_limit(current)
+  claim result.agrees_with_limit(current) and result.are_pictured(current)
 
   faults = find_faults(current, tolerance)
   passes = squares.count_passes(current, tolerance)
   var faults_of = Map<Spot, List<Int>>()
   for index, fault in faults {
     invariant faults_of.is_empty() == (index == 0)
-    invariant every _, indexes in faults_of { not indexes.is_empty() }
+    invariant every spot, indexes in faults_of {
+      is_pictured(current, spot) and not indexes.is_empty()
+    }
 
     for spot in fault { faults_of.get_or_insert(spot, []).push(index) }
   }
@@ -60,7 +76,9 @@ pub fn find_suspects(current: Layer, tolerance: F64) -> Suspects {
 // An innocent tile between two bad ones can look worse than either. So before a suspect counts as
 // exhausted, each tile that shares its faults gets one retake, unless a square vouches for it.
 fn Suspects.add(edit self, current: Layer, spot: Spot, others: [Spot], passes: Map<Spot, Int>) {
+  proved require is_pictured(current, spot), every other in others { is_pictured(current, other) }
   claim not @is_empty()
+  claim if (old self).are_pictured(current) { @are_pictured(current) }
   claim if (old self).agrees_with_limit(current) { @agrees_with_limit(current) }
 
   if current.has_retakes_left(spot) {
@@ -77,7 +95,7 @@ fn Suspects.add(edit self, current: Layer, spot: Spot, others: [Spot], passes: M
 
 fn find_faults(current: Layer, tolerance: F64) -> List<Fault> {
   claim result.is_empty() == soundness.has_no_fault(current, tolerance)
-  claim every fault in result { not fault.is_empty() }
+  claim every fault in result { can_explain(current, fault) }
 
   unreadable_tiles(current)
     + failed_squares(current, tolerance)
@@ -87,14 +105,14 @@ fn find_faults(current: Layer, tolerance: F64) -> List<Fault> {
 
 fn unreadable_tiles(current: Layer) -> List<Fault> {
   claim result.is_empty() == soundness.has_no_unreadable_tile(current)
-  claim every fault in result { not fault.is_empty() }
+  claim every fault in result { can_explain(current, fault) }
 
   current.grid.spots().filter(spot => current.tile(spot).status is :unreadable).map(spot => [spot])
 }
 
 fn failed_squares(current: Layer, tolerance: F64) -> List<Fault> {
   claim result.is_empty() == soundness.has_no_failed_square(current, tolerance)
-  claim every fault in result { not fault.is_empty() }
+  claim every fault in result { can_explain(current, fault) }
 
   all_squares = current.grid.squares()
   var faults = List<Fault>()
@@ -110,7 +128,7 @@ fn failed_squares(current: Layer, tolerance: F64) -> List<Fault> {
 
 fn mismatches(current: Layer) -> List<Fault> {
   claim result.is_empty() == soundness.has_no_mismatch(current)
-  claim every fault in result { not fault.is_empty() }
+  claim every fault in result { can_explain(current, fault) }
 
   seams = current.grid.seams()
   var faults = List<Fault>()
@@ -133,7 +151,7 @@ fn mismatches(current: Layer) -> List<Fault> {
 // A layer with no features anywhere is what a dead beam or detector gives.
 fn blank_layer(current: Layer) -> List<Fault> {
   claim result.is_empty() == not soundness.is_blank(current)
-  claim every fault in result { not fault.is_empty() }
+  claim every fault in result { can_explain(current, fault) }
 
   measured = current.grid.seams().filter(seam => current.outcome(seam) is not none)
   if not measured.all(seam => current.outcome(seam) is some(:featureless)) { return [] }
@@ -141,6 +159,7 @@ fn blank_layer(current: Layer) -> List<Fault> {
   var blank = Set<Spot>()
   for at, seam in measured {
     invariant blank.is_empty() == (at == 0)
+    invariant every spot in blank { is_pictured(current, spot) }
 
     blank.add(seam.first)
     blank.add(seam.second())

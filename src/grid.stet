@@ -110,6 +110,11 @@ pub fn Seam.second(self) -> Spot {
   }
 }
 
+// Given one of the seam's tiles, returns the other.
+pub fn Seam.across_from(self, spot: Spot) -> Spot {
+  if spot == @first { @second() } else { @first }
+}
+
 pub fn Square.top(self) -> Seam { Seam { first: @top_left, direction: :right } }
 pub fn Square.left(self) -> Seam { Seam { first: @top_left, direction: :down } }
 pub fn Square.right(self) -> Seam { Seam { first: @top().second(), direction: :down } }

@@ -139,6 +139,7 @@ pub fn Change.spot(self) -> Spot {
 pub fn Layer.apply(edit self, change: Change) {
   claim succeeds == is_allowed(old self, change)
   claim if fails { identical(self, old self) }
+  claim only_forgets(old self, self)
   claim every other: Spot {
     other == change.spot() or @tile(other) == (old self).tile(other)
   }
@@ -172,6 +173,13 @@ pub fn Layer.apply(edit self, change: Change) {
   }
 
   @replace_tile(spot, tile)
+}
+
+// Each seam has the outcome that it had, or none.
+pub spec fn only_forgets(was: Layer, now: Layer) -> Bool {
+  now.grid == was.grid and every seam: Seam {
+    now.outcome(seam) is none or identical(now.outcome(seam), was.outcome(seam))
+  }
 }
 
 spec fn is_allowed(layer: Layer, change: Change) -> Bool {

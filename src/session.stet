@@ -3,9 +3,10 @@
 import json
 import ./backlog { Backlog, Capacity, Comparison }
 import ./blame
+import ./caution
 import ./grid { Seam, Spot }
 import ./journal { Permit }
-import ./layer { Change, Gap, Layer, Measurement, Shot }
+import ./layer { Change, Gap, Layer, Measurement, Shot, only_forgets }
 import ./protocol { Abandonment, Message, Reason, Refused, Request, Retake, Stuck, Waiting, Wanted }
 import ./soundness { is_abandoned }
 import ./strips { Strip }
@@ -248,6 +249,7 @@ pub fn Session.review(edit self) -> Bool {
     }
 
     invariant @cuts_sent() == (old self).cuts_sent()
+    invariant only_forgets(old @layer, @layer) and soundness.strands_no_tile(old @layer, @layer)
 
     suspects = blame.find_suspects(@layer, @policy.tolerance)
     exhausted = in_grid_order(suspects.exhausted)
@@ -255,8 +257,11 @@ pub fn Session.review(edit self) -> Bool {
       @order_retakes(in_grid_order(suspects.to_retake))
     } else if exhausted.is_empty() {
       return true
-    } else if @abandoned_count() + exhausted.size <= @policy.max_abandoned {
+    } else if @abandoned_count() + exhausted.size <= @policy.max_abandoned
+        and caution.can_give_up(@layer, suspects.exhausted) {
+      spec judged = @layer
       @abandon_exhausted(exhausted)
+      proof sparing_strands_no_tile(old @layer, judged, @layer, suspects.exhausted)
     } else {
       @stuck = exhausted
       @send_stuck()
@@ -286,6 +291,25 @@ spec fn abandons_within(was: Layer, now: Layer, allowance: Int) -> Bool {
     }
 }
 
+// The layer's gaps are those that it had, and these spots.
+spec fn adds_gaps(was: Layer, now: Layer, spots: [Spot]) -> Bool {
+  only_forgets(was, now) and every spot: Spot {
+    is_abandoned(now, spot) == (is_abandoned(was, spot) or spots.has(spot))
+  }
+}
+
+// Giving up tiles that can be spared strands nothing, even if an earlier gap's neighbor had
+// matched only one of them.
+proof fn sparing_strands_no_tile(first: Layer, was: Layer, now: Layer, spots: Set<Spot>) {
+  require only_forgets(first, was), soundness.strands_no_tile(first, was)
+  require soundness.can_spare(was, spots)
+  require every spot: Spot {
+    is_abandoned(now, spot) == (is_abandoned(was, spot) or spots.has(spot))
+  }
+
+  claim soundness.strands_no_tile(first, now)
+}
+
 spec fn gap_count(current: Layer) -> Int { abandoned_among(current, current.grid.spots()) }
 
 spec fn abandoned_among(current: Layer, spots: [Spot]) -> Int {
@@ -309,18 +333,26 @@ pub fn Session.permit_cut(edit self, permit: Permit, take next: Layer) {
 }
 
 fn Session.order_retakes(edit self, spots: [Spot]) {
+  proved require every spot in spots { not is_abandoned(@layer, spot) }
   claim @cuts_sent() == (old self).cuts_sent() and abandons_within(old @layer, @layer, 0)
+  claim adds_gaps(old @layer, @layer, [])
 
-  for spot in spots { @order_retake(spot) }
+  for spot in spots {
+    invariant adds_gaps(old @layer, @layer, [])
+
+    @order_retake(spot)
+  }
 }
 
 fn Session.abandon_exhausted(edit self, spots: [Spot]) {
   proved require every spot in spots { @layer.tile(spot).retakes >= @layer.max_retakes }
   claim @cuts_sent() == (old self).cuts_sent()
   claim abandons_within(old @layer, @layer, gap_count(old @layer) + spots.size)
+  claim adds_gaps(old @layer, @layer, spots)
 
   for done, spot in spots {
     invariant abandons_within(old @layer, @layer, gap_count(old @layer) + done)
+    invariant adds_gaps(old @layer, @layer, spots[..done])
 
     @abandon(spot, "it was still suspect after its last retake") catch _ {
       panic("a suspect is in the grid")
@@ -331,6 +363,7 @@ fn Session.abandon_exhausted(edit self, spots: [Spot]) {
 fn Session.order_retake(edit self, spot: Spot) {
   claim @output.retakes_sent(spot) == (old @output).retakes_sent(spot) + 1
   claim @cuts_sent() == (old self).cuts_sent() and abandons_within(old @layer, @layer, 0)
+  claim if not is_abandoned(old @layer, spot) { adds_gaps(old @layer, @layer, []) }
 
   @change(:retake_ordered(spot)) catch _ { panic("only a tile with retakes left is picked") }
   Wanted { row, column, take_number } = @wanted(spot)
@@ -346,6 +379,8 @@ fn Session.abandon(edit self, spot: Spot, reason: Reason) {
   claim if @layer.tile(spot).retakes >= @layer.max_retakes {
     abandons_within(old @layer, @layer, gap_count(old @layer) + 1)
   }
+
+  claim if succeeds { adds_gaps(old @layer, @layer, [spot]) }
 
   @change(:abandoned(Gap { spot, reason }))
   @send(:abandoned(Abandonment {

@@ -56,6 +56,10 @@ const abandon = `{"type":"abandon","layer":1,"row":0,"column":1,"reason":"dust"}
 const abandoned = `{"type":"abandoned","layer":1,"row":0,"column":1,"reason":"dust"}`
 const given_up = abandoned.replace("dust", "it was still suspect after its last retake")
 
+fn second_row(columns: Int) -> List<Text> {
+  List.filled_by(columns, column => tile_line(1, at(1, column)))
+}
+
 test "a bad tile is retaken, and the layer is sound once the retake fits" {
   var session = new_session(1, 2)
   expect session.reply(first_takes, blank_takes: 1) == [retake]
@@ -77,9 +81,16 @@ test "with its retakes used up, a tile waits for the operator" {
 }
 
 test "within its allowance, the worker abandons such a tile itself" {
+  var session = new_session(2, 2, max_abandoned: 1)
+  _ = session.reply(first_takes + second_row(2), blank_takes: 2)
+  expect session.reply([tile_line(1, at(0, 1), 2)], blank_takes: 2) == [given_up, "sound"]
+}
+
+test "only the operator abandons a tile whose neighbor matches nothing else" {
   var session = new_session(1, 2, max_abandoned: 1)
   _ = session.reply(first_takes, blank_takes: 2)
-  expect session.reply([tile_line(1, at(0, 1), 2)], blank_takes: 2) == [given_up, "sound"]
+  expect session.reply([tile_line(1, at(0, 1), 2)], blank_takes: 2) == [stuck]
+  expect session.reply([abandon]) == [abandoned, "sound"]
 }
 
 test "only the operator abandons a tile that never came" {
@@ -161,8 +172,9 @@ test "a layer isn't judged while a job is running, even one whose result is no l
 
 test "the allowance covers the operator's gaps and the exhausted tiles together" {
   (allowance, is_enough) = each((1, false), (2, true))
-  var session = new_session(1, 3, max_abandoned: allowance)
-  _ = session.reply(first_takes + [abandon.replace(`"column":1`, `"column":2`)], blank_takes: 2)
+  var session = new_session(2, 3, max_abandoned: allowance)
+  gap = abandon.replace(`"column":1`, `"column":2`)
+  _ = session.reply(first_takes + [gap] + second_row(3), blank_takes: 2)
   sent = session.reply([tile_line(1, at(0, 1), 2)], blank_takes: 2)
   expect sent == if is_enough { [given_up, "sound"] } else { [stuck] }
 }

@@ -97,12 +97,33 @@ pub spec fn is_abandoned(current: Layer, spot: Spot) -> Bool {
   current.tile(spot).status is :abandoned(_)
 }
 
+// If these tiles were given up, each neighbor that's left would match another tile that's left.
+pub spec fn can_spare(current: Layer, spots: Set<Spot>) -> Bool {
+  every spot in spots, neighbor: Spot {
+    if are_neighbors(current.grid, spot, neighbor) and is_left(current, spots, neighbor) {
+      keeps_a_match(current, spots, neighbor)
+    }
+  }
+}
+
+pub spec fn keeps_a_match(current: Layer, given_up: Set<Spot>, spot: Spot) -> Bool {
+  any partner: Spot {
+    are_matched(current, spot, partner) and is_left(current, given_up, partner)
+  }
+}
+
+spec fn is_left(current: Layer, given_up: Set<Spot>, spot: Spot) -> Bool {
+  not is_abandoned(current, spot) and not given_up.has(spot)
+}
+
 // Each tile that's left beside a new gap had matched another tile that's left.
 pub spec fn strands_no_tile(was: Layer, now: Layer) -> Bool {
   every gap: Spot, neighbor: Spot {
     is_new_gap = is_abandoned(now, gap) and not is_abandoned(was, gap)
     if is_new_gap and are_neighbors(was.grid, gap, neighbor) and not is_abandoned(now, neighbor) {
-      any partner: Spot { are_matched(was, neighbor, partner) and not is_abandoned(now, partner) }
+      any partner: Spot {
+        are_matched(was, neighbor, partner) and not is_abandoned(now, partner)
+      }
     }
   }
 }
