@@ -636,3 +636,24 @@ test "an operator may abandon a tile whose neighbor matches nothing" with scenar
       == (0, [gap.replace("abandon", "abandoned"), cut(1)])
   })
 }
+
+test "a tile whose file can't be read isn't given up" with scenarios {
+  with_machine(() => {
+    expect run_with_allowance(1, ["##x##"]) == (1, [stuck_at([at(0, 2)])])
+  })
+}
+
+test "a disk outage leaves the layer stuck, and a restart after it loses nothing" with scenarios {
+  with_machine(() => {
+    options = "--max-retakes 0 --max-abandoned 6"
+    process = start_worker(options)
+    lines = shoot_well(1, spots)
+    scenarios.set_disk_fault(:stalled("in/0-0-1.pgm"))
+    expect exchange(process, lines) == stuck_at([at(0, 0)])
+
+    scenarios.set_disk_fault(:ok)
+    scenarios.power_loss()
+    expect start_worker(options).stdout().trim().ends_with(cut(1))
+    expect_true_positions(1)
+  })
+}
