@@ -242,6 +242,7 @@ pub fn Session.review(edit self) -> Bool {
   claim @cuts_sent() == (old self).cuts_sent()
   claim abandons_within(old @layer, @layer, @policy.max_abandoned)
   claim soundness.strands_no_tile(old @layer, @layer)
+  claim soundness.loses_no_unread_tile(old @layer, @layer)
 
   while @stuck.is_empty() and @is_idle() and @layer.is_settled() {
     invariant if (old self).is_ready_to_cut() or not (old self).is_ready_to_judge() {

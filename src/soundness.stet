@@ -127,3 +127,10 @@ pub spec fn strands_no_tile(was: Layer, now: Layer) -> Bool {
     }
   }
 }
+
+// Each new gap is a tile whose latest file had been read.
+pub spec fn loses_no_unread_tile(was: Layer, now: Layer) -> Bool {
+  every gap: Spot {
+    if is_abandoned(now, gap) and not is_abandoned(was, gap) { was.tile(gap).status is :readable }
+  }
+}
