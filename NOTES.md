@@ -11,8 +11,6 @@
   with an allowance (`--max-abandoned`). It never abandons a tile that hasn't arrived.
 - **Should a layer in which nothing matches be cut?** It may be bare resin, or a beam that's off, and
   the pixels can't tell which. The worker treats every tile of such a layer as bad.
-- **Should a failing tiles disk cost retakes?** The worker can't tell it from a bad file, so each tile
-  that it can't read is retaken. With `--max-abandoned`, a long outage can also use up that allowance.
 - **Should a restart look for the last record?** It doesn't, so that records can be moved away. It
   repeats a `cut` on request even if that layer's record has been deleted.
 - **How does the microscope talk?** The spec names no protocol or image format. The worker uses JSON
@@ -30,7 +28,8 @@
 7. No cut is permitted until every seam between readable tiles has been measured, or while a square
    fails or a seam is mismatched.
 8. A cut names only the layer that was just finished, and no picture of that layer is measured in the next.
-9. The worker never gives up by itself a tile whose remaining neighbor matches nothing else.
+9. The worker never gives up by itself a tile that it couldn't read, or one whose remaining neighbor
+   matches nothing else.
 
 ## Other rules
 - A layer is judged only once all its tiles have arrived or been abandoned, so retakes come in rounds.
@@ -39,15 +38,17 @@
   if an overlap with features doesn't match within `--max-shift`. Even an overlap that looks like noise
   has to match if one tile has three times the other's contrast there, unless it's faint in both.
 - A file is unusable if it can't be read within 30 seconds, or is a link that leaves the tiles folder.
+  It costs a retake even if the disk is at fault.
 - An overlap that's flat, only noise, or unable to fix an offset to within 4 pixels (stripes, a lone
   edge, a lattice, a heavy blur) is featureless. So is one whose detail is fewer than about 20 stray
   pixels. It causes no retake while another seam has features.
 - When tiles are equally suspect, the one with the fewest retakes goes first. Before a tile is called
   stuck, each tile that shares its faults gets one retake, unless it's in a square that passed.
 - The worker abandons its exhausted tiles only if they all fit in `--max-abandoned`, which counts the
-  operator's gaps too, and each of their neighbors that would be left has a matched seam with another
-  tile that would be left. Otherwise it abandons none, and `stuck` names them all. Neighbors share a
-  seam, and left means neither abandoned nor about to be. An operator can abandon any tile.
+  operator's gaps too, the latest file of each was usable, and each of their neighbors that would be
+  left has a matched seam with another tile that would be left. Otherwise it abandons none, and `stuck`
+  names them all. Neighbors share a seam, and left means neither abandoned nor about to be. An operator
+  can abandon any tile.
 - A higher take is accepted without an order, even for an abandoned tile, until the layer is finished.
   It doesn't count toward the limit on retakes. A take above 1,000,000,000 is refused, and so is a tile
   for any other layer.

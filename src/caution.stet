@@ -4,14 +4,15 @@ import ./layer { Layer }
 import ./soundness { are_matched, are_neighbors, is_abandoned }
 import ./squares
 
-// A gap drops its seams, which may be all that showed its neighbors to be bad. So each neighbor
-// that would be left has to match another tile that would be left.
+// A file that can't be read says nothing about the specimen. And a gap drops its seams, which may
+// be all that showed its neighbors to be bad, so each one that's left has to match another that's
+// left.
 pub fn can_give_up(current: Layer, exhausted: Set<Spot>) -> Bool {
   proved require every spot in exhausted { current.grid.has(spot) }
   claim result == soundness.can_spare(current, exhausted)
 
   exhausted.all(spot => {
-    neighbors_left(current, spot).all(neighbor => {
+    current.tile(spot).status is :readable and neighbors_left(current, spot).all(neighbor => {
       exhausted.has(neighbor) or matches_another(current, neighbor, exhausted)
     })
   })

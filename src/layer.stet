@@ -175,11 +175,15 @@ pub fn Layer.apply(edit self, change: Change) {
   @replace_tile(spot, tile)
 }
 
-// Each seam has the outcome that it had, or none.
+// No tile has become readable, and each seam has the outcome that it had, or none.
 pub spec fn only_forgets(was: Layer, now: Layer) -> Bool {
-  now.grid == was.grid and every seam: Seam {
-    now.outcome(seam) is none or identical(now.outcome(seam), was.outcome(seam))
-  }
+  now.grid == was.grid
+    and (every spot: Spot {
+      if now.tile(spot).status is :readable { was.tile(spot).status is :readable }
+    })
+    and every seam: Seam {
+      now.outcome(seam) is none or identical(now.outcome(seam), was.outcome(seam))
+    }
 }
 
 spec fn is_allowed(layer: Layer, change: Change) -> Bool {

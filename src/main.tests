@@ -459,7 +459,7 @@ test "with --max-abandoned, an exhausted tile is recorded as a gap before the cu
     process = start_worker("--max-retakes 0 --max-abandoned 1")
     reason = "it was still suspect after its last retake"
     announced = abandon.replace("abandon", "abandoned").replace("debris", reason)
-    expect exchange(process, flawed_layer(:truncated)) == "{announced}\n{cut(1)}"
+    expect exchange(process, flawed_layer(:blank)) == "{announced}\n{cut(1)}"
     expect saved_record(1).tiles[1].abandoned == reason
   })
 }

@@ -251,6 +251,7 @@ pub fn Session.review(edit self) -> Bool {
 
     invariant @cuts_sent() == (old self).cuts_sent()
     invariant only_forgets(old @layer, @layer) and soundness.strands_no_tile(old @layer, @layer)
+    invariant soundness.loses_no_unread_tile(old @layer, @layer)
 
     suspects = blame.find_suspects(@layer, @policy.tolerance)
     exhausted = in_grid_order(suspects.exhausted)

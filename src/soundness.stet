@@ -97,13 +97,15 @@ pub spec fn is_abandoned(current: Layer, spot: Spot) -> Bool {
   current.tile(spot).status is :abandoned(_)
 }
 
-// If these tiles were given up, each neighbor that's left would match another tile that's left.
+// These tiles were read, and without them each neighbor that's left would match another that's
+// left.
 pub spec fn can_spare(current: Layer, spots: Set<Spot>) -> Bool {
-  every spot in spots, neighbor: Spot {
-    if are_neighbors(current.grid, spot, neighbor) and is_left(current, spots, neighbor) {
-      keeps_a_match(current, spots, neighbor)
+  (every spot in spots { current.tile(spot).status is :readable })
+    and every spot in spots, neighbor: Spot {
+      if are_neighbors(current.grid, spot, neighbor) and is_left(current, spots, neighbor) {
+        keeps_a_match(current, spots, neighbor)
+      }
     }
-  }
 }
 
 pub spec fn keeps_a_match(current: Layer, given_up: Set<Spot>, spot: Spot) -> Bool {
