@@ -657,3 +657,67 @@ test "a disk outage leaves the layer stuck, and a restart after it loses nothing
     expect_true_positions(1)
   })
 }
+
+const fine_grid = Grid { rows: 3, columns: 3 }
+const center = Spot { row: 1, column: 1 }
+const retake_center = `{"type":"retake","layer":1,"row":1,"column":1,"take":2}`
+
+// The grains are single pixels, so the tissue looks like a detector's noise.
+fn fine_tissue(spot: Spot, x: Int, y: Int) -> Int {
+  (left, top) = true_position(spot)
+  noise(1, left + x + 9, top + y + 9)
+}
+
+fn fine_picture(spot: Spot) -> List<u8> { photograph((x, y) => fine_tissue(spot, x, y)) }
+
+// Bad pictures whose seams with fine tissue are featureless, and not mismatched.
+type HiddenFlaw = elsewhere | blurred | beamless
+
+fn HiddenFlaw.picture(self) -> List<u8> {
+  photograph((x, y) => match self {
+    :elsewhere => noise(2, x, y)
+    :blurred => {
+      [0, 1, 2, 3, 4, 5, 6, 7, 8].sum(i => fine_tissue(center, x + i % 3 - 1, y + i / 3 - 1)) / 9
+        + noise(2, x, y) / 2
+    }
+    :beamless => noise(2, x, y) / 2
+  })
+}
+
+fn fine_layer(flaw: HiddenFlaw) -> Text {
+  fine_grid.spots()
+    .map(spot => {
+      shoot(1, spot, 1, if spot == center { flaw.picture() } else { fine_picture(spot) })
+    })
+    .join("")
+}
+
+test "a bad tile in fine tissue gets a second look, which can mend it" with scenarios {
+  flaw = each(HiddenFlaw.all)
+  with_machine(() => {
+    expect run_grid(fine_grid, "", fine_layer(flaw)) == (1, [retake_center])
+    expect run_grid(fine_grid, "", shoot(1, center, 2, fine_picture(center))) == (0, [cut(1)])
+    expect saved_record(1).tiles[4].placed_by == :square
+  })
+}
+
+test "a second look survives a restart, and passes if it's featureless too" with scenarios {
+  options = each("", "--max-retakes 1", "--max-retakes 1 --max-abandoned 1")
+  with_machine(() => {
+    expect run_grid(fine_grid, options, fine_layer(:elsewhere)) == (1, [retake_center])
+    scenarios.power_loss()
+
+    again = shoot(1, center, 2, photograph((x, y) => noise(3, x, y)))
+    expect run_grid(fine_grid, options, again) == (0, [cut(1)])
+    entry = saved_record(1).tiles[4]
+    expect entry.take_number == 2 and entry.retakes == 1 and entry.placed_by == :stage
+    expect entry.abandoned is none
+  })
+}
+
+test "with no retakes allowed, there's no second look" with scenarios {
+  flaw = each(HiddenFlaw.all)
+  with_machine(() => {
+    expect run_grid(fine_grid, "--max-retakes 0", fine_layer(flaw)) == (0, [cut(1)])
+  })
+}
