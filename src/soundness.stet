@@ -5,7 +5,10 @@ import ./grid { Direction, Grid, Index, Seam, Spot, Square }
 import ./layer { Layer, Outcome }
 
 pub spec fn is_sound(current: Layer, tolerance: F64) -> Bool {
-  layer.has_no_open_gap(current) and is_fully_measured(current) and has_no_fault(current, tolerance)
+  layer.has_no_open_gap(current)
+    and is_fully_measured(current)
+    and has_no_fault(current, tolerance)
+    and every spot: Spot { not is_owed_second_look(current, spot) }
 }
 
 // Every seam between two readable tiles has an outcome.
@@ -95,6 +98,27 @@ pub spec fn are_matched(current: Layer, one: Spot, other: Spot) -> Bool {
 
 pub spec fn is_abandoned(current: Layer, spot: Spot) -> Bool {
   current.tile(spot).status is :abandoned(_)
+}
+
+// The tile matches nothing, among neighbors that all match something, and could have been retaken
+// but hasn't been. Gaps are left out.
+pub spec fn is_owed_second_look(current: Layer, spot: Spot) -> Bool {
+  current.max_retakes >= 1
+    and current.tile(spot).retakes == 0
+    and not is_abandoned(current, spot)
+    and not has_match(current, spot)
+    and (any other: Spot { is_neighbor_left(current, spot, other) })
+    and every other: Spot {
+      if is_neighbor_left(current, spot, other) { has_match(current, other) }
+    }
+}
+
+pub spec fn is_neighbor_left(current: Layer, spot: Spot, other: Spot) -> Bool {
+  are_neighbors(current.grid, spot, other) and not is_abandoned(current, other)
+}
+
+pub spec fn has_match(current: Layer, spot: Spot) -> Bool {
+  any partner: Spot { are_matched(current, spot, partner) }
 }
 
 // These tiles were read, and without them each neighbor that's left would match another that's
