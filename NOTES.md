@@ -1,9 +1,6 @@
 # Notes
 
 ## Open questions
-- **Should a tile that matches none of its neighbors always be retaken once?** Very fine or noisy tissue
-  looks like a detector's noise. Beside it, a misplaced or blurred tile is featureless, and is cut with no
-  retake. Retaking such tiles would cost a retake for each tile of bare resin that borders on tissue.
 - **Should the inside of a tile be checked?** Only overlaps are, and one can match on half its length.
   So a tile with a black middle is cut, and so is one in the last row whose lower half is black.
 - **May the worker abandon a tile by itself?** The spec limits retakes, but doesn't say what follows
@@ -30,6 +27,8 @@
 8. A cut names only the layer that was just finished, and no picture of that layer is measured in the next.
 9. The worker never gives up by itself a tile that it couldn't read, or one whose remaining neighbor
    matches nothing else.
+10. A tile that matches nothing, among neighbors that all match something, is never cut without one
+    retake, if retakes are allowed.
 
 ## Other rules
 - A layer is judged only once all its tiles have arrived or been abandoned, so retakes come in rounds.
@@ -41,7 +40,11 @@
   It costs a retake even if the disk is at fault.
 - An overlap that's flat, only noise, or unable to fix an offset to within 4 pixels (stripes, a lone
   edge, a lattice, a heavy blur) is featureless. So is one whose detail is fewer than about 20 stray
-  pixels. It causes no retake while another seam has features.
+  pixels. While another seam has features, it's no fault, and costs at most a second look.
+- When a layer would otherwise be cut, a tile gets a *second look* if it isn't abandoned, has no matched
+  seam, has had no retake ordered, and has neighbors that aren't abandoned, all of which have a matched
+  seam. These are ordinary retakes, ordered by row and then column, so `--max-retakes 0` allows none.
+  The new picture is judged like any other, and passes if it's featureless too.
 - When tiles are equally suspect, the one with the fewest retakes goes first. Before a tile is called
   stuck, each tile that shares its faults gets one retake, unless it's in a square that passed.
 - The worker abandons its exhausted tiles only if they all fit in `--max-abandoned`, which counts the

@@ -1,7 +1,7 @@
 // Rules for what the pixels can't settle. They go by which tiles have matched their neighbors.
 import ./grid { Spot }
 import ./layer { Layer }
-import ./soundness { are_matched, are_neighbors, is_abandoned }
+import ./soundness { are_matched, is_abandoned }
 import ./squares
 
 // A file that can't be read says nothing about the specimen. And a gap drops its seams, which may
@@ -25,11 +25,53 @@ fn matches_another(current: Layer, spot: Spot, excluded: Set<Spot>) -> Bool {
   partners(current, spot).any(partner => not excluded.has(partner))
 }
 
+// Lists the tiles to retake before a cut, row by row. In fine or noisy tissue, a bad tile's seams
+// look featureless, so the only sign of it is that its neighbors match something and it doesn't.
+pub fn second_looks(current: Layer) -> List<Spot> {
+  claim every spot: Spot {
+    result.has(spot) == soundness.is_owed_second_look(current, spot)
+  }
+
+  spots = current.grid.spots()
+  var owed = List<Spot>()
+  for at, spot in spots {
+    invariant every other: Spot {
+      owed.has(other) == (spots[..at].has(other) and soundness.is_owed_second_look(current, other))
+    }
+
+    if needs_second_look(current, spot) { owed.push(spot) }
+  }
+
+  owed
+}
+
+fn needs_second_look(current: Layer, spot: Spot) -> Bool {
+  proved require current.grid.has(spot)
+  claim result == soundness.is_owed_second_look(current, spot)
+
+  tile = current.tile(spot)
+  if tile.status is :abandoned(_) or tile.retakes > 0 or not current.has_retakes_left(spot) {
+    return false
+  }
+
+  if has_match(current, spot) { return false }
+
+  neighbors = neighbors_left(current, spot)
+  prove if neighbors.first() is some(first) { soundness.is_neighbor_left(current, spot, first) }
+  not neighbors.is_empty() and neighbors.all(neighbor => has_match(current, neighbor))
+}
+
+fn has_match(current: Layer, spot: Spot) -> Bool {
+  proved require current.grid.has(spot)
+  claim result == soundness.has_match(current, spot)
+
+  not partners(current, spot).is_empty()
+}
+
 fn neighbors_left(current: Layer, spot: Spot) -> List<Spot> {
   proved require current.grid.has(spot)
   claim every other: Spot {
-    result.has(other)
-      == (are_neighbors(current.grid, spot, other) and not is_abandoned(current, other))
+    result.has(other) == soundness.is_neighbor_left(current, spot, other)
   }
 
   current.grid.seams_of(spot)

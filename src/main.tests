@@ -448,8 +448,14 @@ test "a seam below --min-score isn't recorded as a match" with scenarios {
   (left, top) = true_position(middle)
   noisy = photograph((x, y) => tissue(1, left + x, top + y) + noise(1001, x, y) / 4)
   with_machine(() => {
-    lines = shoot(1, middle, 1, noisy) + shoot_well(1, others)
-    expect exchange(start_worker("--min-score {min_score}"), lines) == cut(1)
+    process = start_worker("--min-score {min_score}")
+    var reply = exchange(process, shoot(1, middle, 1, noisy) + shoot_well(1, others))
+    if outcome is :featureless {
+      expect reply == retake  // The tile matches nothing, so it gets a second look.
+      reply = exchange(process, shoot(1, middle, 2, noisy))
+    }
+
+    expect reply == cut(1)
     expect saved_record(1).seams[0].outcome == outcome
   })
 }
@@ -599,6 +605,8 @@ fn run_with_allowance(allowance: Int, drawing: [Text]) -> (Int, List<Text>) {
   run_grid(shape_of(drawing), options, shoot_drawing(drawing))
 }
 
+const given_up = `{"type":"abandoned","layer":1,"row":0,"column":2,"reason":"it was still suspect after its last retake"}`
+
 fn stuck_at(tiles: [Spot]) -> Text { json.encode(Message.stuck(Stuck { layer: 1, tiles })) }
 
 test "a beam that dies in mid-row leaves the layer stuck" with scenarios {
@@ -621,7 +629,6 @@ test "a good tile isn't given up in place of the two bad ones beside it" with sc
 }
 
 test "a black tile is given up if the tiles beside it match others" with scenarios {
-  given_up = `{"type":"abandoned","layer":1,"row":0,"column":2,"reason":"it was still suspect after its last retake"}`
   with_machine(() => {
     expect run_with_allowance(1, ["##.##"]) == (0, [given_up, cut(1)])
   })
@@ -719,5 +726,37 @@ test "with no retakes allowed, there's no second look" with scenarios {
   flaw = each(HiddenFlaw.all)
   with_machine(() => {
     expect run_grid(fine_grid, "--max-retakes 0", fine_layer(flaw)) == (0, [cut(1)])
+  })
+}
+
+test "a second look that's worse is judged like any other picture" with scenarios {
+  (options, expected) = each(
+    ("--max-retakes 1", stuck_at([center])),
+    ("--max-retakes 2", retake_center.replace(`"take":2`, `"take":3`)),
+  )
+  with_machine(() => {
+    expect run_grid(fine_grid, options, fine_layer(:elsewhere)) == (1, [retake_center])
+    expect run_grid(fine_grid, options, shoot(1, center, 2, Flaw.blank.picture()))
+      == (1, [expected])
+  })
+}
+
+test "a second look waits until the faults are settled, even by giving a tile up" with scenarios {
+  shape = Grid { rows: 1, columns: 6 }
+  options = "--max-retakes 1 --max-abandoned 1"
+  with_machine(() => {
+    lines = shape.spots().map(spot => shoot(1, spot, 1, match spot.column {
+      0 => Flaw.blank.picture()
+      5 => HiddenFlaw.elsewhere.picture()
+      else => fine_picture(spot)
+    }))
+
+    expect run_grid(shape, options, lines.join(""))
+      == (1, [retake.replace(`"column":1`, `"column":0`)])
+    expect run_grid(shape, options, shoot(1, at(0, 0), 2, Flaw.blank.picture()))
+      == (
+        1,
+        [given_up.replace(`"column":2`, `"column":0`), retake.replace(`"column":1`, `"column":5`)],
+      )
   })
 }

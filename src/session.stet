@@ -244,10 +244,14 @@ pub fn Session.review(edit self) -> Bool {
   claim soundness.strands_no_tile(old @layer, @layer)
   claim soundness.loses_no_unread_tile(old @layer, @layer)
 
+  // Only a fault makes a tile stuck or abandoned, and never a second look alone.
+  spec is_faultless = soundness.has_no_fault(old @layer, (old @policy).tolerance)
+  claim if is_faultless {
+    adds_gaps(old @layer, @layer, []) and @stuck.size <= (old @stuck).size
+  }
+
   while @stuck.is_empty() and @is_idle() and @layer.is_settled() {
-    invariant if (old self).is_ready_to_cut() or not (old self).is_ready_to_judge() {
-      identical(self, old self)
-    }
+    invariant if is_faultless or not (old self).is_ready_to_judge() { identical(self, old self) }
 
     invariant @cuts_sent() == (old self).cuts_sent()
     invariant only_forgets(old @layer, @layer) and soundness.strands_no_tile(old @layer, @layer)
@@ -258,7 +262,14 @@ pub fn Session.review(edit self) -> Bool {
     if not suspects.to_retake.is_empty() {
       @order_retakes(in_grid_order(suspects.to_retake))
     } else if exhausted.is_empty() {
-      return true
+      second_looks = caution.second_looks(@layer)
+      if second_looks.is_empty() { return true }
+
+      prove soundness.is_owed_second_look(@layer, second_looks[0])
+      spec judged = @layer
+      @order_retakes(second_looks)
+      proof sparing_strands_no_tile(old @layer, judged, @layer, Set())
+      break
     } else if @abandoned_count() + exhausted.size <= @policy.max_abandoned
         and caution.can_give_up(@layer, suspects.exhausted) {
       spec judged = @layer
@@ -337,10 +348,10 @@ pub fn Session.permit_cut(edit self, permit: Permit, take next: Layer) {
 fn Session.order_retakes(edit self, spots: [Spot]) {
   proved require every spot in spots { not is_abandoned(@layer, spot) }
   claim @cuts_sent() == (old self).cuts_sent() and abandons_within(old @layer, @layer, 0)
-  claim adds_gaps(old @layer, @layer, [])
+  claim adds_gaps(old @layer, @layer, []) and @stuck.size <= (old @stuck).size
 
   for spot in spots {
-    invariant adds_gaps(old @layer, @layer, [])
+    invariant adds_gaps(old @layer, @layer, []) and @stuck.size <= (old @stuck).size
 
     @order_retake(spot)
   }

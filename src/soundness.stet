@@ -103,7 +103,8 @@ pub spec fn is_abandoned(current: Layer, spot: Spot) -> Bool {
 // The tile matches nothing, among neighbors that all match something, and could have been retaken
 // but hasn't been. Gaps are left out.
 pub spec fn is_owed_second_look(current: Layer, spot: Spot) -> Bool {
-  current.max_retakes >= 1
+  current.grid.has(spot)
+    and current.max_retakes >= 1
     and current.tile(spot).retakes == 0
     and not is_abandoned(current, spot)
     and not has_match(current, spot)
