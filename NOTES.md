@@ -1,17 +1,10 @@
 # Notes
 
 ## Open questions
-- **Should the inside of a tile be checked?** Only overlaps are, and one can match on half its length.
-  So a tile with a black middle is cut, and so is one in the last row whose lower half is black.
-- **May the worker abandon a tile by itself?** The spec limits retakes, but doesn't say what follows
-  the last one. A cut can't be undone, so the worker waits for an operator, unless it was started
-  with an allowance (`--max-abandoned`). It never abandons a tile that hasn't arrived.
-- **Should a layer in which nothing matches be cut?** It may be bare resin, or a beam that's off, and
-  the pixels can't tell which. The worker treats every tile of such a layer as bad.
-- **Should a restart look for the last record?** It doesn't, so that records can be moved away. It
-  repeats a `cut` on request even if that layer's record has been deleted.
-- **How does the microscope talk?** The spec names no protocol or image format. The worker uses JSON
-  lines and binary PGM files, which README.md describes.
+- **Does an allowance that covers every tile count as asking to cut a blank layer?** If nothing
+  matches, every tile is exhausted together, and no neighbor is left to object. So with a
+  `--max-abandoned` as large as the grid, the worker records every tile as a gap, and permits the cut.
+  With a smaller one, the layer is stuck.
 
 ## Rules that must always hold
 1. No cut is permitted while a tile is missing or a retake is pending, unless that gap has been
@@ -47,11 +40,14 @@
   The new picture is judged like any other, and passes if it's featureless too.
 - When tiles are equally suspect, the one with the fewest retakes goes first. Before a tile is called
   stuck, each tile that shares its faults gets one retake, unless it's in a square that passed.
-- The worker abandons its exhausted tiles only if they all fit in `--max-abandoned`, which counts the
-  operator's gaps too, the latest file of each was usable, and each of their neighbors that would be
-  left has a matched seam with another tile that would be left. Otherwise it abandons none, and `stuck`
-  names them all. Neighbors share a seam, and left means neither abandoned nor about to be. An operator
-  can abandon any tile.
+- A layer where nothing matches isn't cut unasked, since it may be a beam that's off. Every tile of it
+  is treated as bad.
+- The worker abandons only within `--max-abandoned`, which counts the operator's gaps too, and never a
+  tile that hasn't arrived. An operator can abandon any tile.
+- It abandons its exhausted tiles only if they all fit, the latest file of each was usable, and each of
+  their neighbors that would be left has a matched seam with another tile that would be left. Otherwise
+  it abandons none, and `stuck` names them all. Neighbors share a seam, and left means neither abandoned
+  nor about to be.
 - A higher take is accepted without an order, even for an abandoned tile, until the layer is finished.
   It doesn't count toward the limit on retakes. A take above 1,000,000,000 is refused, and so is a tile
   for any other layer.
@@ -62,5 +58,8 @@
 - 64M of `--memory` is set aside for the program itself.
 - Changes that are missing or damaged at the very end of the journal are taken for a crash, and dropped,
   unless a restart had already read them. Any other damage stops the worker.
+- A restart doesn't look for the last record, so that records can be moved away. It repeats a `cut` on
+  request even if that layer's record has been deleted.
+- The protocol is JSON lines, and the pictures are binary PGM files.
 - The worker refuses an output folder that another worker is using, that has records but no journal,
   or that has the record of a later layer than the journal's.

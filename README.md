@@ -4,7 +4,8 @@ A worker that fits microscope tiles together as they arrive, orders retakes, and
 
 It measures the offset across every seam, several at once, and checks that the offsets around each
 square of four agree. It has the likeliest bad tiles retaken, and holds the microscope back if memory
-fills. When a layer is sound, it saves the tiles' positions and permits the cut.
+fills. Last, it takes a second look at any tile that matches nothing though its neighbors all match
+something. When a layer is sound, it saves the tiles' positions and permits the cut.
 
 ## Try it
     stet build
@@ -52,15 +53,27 @@ Before each cut, the worker saves a file such as `layers/layer-000001.json`.
   together by matches.
 - `seams` has each seam's `outcome`, and for a match its `score`, and its offset from the nominal one.
 
+## Limits
+Tissue can still be lost in these ways.
+- Only overlaps are checked, so the inside of a tile, and a 1 by 1 grid, go unjudged.
+- Two bad tiles side by side in fine tissue can pass as resin.
+- Failed squares can blame a good tile.
+- After a dead beam, `stuck` names only the blank tiles beside good ones. An operator who abandons those
+  lets the rest pass as resin.
+
 ## What's proved, and what's tested
 Each item says what's proved, and then where its proof stops.
 
 - **When a layer is cut.** A layer is finished only if every tile has been read or abandoned, every
-  seam between two readable tiles has been measured, no square has failed, no seam is mismatched, and
-  at least one seam matched, if any was measured. Such a layer passes its review once no work is left,
-  unless the worker is waiting for an operator. Which tiles get the blame for a fault is only tested.
-  This doesn't mean that every picture is good, since a bad tile passes if its overlaps match or look
-  featureless. NOTES.md lists the known cases.
+  seam between two readable tiles has been measured, no square has failed, no seam is mismatched, no
+  tile is owed a second look, and at least one seam matched, if any was measured. Such a layer passes its
+  review once no work is left, unless the worker is waiting for an operator. Which tiles get the blame
+  for a fault is only tested. This doesn't mean that every picture is good, since a bad tile can pass if
+  its overlaps match or look featureless.
+- **A second look.** If retakes are allowed, no layer is finished while a tile has no match and has had
+  no retake ordered, though it has neighbors and they all match something. Abandoned tiles don't count,
+  as the tile or as its neighbors. Reviewing a layer that has no fault makes no tile stuck or abandoned.
+  That just those tiles are retaken, row by row, is only tested.
 - **Which layer is cut.** A `cut` only ever names the layer before the one that the worker now expects,
   and only while that new layer has no tile or gap. It's sent once when a layer is finished, and
   otherwise only for an `ask` about that same layer.
@@ -81,8 +94,9 @@ Each item says what's proved, and then where its proof stops.
   for a tile than the limit. That a job measures the pixels of the pictures that it names is only tested.
 - **Giving up.** When the worker reviews a layer, it abandons only tiles that have had all their
   retakes, and only once every tile has arrived or been abandoned. It never takes the layer past
-  `--max-abandoned`, counting the operator's gaps too. That limits the recorded gaps, and not what's
-  lost: blank tiles that touch only abandoned or blank ones pass for bare resin.
+  `--max-abandoned`, counting the operator's gaps too. Each tile that it abandons had a latest file that
+  was read, and each neighbor that's left had matched another tile that's left. That it does abandon
+  them when all of this holds, and otherwise sends `stuck`, is only tested.
 - **Layers don't mix.** The next layer begins only when no job is running, and with no picture or strip
   left waiting. That goes by the worker's count of its jobs. That each job reports back exactly once is
   only tested.
