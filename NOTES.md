@@ -1,10 +1,9 @@
 # Notes
 
 ## Open questions
-- **Does an allowance that covers every tile count as asking to cut a blank layer?** If nothing
-  matches, every tile is exhausted together, and no neighbor is left to object. So with a
-  `--max-abandoned` as large as the grid, the worker records every tile as a gap, and permits the cut.
-  With a smaller one, the layer is stuck.
+- **Should references lapse if the grid, the tile size or the overlap is changed, and changed back before
+  any tile arrives?** They do, as soon as a worker starts with the other setting. So a mistyped `--rows`
+  between layers leaves the next layer uncompared.
 
 ## Rules that must always hold
 1. No cut is permitted while a tile is missing or a retake is pending, unless that gap has been
@@ -14,14 +13,18 @@
 4. No tile is retaken more often than the limit allows.
 5. A layer's positions and gaps are on disk before its cut is permitted, and a restart forgets no
    retake that was ordered.
-6. The pixels in memory stay within the budget, and a microscope that's held back is always released.
+6. The worker stays within `--memory`, and a microscope that's held back is always released.
 7. No cut is permitted until every seam between readable tiles has been measured, or while a square
    fails or a seam is mismatched.
 8. A cut names only the layer that was just finished, and no picture of that layer is measured in the next.
-9. The worker never gives up by itself a tile that it couldn't read, or one whose remaining neighbor
-   matches nothing else.
+9. The worker never gives up by itself a tile that it couldn't read, one whose remaining neighbor
+   matches nothing else, a faded one that isn't accepted, or all that's left of a layer.
 10. A tile that matches nothing, among neighbors that all match something, is never cut without one
     retake, if retakes are allowed.
+11. With `--min-detail`, no layer is cut while a tile is faded, unless an operator accepted that very
+    picture.
+12. A reference comes only from a picture that a finished layer kept. No crash loses one, or lets a layer
+    be compared with itself.
 
 ## Other rules
 - A layer is judged only once all its tiles have arrived or been abandoned, so retakes come in rounds.
@@ -44,10 +47,29 @@
   is treated as bad.
 - The worker abandons only within `--max-abandoned`, which counts the operator's gaps too, and never a
   tile that hasn't arrived. An operator can abandon any tile.
-- It abandons its exhausted tiles only if they all fit, the latest file of each was usable, and each of
-  their neighbors that would be left has a matched seam with another tile that would be left. Otherwise
-  it abandons none, and `stuck` names them all. Neighbors share a seam, and left means neither abandoned
-  nor about to be.
+- It abandons its exhausted tiles only if they all fit, some tile would be left, the latest file of each
+  was usable, and each of their neighbors that would be left has a matched seam with another tile that
+  would be left. Otherwise it abandons none, and `stuck` names them all. Neighbors share a seam, and left
+  means neither abandoned nor about to be.
+- A picture has 4 by 4 *patches*, and pixel (x, y) is in column 4x/width and row 4y/height, rounded down.
+  *Near* is the mean squared difference over all pairs of a patch's pixels that are 1 apart, across or
+  down, and *far* is the same for pairs 2 apart. Its *detail* is far minus near, or 0 if that's negative.
+  These are exact, and in the file's own gray levels, whether it has 8 bits or 16.
+- When a layer is finished with `--min-detail`, each tile that isn't abandoned gets a new *reference* from
+  its final picture, even an accepted one. An abandoned tile keeps the one that it had. Among the new
+  references, a patch is *clear* if far exceeds 1.1 times near. It's *watched* if it's clear, and has at
+  least half the median detail of that layer's clear patches (the lower middle one, for an even count).
+- References all lapse when the grid, the tile size or the overlap changes, or a layer is finished
+  without the option. The option itself can change at any restart.
+- A tile's `detail_kept` is the lowest, over its watched patches, of its detail as a percentage of the
+  reference's, rounded down. It's *faded* if that's below `--min-detail`. A tile that's abandoned or
+  unusable, or has no watched patch, is never faded.
+- Faded tiles that aren't accepted are judged first, in a round that deals with nothing else. Those with
+  retakes left get ordinary retakes, by row and then column. If none has any left, `stuck` names them all.
+- `accept` excuses only fading, and only for that take. It's allowed whether or not the tile is faded,
+  even without the option, and repeating it replaces the reason. It's refused wherever `abandon` would be
+  for its layer, position or reason, and otherwise if that take isn't the latest to arrive, or the tile
+  is abandoned or owes a retake.
 - A higher take is accepted without an order, even for an abandoned tile, until the layer is finished.
   It doesn't count toward the limit on retakes. A take above 1,000,000,000 is refused, and so is a tile
   for any other layer.
