@@ -634,6 +634,23 @@ test "a black tile is given up if the tiles beside it match others" with scenari
   })
 }
 
+test "an allowance for every tile doesn't give up a whole layer" with scenarios {
+  allowance = each(4, 99)
+  with_machine(() => {
+    expect run_with_allowance(allowance, ["..", ".."])
+      == (1, [stuck_at([at(0, 0), at(0, 1), at(1, 0), at(1, 1)])])
+  })
+}
+
+test "nor does it give up all that an operator has left" with scenarios {
+  with_machine(() => {
+    gap = abandon.replace(`"column":1`, `"column":2`)
+    input = "{gap}\n" + shoot_drawing([".."])
+    expect run_grid(Grid { rows: 1, columns: 3 }, "--max-retakes 0 --max-abandoned 3", input)
+      == (1, [gap.replace("abandon", "abandoned"), stuck_at([at(0, 0), at(0, 1)])])
+  })
+}
+
 test "an operator may abandon a tile whose neighbor matches nothing" with scenarios {
   gap = abandon.replace(`"column":1`, `"column":2`)
   with_machine(() => {

@@ -241,6 +241,7 @@ pub fn Session.review(edit self) -> Bool {
   claim if not (old self).is_ready_to_judge() { not result and identical(self, old self) }
   claim @cuts_sent() == (old self).cuts_sent()
   claim abandons_within(old @layer, @layer, @policy.max_abandoned)
+  claim gap_count(@layer) <= max(gap_count(old @layer), @layer.grid.tile_count() - 1)
   claim soundness.strands_no_tile(old @layer, @layer)
   claim soundness.loses_no_unread_tile(old @layer, @layer)
 
@@ -270,7 +271,7 @@ pub fn Session.review(edit self) -> Bool {
       @order_retakes(second_looks)
       proof sparing_strands_no_tile(old @layer, judged, @layer, Set())
       break
-    } else if @abandoned_count() + exhausted.size <= @policy.max_abandoned
+    } else if @has_room_for_gaps(exhausted.size)
         and caution.can_give_up(@layer, suspects.exhausted) {
       spec judged = @layer
       @abandon_exhausted(exhausted)
@@ -417,6 +418,12 @@ fn Session.change(edit self, change: Change) {
   @layer.apply(change)
   @output.changes.push(change)
   @stuck.clear()
+}
+
+// However large the allowance is, it doesn't ask for a layer with no tile.
+fn Session.has_room_for_gaps(self, count: Size) -> Bool {
+  gaps = @abandoned_count() + count
+  gaps <= @policy.max_abandoned and gaps < @layer.grid.tile_count()
 }
 
 fn Session.abandoned_count(self) -> Int {

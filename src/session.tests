@@ -223,6 +223,7 @@ test "whichever tiles are bad, each is recorded as a gap, or else the layer is s
     pictures = List.filled_by(6, place => kinds[number / kinds.size.pow(place) % kinds.size])
     var session = session_with(shape, pictures)
     if session.review() {
+      expect session.abandoned_count() < pictures.size
       for place, spot in shape.spots() {
         expect pictures[place] is :good or session.layer.tile(spot).status is :abandoned(_)
       }
