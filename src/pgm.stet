@@ -47,3 +47,17 @@ pub fn Picture.pixel(self, x: Int, y: Int) -> u16 {
   at = y * @width + x
   if @is_wide { (u16(@raster[2 * at]) << 8) | u16(@raster[2 * at + 1]) } else { @raster[at] }
 }
+
+// Fills `pixels` with those from (x, y) to the right.
+pub simd fn Picture.copy_pixels(self, x: Int, y: Int, edit pixels: [u16]) {
+  start = y * @width + x
+  if @is_wide {
+    bytes = @raster[2 * start..2 * (start + pixels.size)]
+    for at in 0..pixels.size {
+      pixels[at] = (u16(bytes[2 * at]) << 8) | u16(bytes[2 * at + 1])
+    }
+  } else {
+    bytes = @raster[start..start + pixels.size]
+    for at in 0..pixels.size { pixels[at] = bytes[at] }
+  }
+}
