@@ -1,7 +1,9 @@
 // Helpers that the tests of several modules share.
+import arrays
 import random
 import ./grid { Grid, Seam, Spot }
 import ./layer { Layer, Measurement, Offset, Outcome, Shot, Take }
+import ./patches { Patch, Patches }
 import ./strips { Frame }
 
 pub const small_frame = Frame { width: 72, height: 64, overlap: 24, max_shift: 6 }
@@ -58,4 +60,12 @@ pub fn tile_line(number: Int, spot: Spot, take_number: Take = 1) -> Text {
   place = "\"layer\":{number},\"row\":{spot.row},\"column\":{spot.column}"
   file = shot_of(spot, take_number).file
   "\{\"type\":\"tile\",{place},\"take\":{take_number},\"file\":\"{file}\"}\n"
+}
+
+// Returns a picture whose first patches are clear and have these details. The rest are flat.
+pub fn with_details(amounts: [Int]) -> Patches {
+  arrays.filled_by(index => {
+    amount = amounts.get(index) else 0
+    Patch { amount, scale: 1, is_clear: amount > 0 }
+  })
 }

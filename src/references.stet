@@ -1,0 +1,73 @@
+// How much detail to expect of each tile, going by the pictures of a finished layer.
+import arrays
+import big { Integer }
+import sorted
+import ./grid { Spot }
+import ./patches { Patch, Patches, patch_count }
+
+pub type Percent = Int where 0 <= it <= 100
+pub type Amount = i128 where it > 0
+
+// The amount of detail that each watched patch had.
+pub data Reference { watched: [Amount?; patch_count] }
+
+pub type References = Map<Spot, Reference>
+
+// Gives each pictured tile a new reference. The others keep theirs.
+pub fn renew(take earlier: References, pictures: Map<Spot, Patches>) -> References {
+  median = median_of_clear(pictures)
+  for spot, picture in pictures { earlier[spot] = reference_from(picture, median) }
+  earlier
+}
+
+fn reference_from(picture: Patches, median: Patch?) -> Reference {
+  Reference {
+    watched: arrays.map(picture, patch => if is_watched(patch, median) {
+      patch.amount
+    } else {
+      none
+    }),
+  }
+}
+
+fn is_watched(patch: Patch, median: Patch?) -> Bool {
+  patch.is_clear
+    and median is some(middle)
+    and not has_less_detail(Patch { ..patch, amount: 2 * patch.amount }, middle)
+}
+
+// For an even count, this is the lower of the two in the middle.
+fn median_of_clear(pictures: Map<Spot, Patches>) -> Patch? {
+  var clear = List<Patch>()
+  clear.reserve(patch_count * pictures.size)
+  for _, picture in pictures { clear.extend(picture.filter(patch => patch.is_clear)) }
+  if clear.is_empty() { return none }
+
+  middle = (clear.size - 1) / 2
+  sorted.select_nth(edit clear, middle, has_less_detail)
+  clear[middle]
+}
+
+fn has_less_detail(first: Patch, second: Patch) -> Bool {
+  if first.scale == second.scale { return first.amount < second.amount }
+
+  // The patches differ in size. In a large tile, these products wouldn't fit in an i128.
+  product(first.amount, second.scale).compare(product(second.amount, first.scale)) < 0
+}
+
+fn product(first: i128, second: i128) -> Integer {
+  Integer.from_i128(first).mul(Integer.from_i128(second))
+}
+
+// Returns the lowest percentage of its detail that a watched patch has kept, or none if no patch is
+// watched.
+pub fn Reference.detail_kept(self, picture: Patches) -> Int? {
+  var lowest: i128? = none
+  for index in 0..patch_count {
+    expected = @watched[index] else continue
+    kept = 100 * picture[index].amount / expected
+    lowest = min(kept, lowest else kept)
+  }
+
+  Int(try lowest)
+}
