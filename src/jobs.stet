@@ -5,11 +5,18 @@ import ./backlog { Comparison }
 import ./grid { Grid, Seam }
 import ./layer { Measurement, Shot }
 import ./matching { Thresholds }
+import ./patches { Patches }
 import ./pgm
 import ./session { Job, JobResult }
 import ./strips { Frame, Strip }
 
-pub data Bench { folder: Path, grid: Grid, frame: Frame, thresholds: Thresholds }
+pub data Bench {
+  folder: Path,
+  grid: Grid,
+  frame: Frame,
+  thresholds: Thresholds,
+  measures_detail: Bool,
+}
 
 type Unusable { shot: Shot }
 
@@ -20,8 +27,11 @@ const header_bytes = 64 * 1024
 pub fn Bench.run(self, take job: Job) -> JobResult {
   match take job {
     :load(shot) => {
-      cut = @load(shot, @grid.seams_of(shot.spot)) catch Unusable(_) { return :load_failed(shot) }
-      :loaded(shot, cut)
+      (cut, detail) = @load(shot, @grid.seams_of(shot.spot), @measures_detail) catch Unusable(_) {
+        return :load_failed(shot)
+      }
+
+      :loaded(shot, cut, detail)
     }
     :compare(pair) => @compare(pair) catch Unusable(unusable) { :reload_failed(unusable.shot) }
   }
@@ -38,10 +48,15 @@ fn Bench.compare(self, take pair: Comparison) -> JobResult {
   :compared(seam, Measurement { first: first.shot, second: second.shot, outcome })
 }
 
-fn Bench.reload(self, shot: Shot, seam: Seam) -> Strip { @load(shot, [seam])[0].1 }
+fn Bench.reload(self, shot: Shot, seam: Seam) -> Strip { @load(shot, [seam], false).0[0].1 }
 
-// Reads a picture, and keeps only its strips on these seams.
-fn Bench.load(self, shot: Shot, seams: [Seam]) -> List<(Seam, Strip)> {
+// Reads a picture, and keeps only its strips on these seams, and its detail if that's wanted.
+fn Bench.load(
+  self,
+  shot: Shot,
+  seams: [Seam],
+  wants_detail: Bool,
+) -> (List<(Seam, Strip)>, Patches?) {
   path = @folder.inside(shot.file) else unusable(shot, "it isn't inside the tiles folder")
   limit = file_bytes(@frame)
   file = cores.without_blocking(() => io.read(path, limit)) catch e {
@@ -51,14 +66,15 @@ fn Bench.load(self, shot: Shot, seams: [Seam]) -> List<(Seam, Strip)> {
     }
   }
 
-  cut = cores.compute(() => {
+  kept = cores.compute(() => {
     picture = pgm.parse(file, @frame.width, @frame.height)
-    seams.map(seam => (seam, strips.cut(picture, @frame, shot.spot, seam)))
+    detail: Patches? = if wants_detail { patches.measure(picture) } else { none }
+    (seams.map(seam => (seam, strips.cut(picture, @frame, shot.spot, seam))), detail)
   }) catch problem {
     unusable(shot, problem.message)
   }
 
-  cut else fail NoAnswer {}
+  kept else fail NoAnswer {}
 }
 
 fn unusable(shot: Shot, reason: Str) -> never {

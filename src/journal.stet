@@ -7,6 +7,7 @@ import json { Json }
 import ./grid { Grid, Spot }
 import ./layer { Change, Clearance, Layer, LayerNumber, Status }
 import ./record
+import ./references { Percent, References }
 import ./soundness
 import ./strips { Frame }
 
@@ -20,7 +21,7 @@ Header is Json { is_saved = true }
 data Batch { layer: LayerNumber, changes: List<Change> }
 Batch is Json { is_saved = true }
 
-pub type Journal { folder: Path, setup: Setup }
+pub type Journal { folder: Path, setup: Setup, pub readonly min_detail: Percent? }
 
 // Permission to cut a layer away. Only this module makes one, once the layer's record is on disk.
 pub type Permit { pub readonly layer: LayerNumber }
@@ -33,7 +34,9 @@ pub table Problem | message: Str {
   other_setup     | "its current layer was begun with another grid, frame or limit on retakes"
 }
 
-pub fn Journal.new(folder: Path, setup: Setup) -> Journal { Journal { folder, setup } }
+pub fn Journal.new(folder: Path, setup: Setup, min_detail: Percent? = none) -> Journal {
+  Journal { folder, setup, min_detail }
+}
 
 fn Journal.path(self) -> Path { "{@folder}/journal.jsonl" }
 
@@ -77,7 +80,7 @@ pub fn Journal.resume(self) -> (Layer, Permit?) {
   saved = io.read(@path()) catch io.Error { reason: :missing, .. } {
     if io.list_names(@folder).any(name => name.starts_with("layer-")) { fail Problem.lost }
     @begin(1, [])
-    return (@new_layer(1), none)
+    return (@new_layer(1, Map()), none)
   }
 
   (header, changes) = parse(saved)
@@ -105,7 +108,7 @@ fn Journal.replay(self, number: LayerNumber, changes: [Change]) -> Layer {
   claim if succeeds { result.number == number and is_replay_of(result, changes) }
   claim if succeeds and changes.is_empty() { result.is_untouched() }
 
-  var current = @new_layer(number)
+  var current = @new_layer(number, Map())
   for at, change in changes {
     invariant current.number == number and is_replay_of(current, changes[..at])
 
@@ -173,8 +176,9 @@ pub fn Journal.finish(self, cleared: Clearance, tolerance: F64) -> (Layer, Permi
   number = cleared.layer.number
   contents = json.encode(record.record_of(cleared, @setup.frame, tolerance))
   io.save(@record_path(number), "{contents}\n")
+  expected = references.renew(cleared.layer.expected, cleared.layer.details)
   @begin(number + 1, [])
-  (@new_layer(number + 1), Permit { layer: number })
+  (@new_layer(number + 1, expected), Permit { layer: number })
 }
 
 spec fn Journal.has_saved_record(self, cleared: Clearance, tolerance: F64) -> Bool {
@@ -189,8 +193,8 @@ spec fn is_line_of<T: Json>(line: [u8], value: T) -> Bool {
   line.last() == '\n' and json.spells(line[..line.size - 1], value)
 }
 
-fn Journal.new_layer(self, number: LayerNumber) -> Layer {
-  Layer.new(number, @setup.grid, @setup.max_retakes)
+fn Journal.new_layer(self, number: LayerNumber, take expected: References) -> Layer {
+  Layer.new(number, @setup.grid, @setup.max_retakes, @min_detail, expected)
 }
 
 fn Journal.begin(self, number: LayerNumber, changes: [Change]) {

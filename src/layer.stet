@@ -2,6 +2,8 @@
 // across each seam. The rules about cuts and retakes are kept here, where nothing can bypass them.
 import json { Json }
 import ./grid { Grid, Seam, Spot }
+import ./patches { Patches }
+import ./references { Percent, References }
 import ./soundness
 
 pub type LayerNumber = Int where it >= 1
@@ -42,20 +44,35 @@ pub type Layer {
   pub readonly number: LayerNumber,
   pub readonly grid: Grid,
   pub readonly max_retakes: Size,
+  pub readonly min_detail: Percent?,
+  pub readonly expected: References,  // from the layers before
   tiles: Map<Spot, Tile> = Map(),
   measurements: Map<Seam, Measurement> = Map(),
+  pub readonly details: Map<Spot, Patches> = Map(),
 }
   // Every offset comes from the current pictures of two tiles, neither of which awaits a retake.
   claim every seam, measured in @measurements { is_current(@tiles, seam, measured) }
   claim every spot, tile in @tiles { @grid.has(spot) and tile.retakes <= @max_retakes }
 
+  // If fading is checked, each readable tile has its detail, and no other tile does.
+  claim every spot: Spot {
+    @details.has(spot)
+      == (@min_detail is not none and @tiles.get(spot) is some(tile) and tile.status is :readable)
+  }
+
 // Proof that the layer has no open gap. Only `Layer.clearance` makes one.
 pub check Clearance { pub layer: read Layer }
 
-pub fn Layer.new(number: LayerNumber, grid: Grid, max_retakes: Size) -> Layer {
+pub fn Layer.new(
+  number: LayerNumber,
+  grid: Grid,
+  max_retakes: Size,
+  min_detail: Percent? = none,
+  take expected: References = Map(),
+) -> Layer {
   claim every spot: Spot { result.tile(spot) == Tile {} }
 
-  Layer { number, grid, max_retakes }
+  Layer { number, grid, max_retakes, min_detail, expected }
 }
 
 pub fn Layer.tile(self, spot: Spot) -> Tile { @tiles.get(spot) else Tile {} }
@@ -77,6 +94,12 @@ pub fn Layer.readable_shot(self, spot: Spot) -> Shot? {
 }
 
 pub fn Layer.outcome(self, seam: Seam) -> Outcome? { @measurements.get(seam)?.outcome }
+
+// Returns none unless the tile has a readable picture, and a watched patch to compare it with.
+pub fn Layer.detail_kept(self, spot: Spot) -> Int? {
+  reference = try @expected.get(spot)
+  reference.detail_kept(try @details.get(spot))
+}
 
 // Lists the tiles that the microscope still owes.
 pub fn Layer.awaited(self) -> List<Spot> {
@@ -206,7 +229,9 @@ pub spec fn follows(change: Change, was: Tile, now: Tile) -> Bool {
 }
 
 // Notes that a picture was read. Returns false if it was replaced or given up in the meantime.
-pub fn Layer.mark_readable(edit self, shot: Shot) -> Bool {
+pub fn Layer.mark_readable(edit self, shot: Shot, detail: Patches? = none) -> Bool {
+  require (detail is none) == (@min_detail is none)
+
   // Reading an old picture never closes a gap.
   claim every spot: Spot {
     was = (old self).tile(spot)
@@ -216,7 +241,7 @@ pub fn Layer.mark_readable(edit self, shot: Shot) -> Bool {
 
   tile = @tile(shot.spot)
   if tile.status is not :unread or tile.shot != shot { return false }
-  @replace_tile(shot.spot, Tile { ..tile, status: :readable })
+  @replace_tile(shot.spot, Tile { ..tile, status: :readable }, detail)
   true
 }
 
@@ -259,12 +284,14 @@ fn shows(tiles: Map<Spot, Tile>, spot: Spot, shot: Shot) -> Bool {
   tiles.get(spot) is some(tile) and tile.status is :readable and tile.shot == shot
 }
 
-fn Layer.replace_tile(edit self, spot: Spot, tile: Tile) {
+fn Layer.replace_tile(edit self, spot: Spot, tile: Tile, detail: Patches? = none) {
   proved require @grid.has(spot), tile.retakes <= @max_retakes
+  proved require (detail is not none) == (@min_detail is not none and tile.status is :readable)
   claim every other: Spot {
     @tile(other) == if other == spot { tile } else { (old self).tile(other) }
   }
 
   for seam in @grid.seams_of(spot) { @measurements.swap_remove(seam) }
+  if detail is some(measured) { @details[spot] = measured } else { @details.swap_remove(spot) }
   @tiles[spot] = tile
 }

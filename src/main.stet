@@ -11,6 +11,7 @@ import ./jobs { Bench }
 import ./journal { Journal, Setup }
 import ./layer
 import ./matching { Thresholds }
+import ./references { Percent }
 import ./session { JobCount, Policy }
 import ./strips { Frame }
 import ./worker
@@ -52,15 +53,18 @@ data Options {
   tolerance: Positive = 2.0,  // pixels by which a square's offsets may disagree
   min_score: Score = 0.5,  // the correlation that a match has to reach
   min_contrast: Positive = 2.0,  // gray levels below which an overlap is featureless
-  max_retakes: Size = 2,  // for each tile of a layer
+  // of the layer before's detail, below which a tile is faded (default: no check)
+  min_detail: Percent?,
+  max_retakes: Size = 2,    // for each tile of a layer
   max_abandoned: Size = 0,  // tiles of a layer that may be given up without an operator
-  memory: Text = "1G",  // the memory to work within
-  jobs: JobCount = 4,  // seams to measure at once
+  memory: Text = "1G",      // the memory to work within
+  jobs: JobCount = 4,       // seams to measure at once
 }
 
 Options is cli.Cli {
   tiles as "--tiles FOLDER"
   out as "--out FOLDER"
+  min_detail as "--min-detail PERCENT"
   memory as "--memory SIZE"
 }
 
@@ -113,8 +117,10 @@ fn capacity_of(options: Options, shape: Grid, frame: Frame) -> Capacity {
 
 fn run(options: Options) -> u8 {
   // The worker gets the limits that were asked for, and that the memory was divided up for.
-  claim before worker.run(_, bench, policy) {
-    policy.max_comparisons == options.jobs
+  claim before worker.run(log, bench, policy) {
+    log.min_detail == options.min_detail
+      and bench.measures_detail == (options.min_detail is not none)
+      and policy.max_comparisons == options.jobs
       and policy.max_abandoned == options.max_abandoned
       and identical(policy.tolerance, options.tolerance)
       and capacity_of(options, bench.grid, bench.frame) returns allowance
@@ -138,9 +144,10 @@ fn run(options: Options) -> u8 {
   }
 
   thresholds = Thresholds { min_contrast, min_score }
+  measures_detail = options.min_detail is not none
   unfinished = worker.run(
-    Journal.new(out, Setup { grid: shape, frame, max_retakes }),
-    Bench { folder: options.tiles.path(), grid: shape, frame, thresholds },
+    Journal.new(out, Setup { grid: shape, frame, max_retakes }, options.min_detail),
+    Bench { folder: options.tiles.path(), grid: shape, frame, thresholds, measures_detail },
     Policy { tolerance, max_abandoned, max_comparisons: options.jobs, capacity },
   )
 

@@ -777,3 +777,78 @@ test "a second look waits until the faults are settled, even by giving a tile up
       )
   })
 }
+
+// A good picture at an even gray level, so that halving its contrast rounds nothing.
+fn even_gray(spot: Spot, x: Int, y: Int) -> Int {
+  (left, top) = true_position(spot)
+  tissue(1, left + x, top + y) / 2 * 2
+}
+
+// With half of the contrast, a picture keeps exactly a quarter of its detail, and still matches.
+type Look = sharp | dim
+
+fn shoot_as(look: Look, number: Int, places: [Spot], take_number: Int = 1) -> Text {
+  divisor = if look is :dim { 2 } else { 1 }
+  places
+    .map(spot => {
+      shoot(number, spot, take_number, photograph((x, y) => even_gray(spot, x, y) / divisor))
+    })
+    .join("")
+}
+
+fn dim_middle(number: Int) -> Text {
+  shoot_as(:dim, number, [middle]) + shoot_as(:sharp, number, others)
+}
+
+fn in_layer(number: Int, line: Str) -> Text { line.replace(`"layer":1`, "\"layer\":{number}") }
+
+fn details_kept(number: Int) -> List<Int?> {
+  saved_record(number).tiles.map(tile => tile.detail_kept)
+}
+
+test "at --min-detail 0, each record after the first says how much detail was kept" with scenarios {
+  with_machine(() => {
+    process = start_worker("--min-detail 0")
+    expect exchange(process, shoot_as(:sharp, 1, spots)) == cut(1)
+    expect exchange(process, dim_middle(2)) == cut(2)
+    expect exchange(process, shoot_as(:dim, 3, spots)) == cut(3)
+    expect details_kept(1).all(kept => kept is none)
+    expect details_kept(2) == [100, 25, 100, 100, 100, 100]
+
+    // The dim tile had under half of its layer's median detail, so none of its patches is watched.
+    expect details_kept(3) == [25, none, 25, 25, 25, 25]
+  })
+}
+
+test "without the option, no tile is compared" with scenarios {
+  with_machine(() => {
+    process = start_worker()
+    expect exchange(process, shoot_as(:sharp, 1, spots)) == cut(1)
+    expect exchange(process, dim_middle(2)) == cut(2)
+    expect details_kept(2).all(kept => kept is none)
+  })
+}
+
+test "a picture that was replaced or abandoned doesn't become a reference" with scenarios {
+  with_machine(() => {
+    process = start_worker("--min-detail 0")
+    expect exchange(process, shoot_as(:dim, 1, [middle])) == ""
+    expect exchange(process, shoot_as(:sharp, 1, [middle], 2) + shoot_as(:sharp, 1, others))
+      == cut(1)
+
+    expect exchange(process, shoot_as(:dim, 2, [middle])) == ""
+    expect exchange(process, "{in_layer(2, abandon)}\n" + shoot_as(:sharp, 2, others))
+      .ends_with(cut(2))
+    expect details_kept(2) == [100, none, 100, 100, 100, 100]
+
+    expect exchange(process, dim_middle(3)) == cut(3)
+    expect details_kept(3)[1] == 25
+  })
+}
+
+test "--min-detail is a whole number from 0 to 100" with scenarios {
+  (percent, exit_code) = each(("0", 0), ("100", 0), ("101", 2), ("-1", 2), ("50.5", 2), ("half", 2))
+  with_machine(() => {
+    expect run_command("{command} --min-detail {percent}").exit_code == exit_code
+  })
+}

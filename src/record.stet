@@ -20,6 +20,7 @@ pub data TileEntry {
   take_number: Int?,
   retakes: Int,
   abandoned: Text?,  // the reason
+  detail_kept: Int?,
 }
 
 pub TileEntry is Json { take_number as "take" }
@@ -70,6 +71,7 @@ spec fn TileEntry.describes(self, current: Layer, spot: Spot) -> Bool {
   @row == spot.row
     and @column == spot.column
     and @retakes == tile.retakes
+    and @detail_kept == current.detail_kept(spot)
     and @file == tile.shot?.file
     and @take_number == tile.shot?.take_number
     and if tile.status is :abandoned(reason) { @abandoned == reason } else { @abandoned is none }
@@ -110,6 +112,7 @@ fn tile_entry(
     take_number: tile.shot?.take_number,
     retakes: tile.retakes,
     abandoned: if tile.status is :abandoned(reason) { reason } else { none },
+    detail_kept: current.detail_kept(spot),
   }
 }
 

@@ -7,6 +7,7 @@ import ./caution
 import ./grid { Seam, Spot }
 import ./journal { Permit }
 import ./layer { Change, Gap, Layer, Measurement, Shot, only_forgets }
+import ./patches { Patches }
 import ./protocol { Abandonment, Message, Reason, Refused, Request, Retake, Stuck, Waiting, Wanted }
 import ./soundness { is_abandoned }
 import ./strips { Strip }
@@ -23,7 +24,7 @@ pub data Policy {
 pub type Job = load(Shot) | compare(Comparison)
 
 pub type JobResult =
-  | loaded(Shot, List<(Seam, Strip)>)
+  | loaded(Shot, List<(Seam, Strip)>, Patches?)
   | load_failed(Shot)
   | compared(Seam, Measurement)
   | reload_failed(Shot)
@@ -169,16 +170,16 @@ fn Session.expect_layer(self, number: Int) {
 }
 
 pub fn Session.handle_result(edit self, take outcome: JobResult) {
-  claim if (old outcome) is :loaded(_, _) | :load_failed(_) {
+  claim if (old outcome) is :loaded(_, _, _) | :load_failed(_) {
     not @is_loading and @running_comparisons == old @running_comparisons
   } else {
     @is_loading == old @is_loading and @running_comparisons == old @running_comparisons - 1
   }
 
   match take outcome {
-    :loaded(shot, cut) => {
+    :loaded(shot, cut, detail) => {
       @is_loading = false
-      if @layer.mark_readable(shot) { @backlog.add_strips(@layer, shot, cut) }
+      if @layer.mark_readable(shot, detail) { @backlog.add_strips(@layer, shot, cut) }
     }
     :load_failed(shot) => {
       @is_loading = false

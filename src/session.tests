@@ -14,7 +14,11 @@ fn new_session(rows: Int, columns: Int, max_abandoned: Size = 0) -> Session {
 fn result_of(job: Job, shape: Grid, is_blank: fn(Shot) -> Bool) -> JobResult {
   match job {
     :load(shot) => {
-      :loaded(shot, shape.seams_of(shot.spot).map(seam => (seam, Strip { length: 1, pixels: [] })))
+      :loaded(
+        shot,
+        shape.seams_of(shot.spot).map(seam => (seam, Strip { length: 1, pixels: [] })),
+        none,
+      )
     }
     :compare(pair) => {
       (first, second) = (pair.first.shot, pair.second.shot)
