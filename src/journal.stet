@@ -2,6 +2,9 @@
 //
 // The journal's first line says which layer it's for, and each later line is a batch of changes.
 // Starting the next layer's journal is the moment at which a cut becomes permitted.
+//
+// Odd and even layers keep their references in different files. So the next layer's can be saved
+// without touching the current one's, and they take effect at that same moment.
 import io
 import json { Json }
 import ./grid { Grid, Spot }
@@ -15,11 +18,15 @@ import ./strips { Frame }
 pub data Setup { grid: Grid, frame: Frame, max_retakes: Size }
 
 // `carried` counts the changes that were saved in one piece with the header, by a restart.
-data Header { layer: LayerNumber, setup: Setup, carried: Size = 0 }
+data Header { layer: LayerNumber, setup: Setup, carried: Size = 0, has_references: Bool = false }
 Header is Json { is_saved = true }
 
 data Batch { layer: LayerNumber, changes: List<Change> }
 Batch is Json { is_saved = true }
+
+// The references that this layer is compared with.
+data Expected { layer: LayerNumber, tiles: References }
+Expected is Json { is_saved = true }
 
 pub type Journal { folder: Path, setup: Setup, pub readonly min_detail: Percent? }
 
@@ -31,6 +38,7 @@ pub table Problem | message: Str {
   lost            | "it has records but no journal, so the current layer isn't known"
   outdated        | "it has the record of a later layer than its journal is for"
   damaged         | "its journal is damaged"
+  no_references   | "the references for its current layer are missing or damaged"
   other_setup     | "its current layer was begun with another grid, frame or limit on retakes"
 }
 
@@ -42,6 +50,10 @@ fn Journal.path(self) -> Path { "{@folder}/journal.jsonl" }
 
 fn Journal.record_path(self, number: LayerNumber) -> Path {
   "{@folder}/layer-{number.zero_pad(6)}.json"
+}
+
+fn Journal.references_path(self, number: LayerNumber) -> Path {
+  "{@folder}/references-{if number % 2 == 0 { "even" } else { "odd" }}.jsonl"
 }
 
 // Returns the highest layer that has a record, or 0.
@@ -59,14 +71,14 @@ pub fn Journal.resume(self) -> (Layer, Permit?) {
 
   // A restart neither moves the journal on nor drops a change from it. So a journal names a later
   // layer than the first only if `finish` has saved the record of the one before.
-  claim before Journal.begin(_, number, changes) {
+  claim before Journal.begin(_, number, changes, _) {
     @has_read(number, changes)
       or (number == 1 and changes.is_empty() and io.read failed io.Error { reason: :missing, .. })
   }
 
   claim if succeeds {
     (current, permit) = result
-    any Journal.begin(_, number, changes) returned _ {
+    any Journal.begin(_, number, changes, _) returned _ {
       current.number == number
         and is_replay_of(current, changes)
         and (permit is not none) == (number > 1 and changes.is_empty())
@@ -79,7 +91,7 @@ pub fn Journal.resume(self) -> (Layer, Permit?) {
 
   saved = io.read(@path()) catch io.Error { reason: :missing, .. } {
     if io.list_names(@folder).any(name => name.starts_with("layer-")) { fail Problem.lost }
-    @begin(1, [])
+    @begin(1, [], false)
     return (@new_layer(1, Map()), none)
   }
 
@@ -87,12 +99,37 @@ pub fn Journal.resume(self) -> (Layer, Permit?) {
   if @last_recorded() > header.layer { fail Problem.outdated }
   if header.setup != @setup and not changes.is_empty() { fail Problem.other_setup }
 
-  current = @replay(header.layer, changes)
+  // A run without the option doesn't read the references, but it keeps them for one that has it.
+  has_references = header.has_references and header.setup.shows_same_places(@setup)
+  expected: References = if has_references and @min_detail is not none {
+    @read_references(header.layer)
+  } else {
+    Map()
+  }
+
+  current = @replay(header.layer, changes, expected)
 
   // This drops a torn end, and makes sure that what was just read is really on the disk.
-  @begin(header.layer, changes)
+  @begin(header.layer, changes, has_references)
   is_between_layers = header.layer > 1 and changes.is_empty()
   (current, if is_between_layers { Permit { layer: header.layer - 1 } } else { none })
+}
+
+fn Setup.shows_same_places(self, other: Setup) -> Bool {
+  @grid == other.grid
+    and @frame.width == other.frame.width
+    and @frame.height == other.frame.height
+    and @frame.overlap == other.frame.overlap
+}
+
+fn Journal.read_references(self, number: LayerNumber) -> References {
+  line = io.read(@references_path(number)) catch io.Error { reason: :missing, .. } {
+    fail Problem.no_references
+  }
+
+  saved = json.decode<Expected>(line) catch _ { fail Problem.no_references }
+  if saved.layer != number { fail Problem.no_references }
+  take saved.tiles
 }
 
 spec fn Journal.has_read(self, number: LayerNumber, changes: [Change]) -> Bool {
@@ -104,11 +141,16 @@ spec fn Journal.has_read(self, number: LayerNumber, changes: [Change]) -> Bool {
   }
 }
 
-fn Journal.replay(self, number: LayerNumber, changes: [Change]) -> Layer {
+fn Journal.replay(
+  self,
+  number: LayerNumber,
+  changes: [Change],
+  take expected: References,
+) -> Layer {
   claim if succeeds { result.number == number and is_replay_of(result, changes) }
   claim if succeeds and changes.is_empty() { result.is_untouched() }
 
-  var current = @new_layer(number, Map())
+  var current = @new_layer(number, expected)
   for at, change in changes {
     invariant current.number == number and is_replay_of(current, changes[..at])
 
@@ -156,7 +198,7 @@ pub fn Journal.finish(self, cleared: Clearance, tolerance: F64) -> (Layer, Permi
   claim never uses files except [io.save]
 
   // The journal moves on only once the record is on disk, and a permit is given only once it has.
-  claim before Journal.begin(_, next, changes) {
+  claim before Journal.begin(_, next, changes, _) {
     next == cleared.layer.number + 1
       and changes.is_empty()
       and @has_saved_record(cleared, tolerance)
@@ -171,14 +213,27 @@ pub fn Journal.finish(self, cleared: Clearance, tolerance: F64) -> (Layer, Permi
       and Journal.begin(self) returned _
   }
 
-  claim if succeeds { io.save.calls.size == 2 and io.save never failed }
+  claim if succeeds {
+    io.save.calls.size == (if @min_detail is none { 2 } else { 3 }) and io.save never failed
+  }
 
   number = cleared.layer.number
   contents = json.encode(record.record_of(cleared, @setup.frame, tolerance))
   io.save(@record_path(number), "{contents}\n")
-  expected = references.renew(cleared.layer.expected, cleared.layer.details)
-  @begin(number + 1, [])
+
+  has_references = @min_detail is not none
+  expected: References = if has_references { @save_references(cleared) } else { Map() }
+  @begin(number + 1, [], has_references)
   (@new_layer(number + 1, expected), Permit { layer: number })
+}
+
+// Saves the references for the layer after this one, and returns them.
+fn Journal.save_references(self, cleared: Clearance) -> References {
+  finished = cleared.layer
+  tiles = references.renew(finished.expected, finished.details)
+  next = Expected { layer: finished.number + 1, tiles }
+  io.save(@references_path(next.layer), "{json.encode(next)}\n")
+  take next.tiles
 }
 
 spec fn Journal.has_saved_record(self, cleared: Clearance, tolerance: F64) -> Bool {
@@ -197,15 +252,17 @@ fn Journal.new_layer(self, number: LayerNumber, take expected: References) -> La
   Layer.new(number, @setup.grid, @setup.max_retakes, @min_detail, expected)
 }
 
-fn Journal.begin(self, number: LayerNumber, changes: [Change]) {
+fn Journal.begin(self, number: LayerNumber, changes: [Change], has_references: Bool) {
   claim if succeeds { io.save returned _ and io.save.calls.size == 1 }
   claim before io.save(path, text, is_durable) {
-    header = "{json.encode(Header { layer: number, setup: @setup, carried: changes.size })}\n"
+    fields = Header { layer: number, setup: @setup, carried: changes.size, has_references }
+    header = "{json.encode(fields)}\n"
     batch = if changes.is_empty() { "" } else { batch_line(number, changes) }
     path == @path() and is_durable and text == header.bytes + batch.bytes
   }
 
-  var text = "{json.encode(Header { layer: number, setup: @setup, carried: changes.size })}\n"
+  header = Header { layer: number, setup: @setup, carried: changes.size, has_references }
+  var text = "{json.encode(header)}\n"
   if not changes.is_empty() { text += batch_line(number, changes) }
   io.save(@path(), text)
 }

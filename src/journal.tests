@@ -1,6 +1,6 @@
 import sim
 import system { FakeDisk }
-import ./fixtures { at, measured_layer, offset_by, shot_of, small_frame }
+import ./fixtures { at, measured_layer, offset_by, shot_of, small_frame, with_details }
 import ./layer { Gap }
 
 with Fs, Disk, FileInfo, FileControl = FakeDisk.new()
@@ -114,7 +114,7 @@ test "without its journal, a folder's records aren't overwritten" {
 test "a run never starts below a layer that has a record" {
   (current, recorded) = (each(1, 2, 9, 10, 1_000_000), each(1, 2, 9, 10, 1_000_000))
   journal = open_journal()
-  journal.begin(current, [])
+  journal.begin(current, [], false)
   io.save(journal.record_path(recorded), "")
   io.save("out/layer-9999999-0-0.pgm", "")
 
@@ -159,7 +159,7 @@ test "any batches are read back, and a tear loses only the last" (
   lost_bytes: u16,
 ) {
   journal = open_journal()
-  journal.begin(3, batches.first() else [])
+  journal.begin(3, batches.first() else [], false)
   for index in 1..batches.size { journal.add(3, batches[index]) }
   whole_size = io.read(journal.path()).size
   journal.add(3, last_batch)
@@ -185,4 +185,100 @@ test "once the next layer has a change of any kind, a restart gives no permit" {
   ]
   journal.add(2, [each(changes)])
   expect journal.resume().1 is none
+}
+
+fn checking_journal() -> Journal { Journal.new("out", open_journal().setup, 50) }
+
+// Finishes the current layer. The first tile's picture has this much detail, and the second tile is
+// abandoned unless this is the first layer.
+fn finish_with_detail(journal: Journal, amount: Int) -> Layer {
+  var (current, _) = journal.resume()
+  for spot in current.grid.spots() {
+    current.apply(:arrived(shot_of(spot)))
+    _ = current.mark_readable(shot_of(spot), journal.min_detail.map(_ => with_details([amount])))
+  }
+
+  fixtures.measure_all(edit current, _ => offset_by(0.0, 0.0))
+  if current.number > 1 {
+    current.apply(:abandoned(Gap { spot: at(0, 1), reason: "dust" }))
+  }
+
+  journal.finish(current.clearance() else panic("the layer has no gaps"), 2.0).0
+}
+
+fn expected_amounts(current: Layer) -> List<Int> {
+  current.expected.filter_map((_, reference) => reference.watched[0].map(amount => Int(amount)))
+}
+
+test "references survive restarts, with the option or without, and a gap keeps its own" {
+  journal = checking_journal()
+  for amount in [10, 20, 30] {
+    expect expected_amounts(finish_with_detail(journal, amount)) == [amount, 10]
+    expect expected_amounts(open_journal().resume().0) == []
+    expect expected_amounts(journal.resume().0) == [amount, 10]
+  }
+}
+
+test "references lapse when a layer is finished without the option" {
+  journal = checking_journal()
+  for amount in [10, 20] { _ = finish_with_detail(journal, amount) }
+  _ = finish_with_detail(open_journal(), 30)
+  expect expected_amounts(journal.resume().0) == []
+  expect expected_amounts(finish_with_detail(journal, 40)) == [40]
+}
+
+test "references lapse with the grid, the tile size or the overlap, and with nothing else" {
+  journal = checking_journal()
+  _ = finish_with_detail(journal, 10)
+  setup = journal.setup
+  (other, survives) = each(
+    (Setup { ..setup, grid: Grid { rows: 2, columns: 2 } }, false),
+    (Setup { ..setup, grid: Grid { rows: 1, columns: 3 } }, false),
+    (Setup { ..setup, frame: Frame { ..small_frame, width: 73 } }, false),
+    (Setup { ..setup, frame: Frame { ..small_frame, height: 65 } }, false),
+    (Setup { ..setup, frame: Frame { ..small_frame, overlap: 26 } }, false),
+    (Setup { ..setup, frame: Frame { ..small_frame, max_shift: 5 } }, true),
+    (Setup { ..setup, max_retakes: 3 }, true),
+  )
+  changed = Journal.new("out", other, 60)
+  for restarted in [changed, changed, journal] {
+    expect expected_amounts(restarted.resume().0) == if survives { [10, 10] } else { [] }
+  }
+}
+
+test "references that are missing, damaged or another layer's stop only a run that needs them" {
+  journal = checking_journal()
+  _ = finish_with_detail(journal, 10)
+  path = journal.references_path(2)
+  saved = io.read_text(path)
+  io.remove(path)
+  spoiled: Text? = each(none, "", saved.replace("10", "0"), saved.replace(`"layer":2`, `"layer":4`))
+  if spoiled is some(text) { io.save(path, text) }
+
+  expect journal.resume() fails Problem.no_references
+  expect open_journal().resume().0.number == 2
+  expect journal.resume() fails Problem.no_references
+}
+
+test "whatever fails, a layer has the references from the one before it" {
+  journal = checking_journal()
+  _ = finish_with_detail(journal, 10)
+  simulate(() => sim.with_crashes(() => {
+    {
+      while journal.resume().0.number < 4 {
+        _ = finish_with_detail(journal, 10 * journal.resume().0.number)
+      }
+    } catch _ {}
+  }))
+
+  Disk.restart(Sim.below(9))
+  (current, _) = journal.resume()
+  expect expected_amounts(current) == [10 * (current.number - 1), 10]
+}
+
+test "a journal from before there were references is read as having none" {
+  _ = finish_first_layer(busy_journal())
+  overwrite(text => text.replace(`,"has_references":false`, ""))
+  expect not io.read_text("out/journal.jsonl").contains("references")
+  expect checking_journal().resume().0.expected.is_empty()
 }

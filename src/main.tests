@@ -852,3 +852,32 @@ test "--min-detail is a whole number from 0 to 100" with scenarios {
     expect run_command("{command} --min-detail {percent}").exit_code == exit_code
   })
 }
+
+test "references survive a power cut, though the pictures and the record are gone" with scenarios {
+  with_machine(() => {
+    expect exchange(start_worker("--min-detail 90"), shoot_as(:sharp, 1, spots)) == cut(1)
+    scenarios.remove_file("out/layer-000001.json")
+    for spot in spots { scenarios.remove_file("in/{shot_of(spot).file}") }
+    scenarios.power_loss()
+
+    expect exchange(start_worker("--min-detail 0"), dim_middle(2)) == cut(2)
+    expect details_kept(2) == [100, 25, 100, 100, 100, 100]
+  })
+}
+
+test "whatever fails, a layer is compared with the one before, and never with itself"
+    with scenarios {
+  with_machine(() => {
+    checking = "{command} --min-detail 0"
+    _ = run_command(checking, input: shoot_as(:sharp, 1, spots))
+    input = shoot_as(:dim, 2, spots)
+    simulate(() => { _ = run_command(checking, input: input) })
+    scenarios.power_loss()
+
+    // These are refused if the layer has been finished.
+    _ = run_command(checking, input: shoot_as(:dim, 2, spots, 9))
+    expect details_kept(2) == [25, 25, 25, 25, 25, 25]
+    _ = run_command(checking, input: shoot_as(:sharp, 3, spots))
+    expect details_kept(3) == [400, 400, 400, 400, 400, 400]
+  })
+}

@@ -1,6 +1,7 @@
 // How much detail to expect of each tile, going by the pictures of a finished layer.
 import arrays
 import big { Integer }
+import json { Json }
 import sorted
 import ./grid { Spot }
 import ./patches { Patch, Patches, patch_count }
@@ -10,6 +11,7 @@ pub type Amount = i128 where it > 0
 
 // The amount of detail that each watched patch had.
 pub data Reference { watched: [Amount?; patch_count] }
+pub Reference is Json
 
 pub type References = Map<Spot, Reference>
 
