@@ -101,6 +101,14 @@ pub fn Layer.detail_kept(self, spot: Spot) -> Int? {
   reference.detail_kept(try @details.get(spot))
 }
 
+// Lists the faded tiles, row by row.
+pub fn Layer.faded(self) -> List<Spot> {
+  claim every spot: Spot { result.has(spot) == soundness.is_faded(self, spot) }
+
+  percent = @min_detail else return []
+  @grid.spots().filter(spot => @detail_kept(spot) is some(kept) and kept < percent)
+}
+
 // Lists the tiles that the microscope still owes.
 pub fn Layer.awaited(self) -> List<Spot> {
   @grid.spots().filter(spot => @tile(spot).status is :missing | :retake_pending)

@@ -881,3 +881,100 @@ test "whatever fails, a layer is compared with the one before, and never with it
     expect details_kept(3) == [400, 400, 400, 400, 400, 400]
   })
 }
+
+fn faded_retake(spot: Spot, take_number: Int = 2) -> Text {
+  place = "\"row\":{spot.row},\"column\":{spot.column},\"take\":{take_number}"
+  `{"type":"retake","layer":2,` + place + `,"reason":"faded"}`
+}
+
+const stuck_faded = `{"type":"stuck","layer":2,"tiles":[{"row":0,"column":1}],"reason":"faded"}`
+const ask_second = `{"type":"ask","layer":2}` + "\n"
+
+// Returns a worker that has cut a sharp first layer.
+fn worker_at_second_layer(options: Str) -> HostProcess {
+  process = start_worker(options)
+  expect exchange(process, shoot_as(:sharp, 1, spots)) == cut(1)
+  process
+}
+
+test "a tile is faded only below --min-detail" with scenarios {
+  (percent, expected) = each((25, cut(2)), (26, faded_retake(middle)), (100, faded_retake(middle)))
+  with_machine(() => {
+    expect exchange(worker_at_second_layer("--min-detail {percent}"), dim_middle(2)) == expected
+  })
+}
+
+test "a whole layer out of focus is retaken, row by row" with scenarios {
+  with_machine(() => {
+    process = worker_at_second_layer("--min-detail 50")
+    blurred = spots.reversed().map(spot => shoot(2, spot, 1, photograph((x, y) => {
+      [0, 1, 2, 3, 4, 5, 6, 7, 8].sum(i => even_gray(spot, x + i % 3 - 1, y + i / 3 - 1)) / 9
+    })))
+
+    expect exchange(process, blurred.join("")) == spots.map(spot => faded_retake(spot)).join("\n")
+    expect exchange(process, shoot_as(:sharp, 2, spots, 2)) == cut(2)
+    expect saved_record(2).tiles.all(tile => tile.retakes == 1 and tile.detail_kept == 100)
+  })
+}
+
+test "a tile with a black middle is retaken, even in a grid of one" with scenarios {
+  (shape, corner) = (Grid { rows: 1, columns: 1 }, at(0, 0))
+  holed =
+    photograph((x, y) => if 18 <= x < 54 and 16 <= y < 48 { 0 } else { even_gray(corner, x, y) })
+  with_machine(() => {
+    expect run_grid(shape, "--min-detail 1", shoot_as(:sharp, 1, [corner])) == (0, [cut(1)])
+    expect run_grid(shape, "--min-detail 1", shoot(2, corner, 1, holed))
+      == (1, [faded_retake(corner)])
+  })
+}
+
+test "faded tiles come first, and other faults wait for a later round" with scenarios {
+  (corner, rest) = (others[0], others[1..])
+  with_machine(() => {
+    process = worker_at_second_layer("--min-detail 50")
+    broken = shoot(2, corner, 1, Flaw.truncated.picture())
+    expect exchange(process, broken + shoot_as(:dim, 2, [middle]) + shoot_as(:sharp, 2, rest))
+      == faded_retake(middle)
+    expect exchange(process, shoot_as(:sharp, 2, [middle], 2))
+      == `{"type":"retake","layer":2,"row":0,"column":0,"take":2}`
+  })
+}
+
+test "faded tiles are stuck only when none has a retake left, and aren't given up" with scenarios {
+  corner = at(1, 0)
+  with_machine(() => {
+    process = worker_at_second_layer("--min-detail 50 --max-retakes 1 --max-abandoned 5")
+    expect exchange(process, dim_middle(2)) == faded_retake(middle)
+    expect exchange(process, shoot_as(:dim, 2, [corner, middle], 2)) == faded_retake(corner, 3)
+
+    both = stuck_faded.replace("}]", `},{"row":1,"column":0}]`)
+    expect exchange(process, shoot_as(:dim, 2, [corner], 3)) == both
+    expect exchange(process, ask_second) == both
+
+    gap = in_layer(2, abandon)
+    expect exchange(process, shoot_as(:sharp, 2, [corner], 4)) == stuck_faded
+    expect exchange(process, "{gap}\n") == "{gap.replace("abandon", "abandoned")}\n{cut(2)}"
+  })
+}
+
+test "a faded tile whose next file is unusable is stuck for that, and not for fading"
+    with scenarios {
+  with_machine(() => {
+    process = worker_at_second_layer("--min-detail 50 --max-retakes 0")
+    expect exchange(process, dim_middle(2)) == stuck_faded
+    plain = in_layer(2, stuck_at([middle]))
+    expect exchange(process, shoot(2, middle, 2, Flaw.truncated.picture())) == plain
+    expect exchange(process, ask_second) == plain
+  })
+}
+
+test "a restart in the middle of a layer judges it by the new --min-detail" with scenarios {
+  (option, expected) =
+    each(("--min-detail 26", stuck_faded), ("--min-detail 25", cut(2)), ("", cut(2)))
+  with_machine(() => {
+    expect exchange(worker_at_second_layer("--max-retakes 0 --min-detail 50"), dim_middle(2))
+      == stuck_faded
+    scenarios.power_loss()
+    expect start_worker("--max-retakes 0 {option}").stdout().lines()[1..] == [expected]
+  })
+}

@@ -39,10 +39,20 @@ pub data Waiting { layer: LayerNumber, tiles: List<Wanted> }
 pub data Wanted { row: Index, column: Index, take_number: Int }
 pub Wanted is Json { take_number as "take" }
 
-pub data Retake { layer: LayerNumber, row: Index, column: Index, take_number: Int }
+// Only fading is named as the reason for a `retake` or a `stuck`.
+pub type Cause = | faded
+
+pub data Retake {
+  layer: LayerNumber,
+  row: Index,
+  column: Index,
+  take_number: Int,
+  reason: Cause? = none,
+}
+
 pub Retake is Json { take_number as "take" }
 
-pub data Stuck { layer: LayerNumber, tiles: List<Spot> }
+pub data Stuck { layer: LayerNumber, tiles: List<Spot>, reason: Cause? = none }
 pub data Refused { line: Int, reason: Text }
 
 fn is_below_folder(name: Str) -> Bool {

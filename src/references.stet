@@ -5,6 +5,7 @@ import json { Json }
 import sorted
 import ./grid { Spot }
 import ./patches { Patch, Patches, patch_count }
+import ./soundness
 
 pub type Percent = Int where 0 <= it <= 100
 pub type Amount = i128 where it > 0
@@ -64,6 +65,10 @@ fn product(first: i128, second: i128) -> Integer {
 // Returns the lowest percentage of its detail that a watched patch has kept, or none if no patch is
 // watched.
 pub fn Reference.detail_kept(self, picture: Patches) -> Int? {
+  claim every percent: Percent {
+    (result is some(kept) and kept < percent) == soundness.has_lost_detail(self, picture, percent)
+  }
+
   var lowest: i128? = none
   for index in 0..patch_count {
     expected = @watched[index] else continue

@@ -8,7 +8,9 @@ import ./grid { Seam, Spot }
 import ./journal { Permit }
 import ./layer { Change, Gap, Layer, Measurement, Shot, only_forgets }
 import ./patches { Patches }
-import ./protocol { Abandonment, Message, Reason, Refused, Request, Retake, Stuck, Waiting, Wanted }
+import ./protocol {
+  Abandonment, Cause, Message, Reason, Refused, Request, Retake, Stuck, Waiting, Wanted,
+}
 import ./soundness { is_abandoned }
 import ./strips { Strip }
 
@@ -40,6 +42,7 @@ pub type Session {
   is_loading: Bool = false,
   running_comparisons: Size = 0,
   stuck: List<Spot> = [],
+  stuck_reason: Cause? = none,
   lines_read: Int = 0,
   pub readonly output: Output = Output {},
 }
@@ -246,18 +249,33 @@ pub fn Session.review(edit self) -> Bool {
   claim soundness.strands_no_tile(old @layer, @layer)
   claim soundness.loses_no_unread_tile(old @layer, @layer)
 
-  // Only a fault makes a tile stuck or abandoned, and never a second look alone.
-  spec is_faultless = soundness.has_no_fault(old @layer, (old @policy).tolerance)
+  // While a tile is faded, no tile is given up.
+  spec has_faded_tile = not soundness.has_no_faded_tile(old @layer)
+  claim if has_faded_tile { adds_gaps(old @layer, @layer, []) }
+
+  // Only a fault or fading makes a tile stuck or abandoned, and never a second look alone.
+  spec is_faultless =
+    soundness.has_no_fault(old @layer, (old @policy).tolerance) and not has_faded_tile
   claim if is_faultless {
     adds_gaps(old @layer, @layer, []) and @stuck.size <= (old @stuck).size
   }
 
   while @stuck.is_empty() and @is_idle() and @layer.is_settled() {
-    invariant if is_faultless or not (old self).is_ready_to_judge() { identical(self, old self) }
+    invariant if is_faultless or has_faded_tile or not (old self).is_ready_to_judge() {
+      identical(self, old self)
+    }
 
     invariant @cuts_sent() == (old self).cuts_sent()
     invariant only_forgets(old @layer, @layer) and soundness.strands_no_tile(old @layer, @layer)
     invariant soundness.loses_no_unread_tile(old @layer, @layer)
+
+    faded = @layer.faded()
+    if not faded.is_empty() {
+      spec judged = @layer
+      @retake_faded(faded)
+      proof sparing_strands_no_tile(old @layer, judged, @layer, Set())
+      break
+    }
 
     suspects = blame.find_suspects(@layer, @policy.tolerance)
     exhausted = in_grid_order(suspects.exhausted)
@@ -278,12 +296,27 @@ pub fn Session.review(edit self) -> Bool {
       @abandon_exhausted(exhausted)
       proof sparing_strands_no_tile(old @layer, judged, @layer, suspects.exhausted)
     } else {
-      @stuck = exhausted
-      @send_stuck()
+      @get_stuck(exhausted, none)
     }
   }
 
   false
+}
+
+// The tissue may really have changed, so only an operator can settle what retakes don't.
+fn Session.retake_faded(edit self, faded: [Spot]) {
+  proved require every spot in faded { not is_abandoned(@layer, spot) }
+  claim @cuts_sent() == (old self).cuts_sent() and abandons_within(old @layer, @layer, 0)
+  claim adds_gaps(old @layer, @layer, [])
+
+  to_retake = faded.filter(spot => @layer.has_retakes_left(spot))
+  if to_retake.is_empty() { @get_stuck(faded, :faded) } else { @order_retakes(to_retake, :faded) }
+}
+
+fn Session.get_stuck(edit self, spots: [Spot], reason: Cause?) {
+  @stuck = copy spots
+  @stuck_reason = reason
+  @send_stuck()
 }
 
 spec fn Session.is_ready_to_judge(self) -> Bool { @has_no_work() and @layer.is_settled() }
@@ -347,7 +380,7 @@ pub fn Session.permit_cut(edit self, permit: Permit, take next: Layer) {
   @send_cut(permit)
 }
 
-fn Session.order_retakes(edit self, spots: [Spot]) {
+fn Session.order_retakes(edit self, spots: [Spot], reason: Cause? = none) {
   proved require every spot in spots { not is_abandoned(@layer, spot) }
   claim @cuts_sent() == (old self).cuts_sent() and abandons_within(old @layer, @layer, 0)
   claim adds_gaps(old @layer, @layer, []) and @stuck.size <= (old @stuck).size
@@ -355,7 +388,7 @@ fn Session.order_retakes(edit self, spots: [Spot]) {
   for spot in spots {
     invariant adds_gaps(old @layer, @layer, []) and @stuck.size <= (old @stuck).size
 
-    @order_retake(spot)
+    @order_retake(spot, reason)
   }
 }
 
@@ -375,14 +408,14 @@ fn Session.abandon_exhausted(edit self, spots: [Spot]) {
   }
 }
 
-fn Session.order_retake(edit self, spot: Spot) {
+fn Session.order_retake(edit self, spot: Spot, reason: Cause?) {
   claim @output.retakes_sent(spot) == (old @output).retakes_sent(spot) + 1
   claim @cuts_sent() == (old self).cuts_sent() and abandons_within(old @layer, @layer, 0)
   claim if not is_abandoned(old @layer, spot) { adds_gaps(old @layer, @layer, []) }
 
   @change(:retake_ordered(spot)) catch _ { panic("only a tile with retakes left is picked") }
   Wanted { row, column, take_number } = @wanted(spot)
-  @send(:retake(Retake { layer: @layer.number, row, column, take_number }))
+  @send(:retake(Retake { layer: @layer.number, row, column, take_number, reason }))
 }
 
 fn Session.abandon(edit self, spot: Spot, reason: Reason) {
@@ -443,7 +476,9 @@ fn Session.send_waiting(edit self) {
   @send(:waiting(Waiting { layer: @layer.number, tiles }))
 }
 
-fn Session.send_stuck(edit self) { @send(:stuck(Stuck { layer: @layer.number, tiles: @stuck })) }
+fn Session.send_stuck(edit self) {
+  @send(:stuck(Stuck { layer: @layer.number, tiles: @stuck, reason: @stuck_reason }))
+}
 
 fn Session.send_cut(edit self, permit: Permit) {
   // Once the next layer has begun, a cut would destroy it.

@@ -3,12 +3,34 @@
 // doesn't change them too.
 import ./grid { Direction, Grid, Index, Seam, Spot, Square }
 import ./layer { Layer, Outcome }
+import ./patches { Patches }
+import ./references { Reference }
 
 pub spec fn is_sound(current: Layer, tolerance: F64) -> Bool {
   layer.has_no_open_gap(current)
     and is_fully_measured(current)
     and has_no_fault(current, tolerance)
+    and has_no_faded_tile(current)
     and every spot: Spot { not is_owed_second_look(current, spot) }
+}
+
+pub spec fn has_no_faded_tile(current: Layer) -> Bool {
+  every spot: Spot { not is_faded(current, spot) }
+}
+
+pub spec fn is_faded(current: Layer, spot: Spot) -> Bool {
+  current.tile(spot).status is :readable
+    and current.min_detail is some(percent)
+    and current.expected.get(spot) is some(reference)
+    and current.details.get(spot) is some(picture)
+    and has_lost_detail(reference, picture, percent)
+}
+
+// Some watched patch has less than this percentage of the detail that it had.
+pub spec fn has_lost_detail(reference: Reference, picture: Patches, percent: Int) -> Bool {
+  any index in 0..16 {
+    reference.watched[index] is some(had) and 100 * picture[index].amount < percent * had
+  }
 }
 
 // Every seam between two readable tiles has an outcome.
