@@ -167,6 +167,16 @@ spec fn is_replay_of(current: Layer, changes: [Change]) -> Bool {
     current.tile(spot).retakes
         == changes.count(change => change is :retake_ordered(ordered) and ordered == spot)
       and current.tile(spot).status == status_after(changes, spot)
+      and current.tile(spot).accepted == accepted_after(changes, spot)
+  }
+}
+
+spec fn accepted_after(changes: [Change], spot: Spot) -> Text? {
+  latest = changes.last() else return none
+  match latest {
+    :arrived(shot) if shot.spot == spot => none
+    :accepted(excuse) if excuse.spot == spot => excuse.reason
+    else => accepted_after(changes[..changes.size - 1], spot)
   }
 }
 

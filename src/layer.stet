@@ -16,7 +16,12 @@ pub data Shot { spot: Spot, take_number: Take, file: Text }
 
 pub type Status = missing | unread | readable | unreadable | retake_pending | abandoned(Text)
 
-pub data Tile { status: Status = :missing, shot: Shot? = none, retakes: Size = 0 }
+pub data Tile {
+  status: Status = :missing,
+  shot: Shot? = none,
+  retakes: Size = 0,
+  accepted: Text? = none,  // an operator's reason why this shot may be faded
+}
 
 // How far a seam's second tile is from where the stage should have put it, in pixels, and how well
 // the two overlaps correlate there.
@@ -30,14 +35,16 @@ pub type Outcome = matched(Offset) | featureless | mismatched(Culprit)
 pub data Measurement { first: Shot, second: Shot, outcome: Outcome }
 
 // The changes that a restart has to remember. The rest can be measured again.
-pub type Change = arrived(Shot) | retake_ordered(Spot) | abandoned(Gap)
+pub type Change = arrived(Shot) | retake_ordered(Spot) | abandoned(Gap) | accepted(Excuse)
 pub data Gap { spot: Spot, reason: Text }
+pub data Excuse { spot: Spot, take_number: Int, reason: Text }
 pub Change is Json
 
 pub table Refusal | message: Str {
   outside_grid    | "there's no such tile in the grid"
   old_take        | "that take, or a later one, has already arrived"
   no_retakes_left | "the tile has no retakes left"
+  not_current     | "that isn't the tile's current picture"
 }
 
 pub type Layer {
@@ -101,12 +108,14 @@ pub fn Layer.detail_kept(self, spot: Spot) -> Int? {
   reference.detail_kept(try @details.get(spot))
 }
 
-// Lists the faded tiles, row by row.
+// Lists the faded tiles that aren't accepted, row by row.
 pub fn Layer.faded(self) -> List<Spot> {
   claim every spot: Spot { result.has(spot) == soundness.is_faded(self, spot) }
 
   percent = @min_detail else return []
-  @grid.spots().filter(spot => @detail_kept(spot) is some(kept) and kept < percent)
+  @grid.spots().filter(spot => {
+    @detail_kept(spot) is some(kept) and kept < percent and @tile(spot).accepted is none
+  })
 }
 
 // Lists the tiles that the microscope still owes.
@@ -163,10 +172,11 @@ pub fn Change.spot(self) -> Spot {
     :arrived(shot) => shot.spot
     :retake_ordered(spot) => spot
     :abandoned(gap) => gap.spot
+    :accepted(excuse) => excuse.spot
   }
 }
 
-// Makes the change, and forgets whatever was measured from the tile's earlier picture.
+// Makes the change. Unless that accepts the tile's picture, it forgets what was measured from it.
 pub fn Layer.apply(edit self, change: Change) {
   claim succeeds == is_allowed(old self, change)
   claim if fails { identical(self, old self) }
@@ -179,10 +189,14 @@ pub fn Layer.apply(edit self, change: Change) {
     follows(change, (old self).tile(change.spot()), @tile(change.spot()))
   }
 
-  claim if succeeds {
+  claim if succeeds and change is not :accepted(_) {
     every seam, _ in @measurements {
       seam.first != change.spot() and seam.second() != change.spot()
     }
+  }
+
+  claim if change is :accepted(_) {
+    identical(@measurements, old @measurements) and identical(@details, old @details)
   }
 
   spot = change.spot()
@@ -194,6 +208,7 @@ pub fn Layer.apply(edit self, change: Change) {
       if tile.shot is some(last) and shot.take_number <= last.take_number { fail Refusal.old_take }
       tile.status = :unread
       tile.shot = shot
+      tile.accepted = none
     }
     :retake_ordered(_) => {
       if not @has_retakes_left(spot) { fail Refusal.no_retakes_left }
@@ -201,6 +216,15 @@ pub fn Layer.apply(edit self, change: Change) {
       tile.retakes += 1
     }
     :abandoned(gap) => tile.status = :abandoned(gap.reason)
+    :accepted(excuse) => {
+      if tile.shot?.take_number != excuse.take_number
+          or tile.status is :abandoned(_) | :retake_pending {
+        fail Refusal.not_current
+      }
+
+      @tiles[spot] = Tile { ..tile, accepted: excuse.reason }
+      return
+    }
   }
 
   @replace_tile(spot, tile)
@@ -223,16 +247,25 @@ spec fn is_allowed(layer: Layer, change: Change) -> Bool {
     :arrived(shot) => was.shot is not some(last) or last.take_number < shot.take_number
     :retake_ordered(_) => was.retakes < layer.max_retakes
     :abandoned(_) => true
+    :accepted(excuse) => {
+      was.shot is some(last)
+        and last.take_number == excuse.take_number
+        and was.status is not :abandoned(_) | :retake_pending
+    }
   }
 }
 
 pub spec fn follows(change: Change, was: Tile, now: Tile) -> Bool {
   match change {
-    :arrived(shot) => now.status == :unread and now.shot == shot and now.retakes == was.retakes
+    :arrived(shot) => now == Tile { status: :unread, shot, retakes: was.retakes, accepted: none }
     :retake_ordered(_) => {
-      now.status == :retake_pending and now.shot == was.shot and now.retakes == was.retakes + 1
+      now.status == :retake_pending
+        and now.shot == was.shot
+        and now.retakes == was.retakes + 1
+        and now.accepted == was.accepted
     }
     :abandoned(gap) => now == Tile { ..was, status: :abandoned(gap.reason) }
+    :accepted(excuse) => now == Tile { ..was, accepted: excuse.reason }
   }
 }
 

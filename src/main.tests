@@ -370,7 +370,8 @@ fn Controller.hear(edit self, said: Str) {
         expect permit.layer == @number
         @cut()
       }
-      :hold | :resume | :refused(_) => panic("the worker had no reason to say {line}")
+      :hold | :resume | :accepted(_) | :refused(_) =>
+        panic("the worker had no reason to say {line}")
     }
   }
 
@@ -976,5 +977,68 @@ test "a restart in the middle of a layer judges it by the new --min-detail" with
       == stuck_faded
     scenarios.power_loss()
     expect start_worker("--max-retakes 0 {option}").stdout().lines()[1..] == [expected]
+  })
+}
+
+const accept = `{"type":"accept","layer":2,"row":0,"column":1,"take":1,"reason":"a fold"}`
+const accepted = accept.replace("accept", "accepted")
+
+test "an accepted tile is cut, and the record says why" with scenarios {
+  with_machine(() => {
+    process = worker_at_second_layer("--min-detail 50 --max-retakes 0")
+    expect exchange(process, dim_middle(2)) == stuck_faded
+    expect exchange(process, "{accept}\n") == "{accepted}\n{cut(2)}"
+    expect (read_file("out/layer-000002.json") else "").contains(
+      `"retakes":0,"detail_kept":25,"accepted":"a fold"}`
+    )
+    expect saved_record(2).tiles.count(tile => tile.accepted is not none) == 1
+  })
+}
+
+test "the record has the last reason, unless that picture was replaced or abandoned"
+    with scenarios {
+  option = each("", "--min-detail 50")
+  cases: List<(Text, Text?)> = [
+    ("", "a fold"),
+    (accept.replace("a fold", "a vessel"), "a vessel"),
+    (tile_line(2, middle, 2), none),
+    (in_layer(2, abandon), none),
+  ]
+  (line, reason) = each(cases)
+  with_machine(() => {
+    process = worker_at_second_layer(option)
+    _ = shoot_as(:sharp, 2, [middle], 2)
+    expect exchange(process, shoot_as(:sharp, 2, [middle]) + "{accept}\n") == accepted
+    _ = exchange(process, "{line}\n")
+    scenarios.power_loss()
+    expect exchange(start_worker(option), shoot_as(:sharp, 2, others)) == cut(2)
+    expect saved_record(2).tiles[1].accepted == reason
+  })
+}
+
+test "an acceptance excuses neither a later take nor the next layer" with scenarios {
+  with_machine(() => {
+    process = worker_at_second_layer("--min-detail 50")
+    expect exchange(process, shoot_as(:dim, 2, [middle]) + "{accept}\n") == accepted
+    expect exchange(process, shoot_as(:dim, 2, [middle], 2) + shoot_as(:sharp, 2, others))
+      == faded_retake(middle, 3)
+
+    third = accept.replace(`"take":1`, `"take":3`)
+    expect exchange(process, shoot_as(:sharp, 2, [middle], 3) + "{third}\n").ends_with(cut(2))
+    expect exchange(process, shoot_as(:dim, 3, [middle], 3) + shoot_as(:sharp, 3, others))
+      == faded_retake(middle, 4).replace(`"layer":2`, `"layer":3`)
+  })
+}
+
+test "whatever fails, an acceptance that was announced still holds" with scenarios {
+  checking = "{command} --min-detail 50"
+  with_machine(() => {
+    _ = run_command(checking, input: shoot_as(:sharp, 1, spots))
+    _ = run_command(checking, input: shoot_as(:dim, 2, [middle]))
+    was_announced =
+      simulate(() => run_command(checking, input: "{accept}\n").stdout.contains(accepted))
+    scenarios.power_loss()
+    said = run_command(checking, input: shoot_as(:sharp, 2, others)).stdout.lines()[1..].join("")
+    expect said == cut(2) or (said == faded_retake(middle) and not was_announced)
   })
 }

@@ -4,13 +4,14 @@ import ./grid { Index, Spot }
 import ./journal { Permit }
 import ./layer { LayerNumber, Take }
 
-pub type Request = tile(Arrival) | abandon(Abandonment) | ask(Question)
+pub type Request = tile(Arrival) | abandon(Abandonment) | accept(Acceptance) | ask(Question)
 pub Request is Json { tag = :member("type") }
 
 pub type Message =
   | waiting(Waiting)
   | retake(Retake)
   | abandoned(Abandonment)
+  | accepted(Acceptance)
   | stuck(Stuck)
   | hold
   | resume
@@ -33,6 +34,18 @@ pub data Arrival {
 pub Arrival is Json { take_number as "take" }
 
 pub data Abandonment { layer: LayerNumber, row: Index, column: Index, reason: Reason }
+
+// The take may be any number, since one that's out of range is refused like any other wrong take.
+pub data Acceptance {
+  layer: LayerNumber,
+  row: Index,
+  column: Index,
+  take_number: Int,
+  reason: Reason,
+}
+
+pub Acceptance is Json { take_number as "take" }
+
 pub data Question { layer: LayerNumber }
 
 pub data Waiting { layer: LayerNumber, tiles: List<Wanted> }

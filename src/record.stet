@@ -21,6 +21,7 @@ pub data TileEntry {
   retakes: Int,
   abandoned: Text?,  // the reason
   detail_kept: Int?,
+  accepted: Text?,  // the reason
 }
 
 pub TileEntry is Json { take_number as "take" }
@@ -72,6 +73,7 @@ spec fn TileEntry.describes(self, current: Layer, spot: Spot) -> Bool {
     and @column == spot.column
     and @retakes == tile.retakes
     and @detail_kept == current.detail_kept(spot)
+    and @accepted == (if tile.status is :abandoned(_) { none } else { tile.accepted })
     and @file == tile.shot?.file
     and @take_number == tile.shot?.take_number
     and if tile.status is :abandoned(reason) { @abandoned == reason } else { @abandoned is none }
@@ -113,6 +115,7 @@ fn tile_entry(
     retakes: tile.retakes,
     abandoned: if tile.status is :abandoned(reason) { reason } else { none },
     detail_kept: current.detail_kept(spot),
+    accepted: if tile.status is :abandoned(_) { none } else { tile.accepted },
   }
 }
 

@@ -6,7 +6,7 @@ import ./blame
 import ./caution
 import ./grid { Seam, Spot }
 import ./journal { Permit }
-import ./layer { Change, Gap, Layer, Measurement, Shot, only_forgets }
+import ./layer { Change, Excuse, Gap, Layer, Measurement, Shot, only_forgets }
 import ./patches { Patches }
 import ./protocol {
   Abandonment, Cause, Message, Reason, Refused, Request, Retake, Stuck, Waiting, Wanted,
@@ -55,7 +55,7 @@ pub type Session {
     if message is :cut(permit) { @last_permit == permit }
   }
 
-  // Each retake and each gap that's announced comes with a change to save.
+  // Each retake, gap and acceptance that's announced comes with a change to save.
   claim every spot: Spot { @output.retakes_sent(spot) <= @output.retakes_kept(spot) }
   claim every message in @output.messages { @output.supports(message, @layer.number) }
 
@@ -77,6 +77,13 @@ spec fn Output.supports(self, message: Message, number: Int) -> Bool {
         and gap.spot.row == told.row
         and gap.spot.column == told.column
         and gap.reason == told.reason
+    }
+    :accepted(told) => told.layer == number and any change in @changes {
+      change is :accepted(excuse)
+        and excuse.spot.row == told.row
+        and excuse.spot.column == told.column
+        and excuse.take_number == told.take_number
+        and excuse.reason == told.reason
     }
     else => true
   }
@@ -154,6 +161,12 @@ fn Session.handle_request(edit self, request: Request) {
     :abandon(gap) => {
       @expect_layer(gap.layer)
       @abandon(Spot { row: gap.row, column: gap.column }, gap.reason)
+    }
+    :accept(told) => {
+      @expect_layer(told.layer)
+      spot = Spot { row: told.row, column: told.column }
+      @change(:accepted(Excuse { spot, take_number: told.take_number, reason: told.reason }))
+      @send(:accepted(told))
     }
     :ask(question) => {
       if @last_permit is some(permit) and permit.layer == question.layer and @layer.is_untouched() {
@@ -326,13 +339,14 @@ spec fn Session.is_ready_to_cut(self) -> Bool {
 }
 
 // The worker gives up only tiles that have had all their retakes, and never so many that the layer
-// has more gaps than the allowance.
+// has more gaps than the allowance. It accepts nothing by itself.
 spec fn abandons_within(was: Layer, now: Layer, allowance: Int) -> Bool {
   now.grid == was.grid
     and now.max_retakes == was.max_retakes
     and gap_count(now) <= max(gap_count(was), allowance)
     and every spot: Spot {
       now.tile(spot).retakes >= was.tile(spot).retakes
+        and now.tile(spot).accepted == was.tile(spot).accepted
         and if is_abandoned(now, spot) and not is_abandoned(was, spot) {
           now.tile(spot).retakes >= now.max_retakes
         }

@@ -236,3 +236,62 @@ test "whichever tiles are bad, each is recorded as a gap, or else the layer is s
     }
   }
 }
+
+const accept = `{"type":"accept","layer":1,"row":0,"column":1,"take":1,"reason":"dust"}`
+const accepted = accept.replace("accept", "accepted")
+
+// Returns the reason why the line is refused.
+fn Session.refusal_of(edit self, line: Str) -> Text {
+  @handle_line(line)
+  output = @take_output()
+  expect output.changes == []
+  [:refused(refused)] = output.messages else panic("{line} wasn't refused")
+  refused.reason
+}
+
+test "an accept is refused wherever an abandon would be, whatever its take" {
+  var session = new_session(1, 2)
+  _ = session.reply([first_takes[1]])
+  (good, bad) =
+    each((`"layer":1`, `"layer":2`), (`"row":0`, `"row":1`), (`"row":0`, `"row":-1`), ("dust", " "))
+  line = accept.replace(good, bad).replace(`"take":1`, "\"take\":{each(0, 1, 2)}")
+  expect session.refusal_of(line) == session.refusal_of(abandon.replace(good, bad))
+}
+
+test "only the tile's current picture can be accepted" {
+  cases: List<(List<Text>, Int)> = [
+    ([], 1),
+    ([first_takes[1]], 0),
+    ([first_takes[1]], 2),
+    ([first_takes[1]], 1_000_000_001),
+    ([first_takes[1], tile_line(1, at(0, 1), 2)], 1),
+    ([first_takes[1], abandon], 1),
+    (first_takes, 1),  // A retake is owed.
+  ]
+  (lines, take_number) = each(cases)
+  var session = new_session(1, 2)
+  _ = session.reply(lines, blank_takes: 1)
+  expect session.refusal_of(accept.replace(`"take":1`, "\"take\":{take_number}"))
+    == "that isn't the tile's current picture"
+}
+
+test "accepting excuses no other fault" {
+  var session = new_session(1, 2)
+  expect session.reply(first_takes + [accept], blank_takes: 2) == [accepted, retake]
+  expect session.reply([tile_line(1, at(0, 1), 2)], blank_takes: 2) == [stuck]
+  expect session.reply([accept.replace(`"take":1`, `"take":2`)])
+    == [accepted.replace(`"take":1`, `"take":2`), stuck]
+}
+
+test "a picture can be accepted while it's being read or compared" {
+  var session = new_session(1, 2)
+  for line in first_takes { session.handle_line(line) }
+  while not session.is_idle() {
+    for job in session.start_jobs() {
+      session.handle_line(accept)
+      session.handle_result(result_of(job, session.layer.grid, _ => false))
+    }
+  }
+
+  expect session.review() and session.layer.tile(at(0, 1)).accepted == "dust"
+}

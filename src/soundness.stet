@@ -18,8 +18,10 @@ pub spec fn has_no_faded_tile(current: Layer) -> Bool {
   every spot: Spot { not is_faded(current, spot) }
 }
 
+// The tile is faded, and its picture hasn't been accepted.
 pub spec fn is_faded(current: Layer, spot: Spot) -> Bool {
   current.tile(spot).status is :readable
+    and current.tile(spot).accepted is none
     and current.min_detail is some(percent)
     and current.expected.get(spot) is some(reference)
     and current.details.get(spot) is some(picture)
