@@ -1042,3 +1042,173 @@ test "whatever fails, an acceptance that was announced still holds" with scenari
     expect said == cut(2) or (said == faded_retake(middle) and not was_announced)
   })
 }
+
+const pictures = embed "pictures/"
+
+// Runs a 2 by 2 grid of 40-pixel tiles, with these files copied from pictures/.
+fn run_small(options: Str, files: [(Str, Str)], input: [Text]) -> (Int, List<Text>) {
+  for (file, source) in files {
+    (_, picture) =
+      pictures.first_where(((name, _)) => name == "{source}.pgm") else panic("there's no {source}")
+    write_file("in/{file}.pgm", picture)
+  }
+
+  frame = "--rows 2 --columns 2 --width 40 --height 40 --overlap 20 --max-shift 2"
+  ended = run_command(
+    "--tiles in --out out {frame} {options}",
+    input: input.map(line => "{line.trim()}\n").join(""),
+  )
+  (ended.exit_code, ended.stdout.lines().map(line => "{line}"))
+}
+
+fn waiting_for_four(number: Int) -> Text {
+  in_layer(
+    number,
+    `{"type":"waiting","layer":1,"tiles":[{"row":0,"column":0,"take":1},{"row":0,"column":1,"take":1},`
+      + `{"row":1,"column":0,"take":1},{"row":1,"column":1,"take":1}]}`,
+  )
+}
+
+test "four layers fade, are accepted and lapse, over seven runs" with scenarios {
+  with_machine(() => {
+    // A first layer isn't compared.
+    expect run_small(
+      "--min-detail 50",
+      [
+        ("0-0-1", "sharp-0-0"),
+        ("0-1-1", "sharp-0-1"),
+        ("1-0-1", "sharp-1-0"),
+        ("1-1-1", "sharp-1-1"),
+      ],
+      [
+        tile_line(1, at(0, 0)),
+        tile_line(1, at(0, 1)),
+        tile_line(1, at(1, 0)),
+        tile_line(1, at(1, 1)),
+      ],
+    ) == (0, [waiting_for_four(1), cut(1)])
+
+    // Two tiles have faded.
+    expect run_small(
+      "--min-detail 50",
+      [
+        ("0-0-1", "sharp-0-0"),
+        ("0-1-1", "faded-0-1"),
+        ("1-0-1", "faded-1-0"),
+        ("1-1-1", "sharp-1-1"),
+      ],
+      [
+        tile_line(2, at(1, 1)),
+        tile_line(2, at(1, 0)),
+        tile_line(2, at(0, 1)),
+        tile_line(2, at(0, 0)),
+      ],
+    )
+      == (
+        1,
+        [
+          waiting_for_four(2),
+          `{"type":"retake","layer":2,"row":0,"column":1,"take":2,"reason":"faded"}`,
+          `{"type":"retake","layer":2,"row":1,"column":0,"take":2,"reason":"faded"}`,
+        ],
+      )
+
+    // Only the current picture can be accepted.
+    expect run_small(
+      "--min-detail 50",
+      [("1-0-2", "faded-1-0")],
+      [
+        `{"type":"accept","layer":2,"row":1,"column":0,"take":1,"reason":"blood vessel"}`,
+        tile_line(2, at(1, 0), 2),
+        `{"type":"accept","layer":2,"row":1,"column":0,"take":1,"reason":"blood vessel"}`,
+        `{"type":"accept","layer":2,"row":1,"column":0,"take":2,"reason":"blood vessel"}`,
+      ],
+    )
+      == (
+        1,
+        [
+          `{"type":"waiting","layer":2,"tiles":[{"row":0,"column":1,"take":2},{"row":1,"column":0,"take":2}]}`,
+          `{"type":"refused","line":1,"reason":"that isn't the tile's current picture"}`,
+          `{"type":"refused","line":3,"reason":"that isn't the tile's current picture"}`,
+          `{"type":"accepted","layer":2,"row":1,"column":0,"take":2,"reason":"blood vessel"}`,
+        ],
+      )
+
+    // The acceptance has survived the restart.
+    expect run_small("--min-detail 50", [("0-1-2", "sharp-0-1")], [tile_line(2, at(0, 1), 2)])
+      == (0, [`{"type":"waiting","layer":2,"tiles":[{"row":0,"column":1,"take":2}]}`, cut(2)])
+    expect details_kept(2) == [100, 100, 0, 100]
+    expect saved_record(2).tiles.map(tile => tile.accepted) == [none, none, "blood vessel", none]
+
+    // An acceptance is for one take, and a faded tile isn't given up.
+    expect run_small(
+      "--min-detail 50 --max-retakes 0 --max-abandoned 2",
+      [
+        ("0-0-1", "faded-0-0"),
+        ("0-1-1", "sharp-0-1"),
+        ("1-0-1", "faded-1-0"),
+        ("1-1-1", "sharp-1-1"),
+        ("0-0-2", "faded-0-0"),
+      ],
+      [
+        tile_line(3, at(0, 0)),
+        `{"type":"accept","layer":3,"row":0,"column":0,"take":1,"reason":"a fold"}`,
+        tile_line(3, at(0, 0), 2),
+        tile_line(3, at(0, 1)),
+        tile_line(3, at(1, 0)),
+        tile_line(3, at(1, 1)),
+      ],
+    )
+      == (
+        1,
+        [
+          waiting_for_four(3),
+          `{"type":"accepted","layer":3,"row":0,"column":0,"take":1,"reason":"a fold"}`,
+          `{"type":"stuck","layer":3,"tiles":[{"row":0,"column":0}],"reason":"faded"}`,
+        ],
+      )
+
+    // Without the option, the layer is cut.
+    expect run_small("--max-retakes 0", [], [])
+      == (0, [`{"type":"waiting","layer":3,"tiles":[]}`, cut(3)])
+
+    // So the references have lapsed.
+    expect run_small(
+      "--min-detail 50",
+      [
+        ("0-0-1", "faded-0-0"),
+        ("0-1-1", "faded-0-1"),
+        ("1-0-1", "faded-1-0"),
+        ("1-1-1", "faded-1-1"),
+      ],
+      [
+        tile_line(4, at(0, 0)),
+        tile_line(4, at(0, 1)),
+        tile_line(4, at(1, 0)),
+        tile_line(4, at(1, 1)),
+      ],
+    ) == (0, [waiting_for_four(4), cut(4)])
+  })
+}
+
+test "a flat layer is stuck, though the allowance covers it" with scenarios {
+  with_machine(() => {
+    expect run_small(
+      "--max-retakes 0 --max-abandoned 4",
+      [("0-0-1", "flat"), ("0-1-1", "flat"), ("1-0-1", "flat"), ("1-1-1", "flat")],
+      [
+        tile_line(1, at(0, 0)),
+        tile_line(1, at(0, 1)),
+        tile_line(1, at(1, 0)),
+        tile_line(1, at(1, 1)),
+      ],
+    )
+      == (
+        1,
+        [
+          waiting_for_four(1),
+          `{"type":"stuck","layer":1,"tiles":[{"row":0,"column":0},{"row":0,"column":1},{"row":1,"column":0},{"row":1,"column":1}]}`,
+        ],
+      )
+  })
+}
