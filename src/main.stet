@@ -76,6 +76,10 @@ type BadOptions { message: Text }
 // What's kept about each tile besides its pixels, at its largest, while a record is written.
 const bookkeeping_bytes = 4096
 
+// With --min-detail, each tile also has its detail and its reference, and the next reference while
+// that's saved.
+const detail_bytes = 2560
+
 // The program itself, and memory that's been freed but not yet given back. On four cores, they
 // took up to 43M more than the rest of the estimate. slow/memory.py measures that.
 const overhead_bytes = 64 * 1024 * 1024
@@ -99,16 +103,18 @@ fn capacity_of(options: Options, shape: Grid, frame: Frame) -> Capacity {
     settings.SizeBase.binary.parse_size(options.memory) is some(allowed)
       and result * jobs.strip_bytes(frame)
           + jobs.working_bytes(frame, options.jobs)
-          + shape.tile_count() * bookkeeping_bytes
+          + shape.tile_count() * (
+            bookkeeping_bytes + if options.min_detail is none { 0 } else { detail_bytes }
+          )
           + overhead_bytes
         <= allowed
   }
 
   budget = settings.SizeBase.binary.parse_size(options.memory)
     else fail BadOptions { message: "--memory must be a size, such as 512M" }
-  reserved = jobs.working_bytes(frame, options.jobs)
-    + shape.tile_count() * bookkeeping_bytes
-    + overhead_bytes
+  tile_bytes = bookkeeping_bytes + if options.min_detail is none { 0 } else { detail_bytes }
+  reserved =
+    jobs.working_bytes(frame, options.jobs) + shape.tile_count() * tile_bytes + overhead_bytes
   Capacity.of((budget - reserved) / jobs.strip_bytes(frame)) else {
     least = (reserved + backlog.min_capacity * jobs.strip_bytes(frame)).ceil_div(1024)
     fail BadOptions { message: "--memory must be at least {least}K for this grid and --jobs" }

@@ -115,6 +115,14 @@ test "a --memory that the program itself wouldn't fit in is refused" with scenar
   })
 }
 
+test "--min-detail needs more of --memory for a large grid" with scenarios {
+  large = command.replace("--rows 2 --columns 3", "--rows 100 --columns 100") + " --memory 110M"
+  with_machine(() => {
+    expect run_command("{large} --min-detail 0").stderr.contains("--memory must be at least")
+    expect run_command(large).exit_code == 0
+  })
+}
+
 test "only one worker at a time uses an output folder" with scenarios {
   with_machine(() => {
     _ = start_worker()
