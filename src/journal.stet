@@ -85,6 +85,8 @@ pub fn Journal.resume(self) -> (Layer, Permit?) {
     }
   }
 
+  claim if succeeds { result.0.min_detail == @min_detail }
+
   claim if succeeds and result.1 is some(permit) {
     permit.layer + 1 == result.0.number and result.0.is_untouched()
   }
@@ -149,6 +151,7 @@ fn Journal.replay(
 ) -> Layer {
   claim if succeeds { result.number == number and is_replay_of(result, changes) }
   claim if succeeds and changes.is_empty() { result.is_untouched() }
+  claim if succeeds { result.min_detail == @min_detail }
 
   var current = @new_layer(number, expected)
   for at, change in changes {
@@ -208,8 +211,10 @@ pub fn Journal.finish(self, cleared: Clearance, tolerance: F64) -> (Layer, Permi
   claim never uses files except [io.save]
 
   // The journal moves on only once the record is on disk, and a permit is given only once it has.
-  claim before Journal.begin(_, next, changes, _) {
+  claim before Journal.begin(_, next, changes, has_references) {
     next == cleared.layer.number + 1
+      and has_references == (@min_detail is not none)
+      and (not has_references or Journal.save_references(self, cleared) returned _)
       and changes.is_empty()
       and @has_saved_record(cleared, tolerance)
   }
@@ -221,6 +226,17 @@ pub fn Journal.finish(self, cleared: Clearance, tolerance: F64) -> (Layer, Permi
       and next.is_untouched()
       and @has_saved_record(cleared, tolerance)
       and Journal.begin(self) returned _
+  }
+
+  // The next layer is compared with the pictures that this one kept.
+  claim if succeeds {
+    (next, _) = result
+    next.min_detail == @min_detail
+      and if @min_detail is none {
+        next.expected.is_empty()
+      } else {
+        references.is_renewal(cleared.layer.expected, cleared.layer.details, next.expected)
+      }
   }
 
   claim if succeeds {
@@ -239,6 +255,16 @@ pub fn Journal.finish(self, cleared: Clearance, tolerance: F64) -> (Layer, Permi
 
 // Saves the references for the layer after this one, and returns them.
 fn Journal.save_references(self, cleared: Clearance) -> References {
+  claim if succeeds {
+    references.is_renewal(cleared.layer.expected, cleared.layer.details, result)
+      and any io.save(path, line, is_durable) returned _ {
+        next = cleared.layer.number + 1
+        path == @references_path(next)
+          and is_durable
+          and is_line_of(line, Expected { layer: next, tiles: result })
+      }
+  }
+
   finished = cleared.layer
   tiles = references.renew(finished.expected, finished.details)
   next = Expected { layer: finished.number + 1, tiles }

@@ -273,6 +273,11 @@ pub spec fn follows(change: Change, was: Tile, now: Tile) -> Bool {
 pub fn Layer.mark_readable(edit self, shot: Shot, detail: Patches? = none) -> Bool {
   require (detail is none) == (@min_detail is none)
 
+  claim every spot: Spot {
+    @details.get(spot)
+      == if result and spot == shot.spot { detail } else { (old @details).get(spot) }
+  }
+
   // Reading an old picture never closes a gap.
   claim every spot: Spot {
     was = (old self).tile(spot)

@@ -10,7 +10,7 @@ pub const patch_count = side * side
 
 // The detail is `amount / scale`. The scale depends only on the patch's size, so the amounts of two
 // pictures of a tile can be compared, with nothing rounded.
-pub data Patch { amount: i128, scale: i128, is_clear: Bool }
+pub data Patch { amount: i128, scale: i128, is_clear: Bool } where amount >= 0
 
 // Row by row.
 pub type Patches = [Patch; patch_count]

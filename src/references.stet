@@ -18,12 +18,34 @@ pub type References = Map<Spot, Reference>
 
 // Gives each pictured tile a new reference. The others keep theirs.
 pub fn renew(take earlier: References, pictures: Map<Spot, Patches>) -> References {
+  claim is_renewal(old earlier, pictures, result)
+
   median = median_of_clear(pictures)
   for spot, picture in pictures { earlier[spot] = reference_from(picture, median) }
   earlier
 }
 
+pub spec fn is_renewal(was: References, pictures: Map<Spot, Patches>, now: References) -> Bool {
+  every spot: Spot {
+    if pictures.get(spot) is some(picture) {
+      now.get(spot) is some(reference) and comes_from(reference, picture)
+    } else {
+      now.get(spot) == was.get(spot)
+    }
+  }
+}
+
+spec fn comes_from(reference: Reference, picture: Patches) -> Bool {
+  every index in 0..16 {
+    if reference.watched[index] is some(amount) {
+      picture[index].is_clear and amount == picture[index].amount
+    }
+  }
+}
+
 fn reference_from(picture: Patches, median: Patch?) -> Reference {
+  claim comes_from(result, picture)
+
   Reference {
     watched: arrays.map(picture, patch => if is_watched(patch, median) {
       patch.amount
@@ -71,6 +93,12 @@ pub fn Reference.detail_kept(self, picture: Patches) -> Int? {
 
   var lowest: i128? = none
   for index in 0..patch_count {
+    invariant every percent: Percent {
+      (lowest is some(least) and least < percent) == any done in 0..index {
+        @watched[done] is some(had) and 100 * picture[done].amount < percent * had
+      }
+    }
+
     expected = @watched[index] else continue
     kept = 100 * picture[index].amount / expected
     lowest = min(kept, lowest else kept)
