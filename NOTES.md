@@ -61,6 +61,8 @@
   least half the median detail of that layer's clear patches (the lower middle one, for an even count).
 - References all lapse when the grid, the tile size or the overlap changes, or a layer is finished
   without the option. The option itself can change at any restart.
+- If the current layer's references are missing or damaged, the worker refuses to start with the option.
+  It still starts without it.
 - A tile's `detail_kept` is the lowest, over its watched patches, of its detail as a percentage of the
   reference's, rounded down. It's *faded* if that's below `--min-detail`. A tile that's abandoned or
   unusable, or has no watched patch, is never faded.

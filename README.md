@@ -5,7 +5,8 @@ A worker that fits microscope tiles together as they arrive, orders retakes, and
 It measures the offset across every seam, several at once, and checks that the offsets around each
 square of four agree. It has the likeliest bad tiles retaken, and holds the microscope back if memory
 fills. Last, it takes a second look at any tile that matches nothing though its neighbors all match
-something. When a layer is sound, it saves the tiles' positions and permits the cut.
+something. With `--min-detail`, it first retakes any tile that has lost detail since the layer before.
+When a layer is sound, it saves the tiles' positions and permits the cut.
 
 ## Try it
     stet build
@@ -27,6 +28,7 @@ Each message is one line of JSON. Layers and takes count from 1, and rows and co
 |-|-|
 | `{"type":"tile","layer":1,"row":0,"column":1,"take":1,"file":"a.pgm"}` | This picture is complete, in the tiles folder. It has to stay there, unchanged, until the cut. A higher take replaces a lower one. |
 | `{"type":"abandon","layer":1,"row":0,"column":1,"reason":"debris"}` | An operator gives this tile up. |
+| `{"type":"accept","layer":1,"row":0,"column":1,"take":2,"reason":"blood vessel"}` | An operator excuses this take for being faded, and for nothing else. It has to be the tile's current picture. |
 | `{"type":"ask","layer":1}` | What's the state of this layer? The answer is `waiting`, `stuck` or `cut`. |
 
 | The worker sends | It means |
@@ -36,26 +38,58 @@ Each message is one line of JSON. Layers and takes count from 1, and rows and co
 | `{"type":"hold"}`, `{"type":"resume"}` | Memory is full, so stop imaging until `resume`, or until a new run begins. |
 | `{"type":"stuck","layer":1,"tiles":[{"row":0,"column":1}]}` | These tiles are still suspect, and have no retakes left. An operator has to abandon them, or send better takes. |
 | `{"type":"abandoned","layer":1,"row":0,"column":1,"reason":"debris"}` | This gap has been recorded. |
+| `{"type":"accepted","layer":1,"row":0,"column":1,"take":2,"reason":"blood vessel"}` | This acceptance has been recorded. |
 | `{"type":"cut","layer":1}` | This layer may be shaved away, once. The worker now expects the next. |
 | `{"type":"refused","line":7,"reason":"the current layer is 2"}` | That line of input changed nothing. |
+
+A `retake` or a `stuck` for faded tiles ends with `"reason":"faded"`. An operator can also answer that
+`stuck` by accepting them.
 
 The worker can be killed at any time, and carries on from its journal in the output folder. It never
 repeats a `cut` unprompted, so a controller that may have missed one sends `ask`.
 
 It exits with 0 if its input ends between layers, 1 if that's in the middle of one, 2 for unusable
-options or an unusable journal, and 3 if it can't read or write something other than a tile.
+options, journal or references, and 3 if it can't read or write something other than a tile.
+
+## Catching lost focus
+Overlaps can match even if a whole layer is out of focus, or a tile's middle is black. So
+`--min-detail PERCENT` compares each tile with its *reference*, which comes from its picture in the last
+layer that didn't abandon it. The worker splits a picture into 4 by 4 patches, and watches those that had
+clear detail. A tile's `detail_kept` is the percentage that its worst watched patch still has, and it's
+*faded* if that's below PERCENT. NOTES.md has the exact rules.
+
+To choose PERCENT:
+1. Run some well-focused layers with `--min-detail 0`. No tile is faded at 0, but each record after the
+   first has every compared tile's `detail_kept`.
+2. Find the lowest values among the good tiles. They show how much your tissue changes from cut to cut.
+3. Restart with a PERCENT comfortably below those. If you can, defocus a tile and check that it comes out
+   lower still. Too high a PERCENT costs retakes and calls for an operator, and too low a one misses a
+   slight blur.
+
+Detail goes with the square of contrast, so a picture with half the contrast keeps 25%.
+
+The references are in the output folder's `references-odd.jsonl` and `references-even.jsonl`, which have
+to stay with the journal. They lapse if the grid, the tile size or the overlap changes, or a layer is
+finished without the option. The option sets aside 2.5K more of `--memory` for each tile.
 
 ## The positions
 Before each cut, the worker saves a file such as `layers/layer-000001.json`.
 - `tiles` has the `x` and `y` of each tile's top left pixel, its `file`, `take` and `retakes`, and a
   reason if it was `abandoned`. `placed_by` is `square` if the tile is in a square that passed, `seam`
   if it only has unchecked matches, and `stage` if it has none. Tiles with the same `group` are tied
-  together by matches.
+  together by matches. A tile has its `detail_kept` if it was compared, and a reason if its final picture
+  was `accepted` and isn't abandoned.
 - `seams` has each seam's `outcome`, and for a match its `score`, and its offset from the nominal one.
 
 ## Limits
 Tissue can still be lost in these ways.
-- Only overlaps are checked, so the inside of a tile, and a 1 by 1 grid, go unjudged.
+- Without `--min-detail`, only overlaps are checked, so the inside of a tile, a whole layer's focus and a
+  1 by 1 grid go unjudged.
+- With it, a first layer isn't compared, and nor is the first after the references lapse.
+- Slow fading can pass, since each layer becomes the next one's reference. So can debris with detail of
+  its own.
+- A patch with little detail isn't watched. So where a faded picture was accepted, the next layer may go
+  unchecked.
 - Two bad tiles side by side in fine tissue can pass as resin.
 - Failed squares can blame a good tile.
 - After a dead beam, `stuck` names only the blank tiles beside good ones. An operator who abandons those
@@ -66,35 +100,46 @@ Each item says what's proved, and then where its proof stops.
 
 - **When a layer is cut.** A layer is finished only if every tile has been read or abandoned, every
   seam between two readable tiles has been measured, no square has failed, no seam is mismatched, no
-  tile is owed a second look, and at least one seam matched, if any was measured. Such a layer passes its
-  review once no work is left, unless the worker is waiting for an operator. Which tiles get the blame
-  for a fault is only tested. This doesn't mean that every picture is good, since a bad tile can pass if
-  its overlaps match or look featureless.
+  tile is faded and not accepted, no tile is owed a second look, and at least one seam matched, if any was
+  measured. Such a layer passes its review once no work is left, unless the worker is waiting for an
+  operator. Which tiles get the blame for a fault is only tested. This doesn't mean that every picture is
+  good, since a bad tile can pass if its overlaps match or look featureless.
+- **Fading.** With `--min-detail`, no layer is finished while a watched patch has less than that
+  percentage of its reference's detail, unless the tile is accepted or abandoned. Only a tile's latest
+  take can be accepted, a new take ends that, and a review accepts nothing by itself. Measuring detail
+  from the pixels, choosing the watched patches, and the retakes and `stuck` for faded tiles are only
+  tested.
+- **References.** When a layer is finished with the option, each tile that isn't abandoned gets a
+  reference that holds only details measured for its final picture, and the others keep theirs. They're
+  saved durably before the journal moves on. Without the option, the next layer begins with none. That a
+  restart reads the right ones back, whatever the crash, and that they lapse with a new grid, size or
+  overlap, is only tested.
 - **A second look.** If retakes are allowed, no layer is finished while a tile has no match and has had
   no retake ordered, though it has neighbors and they all match something. Abandoned tiles don't count,
-  as the tile or as its neighbors. Reviewing a layer that has no fault makes no tile stuck or abandoned.
-  That just those tiles are retaken, row by row, is only tested.
+  as the tile or as its neighbors. Reviewing a layer that has no fault and no faded tile makes no tile
+  stuck or abandoned. That just those tiles are retaken, row by row, is only tested.
 - **Which layer is cut.** A `cut` only ever names the layer before the one that the worker now expects,
   and only while that new layer has no tile or gap. It's sent once when a layer is finished, and
   otherwise only for an `ask` about that same layer.
 - **The record comes first.** The record is saved durably before the journal moves on to the next layer,
   and the permit is given only after both. The record has every tile, with its file, take, retakes and
-  any reason for a gap, and calls a seam matched only if it was. The positions and offsets in it, and
-  how the file's name is spelled, are only tested.
-- **Nothing is announced before it's saved.** Each `retake` and `abandoned` has its change in the
-  journal before the message is written. The messages' JSON, and the tiles that `waiting` and `stuck`
+  any reason for a gap or an acceptance, and calls a seam matched only if it was. The positions, offsets
+  and exact `detail_kept` in it, and how the file's name is spelled, are only tested.
+- **Nothing is announced before it's saved.** Each `retake`, `abandoned` and `accepted` has its change in
+  the journal before the message is written. The messages' JSON, and the tiles that `waiting` and `stuck`
   list, are only tested.
-- **Restarts.** A restart rebuilds each tile's state and count of retakes from the changes that it read,
-  and never moves the journal on. It has a permit only for the layer before the journal's, and only
-  if the journal has no changes. It takes the journal's word that the record was saved, and doesn't look
-  for it. Reading the journal's lines back, refusing one that's damaged or older than the records, and
-  what a crash leaves on the disk, are only tested.
+- **Restarts.** A restart rebuilds each tile's state, acceptance and count of retakes from the changes
+  that it read, and never moves the journal on. It has a permit only for the layer before the journal's,
+  and only if the journal has no changes. It takes the journal's word that the record was saved, and
+  doesn't look for it. Reading the journal's lines back, refusing one that's damaged or older than the
+  records, and what a crash leaves on the disk, are only tested.
 - **Retakes.** A retake, a new picture or an abandonment drops every offset of that tile, and a late
   result for the old picture is never kept. Every `retake` is counted, and a layer never accepts more
   for a tile than the limit. That a job measures the pixels of the pictures that it names is only tested.
 - **Giving up.** When the worker reviews a layer, it abandons only tiles that have had all their
   retakes, and only once every tile has arrived or been abandoned. It never takes the layer past
-  `--max-abandoned`, counting the operator's gaps too. Each tile that it abandons had a latest file that
+  `--max-abandoned`, counting the operator's gaps too, and never gives up all that's left. It abandons
+  nothing while a tile is faded and not accepted. Each tile that it abandons had a latest file that
   was read, and each neighbor that's left had matched another tile that's left. That it does abandon
   them when all of this holds, and otherwise sends `stuck`, is only tested.
 - **Layers don't mix.** The next layer begins only when no job is running, and with no picture or strip
@@ -111,8 +156,8 @@ Each item says what's proved, and then where its proof stops.
   How many bytes a job and the program itself need is an estimate, made on four cores. To check it on
   your machine, run `python3 slow/memory.py tmp/main`.
 
-Checked at run time: there's still room for a tile's strips when its picture has been read, and sums
-and indexes are in range.
+Checked at run time: there's still room for a tile's strips when its picture has been read, its detail
+was measured if the option is on, and sums and indexes are in range.
 
 The tests include kills, power cuts, disk faults and hung files on a simulated machine, and generated
 histories of several layers. They also run the built program on 4096-pixel tiles and on a grid of
