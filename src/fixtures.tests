@@ -1,5 +1,4 @@
 // Helpers that the tests of several modules share.
-import arrays
 import random
 import ./grid { Grid, Seam, Spot }
 import ./layer { Layer, Measurement, Offset, Outcome, Shot, Take }
@@ -64,8 +63,10 @@ pub fn tile_line(number: Int, spot: Spot, take_number: Take = 1) -> Text {
 
 // Returns a picture whose first patches are clear and have these details. The rest are flat.
 pub fn with_details(amounts: [Int]) -> Patches {
-  arrays.filled_by(index => {
-    amount = amounts.get(index) else 0
-    Patch { amount, scale: 1, is_clear: amount > 0 }
-  })
+  var picture = [Patch { amount: 0, scale: 1, is_clear: false }; 16]
+  for index, amount in amounts {
+    picture[index] = Patch { amount, scale: 1, is_clear: amount > 0 }
+  }
+
+  picture
 }

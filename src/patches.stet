@@ -2,7 +2,6 @@
 //
 // Noise makes pixels differ as much at any distance, and tissue makes them differ more the further
 // apart they are. So the growth from 1 pixel apart to 2 measures the tissue, and not the noise.
-import arrays
 import ./pgm { Picture }
 
 const side = 4
@@ -19,7 +18,12 @@ pub type Patches = [Patch; patch_count]
 data Differences { sum: i128 = 0, pairs: Int = 0 }
 
 pub fn measure(picture: Picture) -> Patches {
-  arrays.filled_by(index => measure_patch(picture, index / side, index % side))
+  var measured = [Patch { amount: 0, scale: 1, is_clear: false }; patch_count]
+  for index in 0..patch_count {
+    measured[index] = measure_patch(picture, index / side, index % side)
+  }
+
+  measured
 }
 
 fn measure_patch(picture: Picture, row: Int, column: Int) -> Patch {

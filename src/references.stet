@@ -1,5 +1,4 @@
 // How much detail to expect of each tile, going by the pictures of a finished layer.
-import arrays
 import big { Integer }
 import json { Json }
 import sorted
@@ -46,13 +45,12 @@ spec fn comes_from(reference: Reference, picture: Patches) -> Bool {
 fn reference_from(picture: Patches, median: Patch?) -> Reference {
   claim comes_from(result, picture)
 
-  Reference {
-    watched: arrays.map(picture, patch => if is_watched(patch, median) {
-      patch.amount
-    } else {
-      none
-    }),
+  var watched: [Amount?; patch_count] = [none; patch_count]
+  for index in 0..patch_count {
+    if is_watched(picture[index], median) { watched[index] = picture[index].amount }
   }
+
+  Reference { watched }
 }
 
 fn is_watched(patch: Patch, median: Patch?) -> Bool {
