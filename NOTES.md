@@ -1,9 +1,10 @@
 # Notes
 
 ## Open questions
-- **Should references lapse if the grid, the tile size or the overlap is changed, and changed back before
-  any tile arrives?** They do, as soon as a worker starts with the other setting. So a mistyped `--rows`
-  between layers leaves the next layer uncompared.
+- **Should `restore` cancel a retake that was pending when the tile was abandoned?** It doesn't, so the
+  retake is owed again. The ticket sends every restored tile back to its latest picture, but for such a tile
+  that would break rules 1, 2 and 10: the layer could be cut on the picture that was to be replaced, with
+  neither the retake nor a gap.
 
 ## Rules that must always hold
 1. No cut is permitted while a tile is missing or a retake is pending, unless that gap has been
@@ -25,6 +26,9 @@
     picture.
 12. A reference comes only from a picture that a finished layer kept. No crash loses one, or lets a layer
     be compared with itself.
+13. No restart forgets a `restore` that was answered.
+14. Restoring a tile changes no other tile's picture, gap or acceptance.
+15. A start that records nothing loses no reference.
 
 ## Other rules
 - A layer is judged only once all its tiles have arrived or been abandoned, so retakes come in rounds.
@@ -51,6 +55,12 @@
   was usable, and each of their neighbors that would be left has a matched seam with another tile that
   would be left. Otherwise it abandons none, and `stuck` names them all. Neighbors share a seam, and left
   means neither abandoned nor about to be.
+- `restore` takes back a gap, whoever made it, and the layer is judged again. The tile's latest picture is
+  read and measured afresh, unless it has none or a retake was pending, and then it's owed. It keeps its
+  count of retakes and any acceptance, and no longer counts toward `--max-abandoned`. The worker may give
+  it up again. The layer still counts as begun, and its record shows no trace of that gap.
+- `restore` is refused wherever `abandon` would be for its layer or position, and otherwise if the tile
+  isn't abandoned.
 - A picture has 4 by 4 *patches*, and pixel (x, y) is in column 4x/width and row 4y/height, rounded down.
   *Near* is the mean squared difference over all pairs of a patch's pixels that are 1 apart, across or
   down, and *far* is the same for pairs 2 apart. Its *detail* is far minus near, or 0 if that's negative.
@@ -59,10 +69,11 @@
   its final picture, even an accepted one. An abandoned tile keeps the one that it had. Among the new
   references, a patch is *clear* if far exceeds 1.1 times near. It's *watched* if it's clear, and has at
   least half the median detail of that layer's clear patches (the lower middle one, for an even count).
-- References all lapse when the grid, the tile size or the overlap changes, or a layer is finished
-  without the option. The option itself can change at any restart.
+- References all lapse once a layer has begun with another grid, tile size or overlap, which is when a
+  tile or a gap has been recorded. They also lapse when a layer is finished without the option, even by a
+  run that got no input. The option itself can change at any restart.
 - If the current layer's references are missing or damaged, the worker refuses to start with the option.
-  It still starts without it.
+  It still starts without it, or with another grid, tile size or overlap.
 - A tile's `detail_kept` is the lowest, over its watched patches, of its detail as a percentage of the
   reference's, rounded down. It's *faded* if that's below `--min-detail`. A tile that's abandoned or
   unusable, or has no watched patch, is never faded.
