@@ -7,7 +7,7 @@
 // without touching the current one's, and they take effect at that same moment.
 import io
 import json { Json }
-import ./grid { Grid, Spot }
+import ./grid { Grid, Length, Spot }
 import ./layer { Change, Clearance, Layer, LayerNumber, Status }
 import ./record
 import ./references { Percent, References }
@@ -17,8 +17,17 @@ import ./strips { Frame }
 // The settings that can't change in the middle of a layer.
 pub data Setup { grid: Grid, frame: Frame, max_retakes: Size }
 
-// `carried` counts the changes that were saved in one piece with the header, by a restart.
-data Header { layer: LayerNumber, setup: Setup, carried: Size = 0, has_references: Bool = false }
+// The settings that decide what part of the specimen each tile shows. References fit only one view.
+data View { grid: Grid, width: Length, height: Length, overlap: Length }
+
+data Header {
+  layer: LayerNumber,
+  setup: Setup,
+  carried: Size = 0,  // the changes that were saved in one piece with the header, by a restart
+  has_references: Bool = false,  // for this setup's view
+  set_aside: View? = none,  // the view that the references are for, if it's another
+}
+
 Header is Json { is_saved = true }
 
 data Batch { layer: LayerNumber, changes: List<Change> }
@@ -93,7 +102,7 @@ pub fn Journal.resume(self) -> (Layer, Permit?) {
 
   saved = io.read(@path()) catch io.Error { reason: :missing, .. } {
     if io.list_names(@folder).any(name => name.starts_with("layer-")) { fail Problem.lost }
-    @begin(1, [], false)
+    @begin(1, [], none)
     return (@new_layer(1, Map()), none)
   }
 
@@ -101,9 +110,10 @@ pub fn Journal.resume(self) -> (Layer, Permit?) {
   if @last_recorded() > header.layer { fail Problem.outdated }
   if header.setup != @setup and not changes.is_empty() { fail Problem.other_setup }
 
-  // A run without the option doesn't read the references, but it keeps them for one that has it.
-  has_references = header.has_references and header.setup.shows_same_places(@setup)
-  expected: References = if has_references and @min_detail is not none {
+  // A run without the option, or with another view, doesn't read the references, but it keeps them
+  // for one that can. Once the layer has begun, its view is fixed, so no run goes back to another.
+  referenced = header.referenced_view()
+  expected: References = if referenced == @setup.view() and @min_detail is not none {
     @read_references(header.layer)
   } else {
     Map()
@@ -112,16 +122,18 @@ pub fn Journal.resume(self) -> (Layer, Permit?) {
   current = @replay(header.layer, changes, expected)
 
   // This drops a torn end, and makes sure that what was just read is really on the disk.
-  @begin(header.layer, changes, has_references)
+  @begin(header.layer, changes, referenced)
   is_between_layers = header.layer > 1 and changes.is_empty()
   (current, if is_between_layers { Permit { layer: header.layer - 1 } } else { none })
 }
 
-fn Setup.shows_same_places(self, other: Setup) -> Bool {
-  @grid == other.grid
-    and @frame.width == other.frame.width
-    and @frame.height == other.frame.height
-    and @frame.overlap == other.frame.overlap
+fn Setup.view(self) -> View {
+  View { grid: @grid, width: @frame.width, height: @frame.height, overlap: @frame.overlap }
+}
+
+// Returns the view that the layer's references are for, if it has any.
+fn Header.referenced_view(self) -> View? {
+  if @has_references { @setup.view() } else { @set_aside }
 }
 
 fn Journal.read_references(self, number: LayerNumber) -> References {
@@ -211,10 +223,10 @@ pub fn Journal.finish(self, cleared: Clearance, tolerance: F64) -> (Layer, Permi
   claim never uses files except [io.save]
 
   // The journal moves on only once the record is on disk, and a permit is given only once it has.
-  claim before Journal.begin(_, next, changes, has_references) {
+  claim before Journal.begin(_, next, changes, referenced) {
     next == cleared.layer.number + 1
-      and has_references == (@min_detail is not none)
-      and (not has_references or Journal.save_references(self, cleared) returned _)
+      and (if @min_detail is none { referenced is none } else { referenced == @setup.view() })
+      and (referenced is none or Journal.save_references(self, cleared) returned _)
       and changes.is_empty()
       and @has_saved_record(cleared, tolerance)
   }
@@ -249,7 +261,7 @@ pub fn Journal.finish(self, cleared: Clearance, tolerance: F64) -> (Layer, Permi
 
   has_references = @min_detail is not none
   expected: References = if has_references { @save_references(cleared) } else { Map() }
-  @begin(number + 1, [], has_references)
+  @begin(number + 1, [], if has_references { @setup.view() } else { none })
   (@new_layer(number + 1, expected), Permit { layer: number })
 }
 
@@ -288,19 +300,26 @@ fn Journal.new_layer(self, number: LayerNumber, take expected: References) -> La
   Layer.new(number, @setup.grid, @setup.max_retakes, @min_detail, expected)
 }
 
-fn Journal.begin(self, number: LayerNumber, changes: [Change], has_references: Bool) {
+fn Journal.begin(self, number: LayerNumber, changes: [Change], referenced: View?) {
   claim if succeeds { io.save returned _ and io.save.calls.size == 1 }
   claim before io.save(path, text, is_durable) {
-    fields = Header { layer: number, setup: @setup, carried: changes.size, has_references }
-    header = "{json.encode(fields)}\n"
+    header = "{json.encode(@header(number, changes.size, referenced))}\n"
     batch = if changes.is_empty() { "" } else { batch_line(number, changes) }
     path == @path() and is_durable and text == header.bytes + batch.bytes
   }
 
-  header = Header { layer: number, setup: @setup, carried: changes.size, has_references }
-  var text = "{json.encode(header)}\n"
+  var text = "{json.encode(@header(number, changes.size, referenced))}\n"
   if not changes.is_empty() { text += batch_line(number, changes) }
   io.save(@path(), text)
+}
+
+fn Journal.header(self, number: LayerNumber, carried: Size, referenced: View?) -> Header {
+  claim result.layer == number and result.setup == @setup and result.carried == carried
+  claim result.referenced_view() == referenced
+
+  has_references = referenced == @setup.view()
+  set_aside: View? = if has_references { none } else { referenced }
+  Header { layer: number, setup: @setup, carried, has_references, set_aside }
 }
 
 fn batch_line(number: LayerNumber, changes: [Change]) -> Text {

@@ -114,7 +114,7 @@ test "without its journal, a folder's records aren't overwritten" {
 test "a run never starts below a layer that has a record" {
   (current, recorded) = (each(1, 2, 9, 10, 1_000_000), each(1, 2, 9, 10, 1_000_000))
   journal = open_journal()
-  journal.begin(current, [], false)
+  journal.begin(current, [], none)
   io.save(journal.record_path(recorded), "")
   io.save("out/layer-9999999-0-0.pgm", "")
 
@@ -159,7 +159,7 @@ test "any batches are read back, and a tear loses only the last" (
   lost_bytes: u16,
 ) {
   journal = open_journal()
-  journal.begin(3, batches.first() else [], false)
+  journal.begin(3, batches.first() else [], none)
   for index in 1..batches.size { journal.add(3, batches[index]) }
   whole_size = io.read(journal.path()).size
   journal.add(3, last_batch)
@@ -194,8 +194,9 @@ fn checking_journal() -> Journal { Journal.new("out", open_journal().setup, 50) 
 fn finish_with_detail(journal: Journal, amount: Int) -> Layer {
   var (current, _) = journal.resume()
   for spot in current.grid.spots() {
-    current.apply(:arrived(shot_of(spot)))
-    _ = current.mark_readable(shot_of(spot), journal.min_detail.map(_ => with_details([amount])))
+    shot = shot_of(spot, 2)
+    current.apply(:arrived(shot))
+    _ = current.mark_readable(shot, journal.min_detail.map(_ => with_details([amount])))
   }
 
   fixtures.measure_all(edit current, _ => offset_by(0.0, 0.0))
@@ -227,11 +228,11 @@ test "references lapse when a layer is finished without the option" {
   expect expected_amounts(finish_with_detail(journal, 40)) == [40]
 }
 
-test "references lapse with the grid, the tile size or the overlap, and with nothing else" {
+test "references don't fit another grid, tile size or overlap, but are kept until a layer begins" {
   journal = checking_journal()
   _ = finish_with_detail(journal, 10)
   setup = journal.setup
-  (other, survives) = each(
+  (other, fits) = each(
     (Setup { ..setup, grid: Grid { rows: 2, columns: 2 } }, false),
     (Setup { ..setup, grid: Grid { rows: 1, columns: 3 } }, false),
     (Setup { ..setup, frame: Frame { ..small_frame, width: 73 } }, false),
@@ -241,9 +242,56 @@ test "references lapse with the grid, the tile size or the overlap, and with not
     (Setup { ..setup, max_retakes: 3 }, true),
   )
   changed = Journal.new("out", other, 60)
-  for restarted in [changed, changed, journal] {
-    expect expected_amounts(restarted.resume().0) == if survives { [10, 10] } else { [] }
+  for _ in 0..2 {
+    expect expected_amounts(changed.resume().0) == if fits { [10, 10] } else { [] }
   }
+
+  expect expected_amounts(journal.resume().0) == [10, 10]
+}
+
+fn mistyped_journal(columns: Int = 3) -> Journal {
+  Journal.new("out", open_journal(columns).setup, 50)
+}
+
+test "references outlast several mistyped starts, with the option or without" {
+  journal = checking_journal()
+  _ = finish_with_detail(journal, 10)
+  for mistyped in [mistyped_journal(3), open_journal(4), open_journal(), mistyped_journal(4)] {
+    expect mistyped.resume().0.expected.is_empty()
+  }
+
+  expect expected_amounts(journal.resume().0) == [10, 10]
+}
+
+test "references lapse for good once a tile or a gap is recorded with another grid" {
+  (journal, other) = (checking_journal(), mistyped_journal())
+  _ = finish_with_detail(journal, 10)
+  _ = other.resume()
+  changes: List<Change> = [
+    :arrived(shot_of(at(0, 1))),
+    :abandoned(Gap { spot: at(0, 1), reason: "dust" }),
+  ]
+  other.add(2, [each(changes)])
+  expect journal.resume() fails Problem.other_setup
+  expect other.resume().0.expected.is_empty()
+
+  // Even the tile that's abandoned doesn't keep its old reference.
+  _ = finish_with_detail(other, 20)
+  expect expected_amounts(journal.resume().0) == []
+  expect expected_amounts(other.resume().0) == [20, 20]
+}
+
+test "whatever fails, a mistyped start loses no reference" {
+  (journal, mistyped) = (checking_journal(), mistyped_journal())
+  _ = finish_with_detail(journal, 10)
+  simulate(() => sim.with_crashes(() => {
+    for started in [mistyped, journal, mistyped] {
+      _ = started.resume() catch _ { continue }
+    }
+  }))
+
+  Disk.restart(Sim.below(9))
+  expect expected_amounts(journal.resume().0) == [10, 10]
 }
 
 test "references that are missing, damaged or another layer's stop only a run that needs them" {
@@ -257,6 +305,7 @@ test "references that are missing, damaged or another layer's stop only a run th
 
   expect journal.resume() fails Problem.no_references
   expect open_journal().resume().0.number == 2
+  expect mistyped_journal().resume().0.number == 2
   expect journal.resume() fails Problem.no_references
 }
 

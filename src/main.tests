@@ -926,6 +926,20 @@ test "a whole layer out of focus is retaken, row by row" with scenarios {
   })
 }
 
+test "a start with a mistyped --rows doesn't switch off the check for fading" with scenarios {
+  (shape, mistyped) = (Grid { rows: 2, columns: 3 }, Grid { rows: 3, columns: 3 })
+  with_machine(() => {
+    expect run_grid(shape, "--min-detail 50", shoot_as(:sharp, 1, spots)) == (0, [cut(1)])
+
+    // A line that's refused records nothing.
+    expect run_grid(mistyped, "--min-detail 50", tile_line(1, middle))
+      == (0, [`{"type":"refused","line":1,"reason":"the current layer is 2"}`])
+    scenarios.power_loss()
+    expect run_grid(shape, "--min-detail 50", shoot_as(:dim, 2, spots))
+      == (1, spots.map(spot => faded_retake(spot)))
+  })
+}
+
 test "a tile with a black middle is retaken, even in a grid of one" with scenarios {
   (shape, corner) = (Grid { rows: 1, columns: 1 }, at(0, 0))
   holed =
