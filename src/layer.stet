@@ -20,7 +20,8 @@ pub data Tile {
   status: Status = :missing,
   shot: Shot? = none,
   retakes: Size = 0,
-  accepted: Text? = none,  // an operator's reason why this shot may be faded
+  accepted: Text? = none,     // an operator's reason why this shot may be faded
+  owes_retake: Bool = false,  // one was ordered and hasn't arrived, even if the tile was abandoned
 }
 
 // How far a seam's second tile is from where the stage should have put it, in pixels, and how well
@@ -35,7 +36,13 @@ pub type Outcome = matched(Offset) | featureless | mismatched(Culprit)
 pub data Measurement { first: Shot, second: Shot, outcome: Outcome }
 
 // The changes that a restart has to remember. The rest can be measured again.
-pub type Change = arrived(Shot) | retake_ordered(Spot) | abandoned(Gap) | accepted(Excuse)
+pub type Change =
+  | arrived(Shot)
+  | retake_ordered(Spot)
+  | abandoned(Gap)
+  | accepted(Excuse)
+  | restored(Spot)
+
 pub data Gap { spot: Spot, reason: Text }
 pub data Excuse { spot: Spot, take_number: Int, reason: Text }
 pub Change is Json
@@ -45,6 +52,7 @@ pub table Refusal | message: Str {
   old_take        | "that take, or a later one, has already arrived"
   no_retakes_left | "the tile has no retakes left"
   not_current     | "that isn't the tile's current picture"
+  not_abandoned   | "that tile isn't abandoned"
 }
 
 pub type Layer {
@@ -170,7 +178,7 @@ pub spec fn has_no_open_gap(layer: Layer) -> Bool {
 pub fn Change.spot(self) -> Spot {
   match self {
     :arrived(shot) => shot.spot
-    :retake_ordered(spot) => spot
+    :retake_ordered(spot) | :restored(spot) => spot
     :abandoned(gap) => gap.spot
     :accepted(excuse) => excuse.spot
   }
@@ -209,11 +217,13 @@ pub fn Layer.apply(edit self, change: Change) {
       tile.status = :unread
       tile.shot = shot
       tile.accepted = none
+      tile.owes_retake = false
     }
     :retake_ordered(_) => {
       if not @has_retakes_left(spot) { fail Refusal.no_retakes_left }
       tile.status = :retake_pending
       tile.retakes += 1
+      tile.owes_retake = true
     }
     :abandoned(gap) => tile.status = :abandoned(gap.reason)
     :accepted(excuse) => {
@@ -224,6 +234,16 @@ pub fn Layer.apply(edit self, change: Change) {
 
       @tiles[spot] = Tile { ..tile, accepted: excuse.reason }
       return
+    }
+    :restored(_) => {
+      if tile.status is not :abandoned(_) { fail Refusal.not_abandoned }
+      tile.status = if tile.owes_retake {
+        :retake_pending
+      } else if tile.shot is none {
+        :missing
+      } else {
+        :unread
+      }
     }
   }
 
@@ -252,6 +272,7 @@ spec fn is_allowed(layer: Layer, change: Change) -> Bool {
         and last.take_number == excuse.take_number
         and was.status is not :abandoned(_) | :retake_pending
     }
+    :restored(_) => was.status is :abandoned(_)
   }
 }
 
@@ -263,9 +284,16 @@ pub spec fn follows(change: Change, was: Tile, now: Tile) -> Bool {
         and now.shot == was.shot
         and now.retakes == was.retakes + 1
         and now.accepted == was.accepted
+        and now.owes_retake
     }
     :abandoned(gap) => now == Tile { ..was, status: :abandoned(gap.reason) }
     :accepted(excuse) => now == Tile { ..was, accepted: excuse.reason }
+    :restored(_) => now == Tile { ..was, status: now.status } and match now.status {
+      :retake_pending => was.owes_retake
+      :missing => not was.owes_retake and was.shot is none
+      :unread => not was.owes_retake and was.shot is not none
+      else => false
+    }
   }
 }
 

@@ -72,3 +72,24 @@ test "retakes are limited, and tiles have to be in the grid" {
   expect current.apply(:retake_ordered(at(0, 0))) fails Refusal.no_retakes_left
   expect current.apply(:arrived(shot_of(each(at(3, 0), at(0, 3))))) fails Refusal.outside_grid
 }
+
+test "restoring keeps the tile's picture, retakes and acceptance, and changes no other tile" {
+  var current = perfect_layer()
+  spot = at(1, 1)
+  current.apply(:retake_ordered(spot))
+  deliver(edit current, spot)
+  for accepted in [spot, at(0, 1)] {
+    take_number = current.tile(accepted).shot?.take_number else 0
+    current.apply(:accepted(Excuse { spot: accepted, take_number, reason: "a fold" }))
+  }
+
+  for gap in [spot, at(1, 0)] { current.apply(:abandoned(Gap { spot: gap, reason: "torn" })) }
+
+  others = current.grid.spots().filter(other => other != spot)
+  were = others.map(other => current.tile(other))
+  current.apply(:restored(spot))
+  expect current.tile(spot)
+    == Tile { status: :unread, shot: shot_of(spot, 2), retakes: 1, accepted: "a fold" }
+  expect others.map(other => current.tile(other)) == were
+  expect not current.is_cleared() and not current.is_settled()
+}

@@ -378,7 +378,7 @@ fn Controller.hear(edit self, said: Str) {
         expect permit.layer == @number
         @cut()
       }
-      :hold | :resume | :accepted(_) | :refused(_) =>
+      :hold | :resume | :restored(_) | :accepted(_) | :refused(_) =>
         panic("the worker had no reason to say {line}")
     }
   }

@@ -4,13 +4,20 @@ import ./grid { Index, Spot }
 import ./journal { Permit }
 import ./layer { LayerNumber, Take }
 
-pub type Request = tile(Arrival) | abandon(Abandonment) | accept(Acceptance) | ask(Question)
+pub type Request =
+  | tile(Arrival)
+  | abandon(Abandonment)
+  | restore(Restoration)
+  | accept(Acceptance)
+  | ask(Question)
+
 pub Request is Json { tag = :member("type") }
 
 pub type Message =
   | waiting(Waiting)
   | retake(Retake)
   | abandoned(Abandonment)
+  | restored(Restoration)
   | accepted(Acceptance)
   | stuck(Stuck)
   | hold
@@ -34,6 +41,7 @@ pub data Arrival {
 pub Arrival is Json { take_number as "take" }
 
 pub data Abandonment { layer: LayerNumber, row: Index, column: Index, reason: Reason }
+pub data Restoration { layer: LayerNumber, row: Index, column: Index }
 
 // The take may be any number, since one that's out of range is refused like any other wrong take.
 pub data Acceptance {

@@ -55,7 +55,7 @@ pub type Session {
     if message is :cut(permit) { @last_permit == permit }
   }
 
-  // Each retake, gap and acceptance that's announced comes with a change to save.
+  // Each retake, gap, restoration and acceptance that's announced comes with a change to save.
   claim every spot: Spot { @output.retakes_sent(spot) <= @output.retakes_kept(spot) }
   claim every message in @output.messages { @output.supports(message, @layer.number) }
 
@@ -77,6 +77,9 @@ spec fn Output.supports(self, message: Message, number: Int) -> Bool {
         and gap.spot.row == told.row
         and gap.spot.column == told.column
         and gap.reason == told.reason
+    }
+    :restored(told) => told.layer == number and any change in @changes {
+      change is :restored(spot) and spot.row == told.row and spot.column == told.column
     }
     :accepted(told) => told.layer == number and any change in @changes {
       change is :accepted(excuse)
@@ -161,6 +164,14 @@ fn Session.handle_request(edit self, request: Request) {
     :abandon(gap) => {
       @expect_layer(gap.layer)
       @abandon(Spot { row: gap.row, column: gap.column }, gap.reason)
+    }
+    :restore(told) => {
+      @expect_layer(told.layer)
+      spot = Spot { row: told.row, column: told.column }
+      @change(:restored(spot))
+      tile = @layer.tile(spot)
+      if tile.status is :unread and tile.shot is some(shot) { @backlog.add_unread(shot) }
+      @send(:restored(told))
     }
     :accept(told) => {
       @expect_layer(told.layer)

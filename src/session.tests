@@ -295,3 +295,111 @@ test "a picture can be accepted while it's being read or compared" {
 
   expect session.review() and session.layer.tile(at(0, 1)).accepted == "dust"
 }
+
+const restore = `{"type":"restore","layer":1,"row":0,"column":1}`
+const restored = restore.replace("restore", "restored")
+
+test "a restore is refused wherever an abandon would be" {
+  var session = new_session(1, 2)
+  _ = session.reply(if each(true, false) { [abandon] } else { [ask] })
+  (good, bad) = each(
+    (`"layer":1`, `"layer":2`),
+    (`"layer":1`, `"layer":0`),
+    (`"row":0`, `"row":1`),
+    (`"row":0`, `"row":-1`),
+    (`"column":1`, `"column":2`),
+  )
+  expect session.refusal_of(restore.replace(good, bad))
+    == session.refusal_of(abandon.replace(good, bad))
+}
+
+test "only a tile that's abandoned can be restored" {
+  cases: List<List<Text>> = [
+    [],
+    [first_takes[1]],
+    first_takes,  // A retake is owed.
+    [abandon, restore],
+    [abandon, first_takes[1]],
+  ]
+  var session = new_session(1, 2)
+  _ = session.reply(each(cases), blank_takes: 1)
+  expect session.refusal_of(restore) == "that tile isn't abandoned"
+}
+
+test "a restored tile that has no picture is owed, and its layer has still begun" {
+  var session = new_session(1, 2)
+  expect session.reply([abandon, restore]) == [abandoned, restored]
+  expect not session.layer.is_untouched()
+  expect session.reply([first_takes[0]]) == []
+  expect session.reply([ask])
+    == [`{"type":"waiting","layer":1,"tiles":[{"row":0,"column":1,"take":1}]}`]
+  expect session.reply([first_takes[1]]) == ["sound"]
+}
+
+test "abandoning and restoring a tile doesn't cancel its retake" {
+  var session = new_session(1, 2)
+  expect session.reply(first_takes, blank_takes: 1) == [retake]
+  _ = session.reply(List.filled(each(1, 2), abandon) + [restore])
+  expect session.reply([ask])
+    == [`{"type":"waiting","layer":1,"tiles":[{"row":0,"column":1,"take":2}]}`]
+  expect session.reply([tile_line(1, at(0, 1), 2), abandon, restore])
+    == [abandoned, restored, "sound"]
+}
+
+test "a restored tile is judged again, with no more retakes than it had" {
+  var session = new_session(1, 2)
+  _ = session.reply(first_takes, blank_takes: 2)
+  expect session.reply([tile_line(1, at(0, 1), 2)], blank_takes: 2) == [stuck]
+  expect session.reply([abandon, restore], blank_takes: 2) == [abandoned, restored, stuck]
+}
+
+test "the worker's own gap can be restored, and it may give the tile up again" {
+  (blank_takes, expected) = each((2, [restored, given_up].join(" ")), (0, restored))
+  var session = new_session(2, 2, max_abandoned: 1)
+  _ = session.reply(first_takes + second_row(2), blank_takes: 2)
+  expect session.reply([tile_line(1, at(0, 1), 2)], blank_takes: 2) == [given_up, "sound"]
+  expect session.reply([restore], blank_takes).join(" ") == "{expected} sound"
+}
+
+test "restoring a tile frees its share of the allowance, for a layer that's stuck" {
+  var session = new_session(2, 3, max_abandoned: 1)
+  (gap, undo) = (abandon.replace(`"row":0`, `"row":1`), restore.replace(`"row":0`, `"row":1`))
+  _ = session.reply(first_takes + [tile_line(1, at(0, 2))] + second_row(3) + [gap], blank_takes: 2)
+  expect session.reply([tile_line(1, at(0, 1), 2)], blank_takes: 2) == [stuck]
+  expect session.reply([undo], blank_takes: 2)
+    == [undo.replace("restore", "restored"), given_up, "sound"]
+}
+
+test "however gaps, restores, takes and jobs interleave, every seam is measured" (seed: u16) {
+  var rng = random.new(seed), session = new_session(3, 3)
+  spots = session.layer.grid.spots()
+  var to_send = spots + rng.sample(spots, 3), takes = Map<Spot, Int>(), running = List<Job>()
+  var to_abandon = rng.sample(spots, 6) + rng.sample(spots, 6), gaps = List<Spot>()
+  rng.shuffle(edit to_send)
+  while to_send.size + to_abandon.size + gaps.size > 0 or not session.is_idle() {
+    if rng.chance(0.2) and to_send.pop() is some(spot) {
+      takes.increment(spot)
+      session.handle_line(tile_line(1, spot, takes[spot]))
+    } else if rng.chance(0.15) and to_abandon.pop() is some(spot) {
+      session.handle_line(about(spot, abandon))
+      gaps.push(spot)
+    } else if rng.chance(0.4) and gaps.pop() is some(spot) {
+      session.handle_line(about(spot, restore))
+    } else if not running.is_empty() {
+      job = running.swap_remove(rng.below(running.size))
+      session.handle_result(result_of(job, session.layer.grid, _ => false))
+    }
+
+    running.append(session.start_jobs())
+  }
+
+  expect session.review() and session.abandoned_count() == 0
+  for seam in session.layer.grid.seams() {
+    expect session.layer.outcome(seam)
+      == offset_by(F64(takes[seam.second()] - takes[seam.first]), 0.0)
+  }
+}
+
+fn about(spot: Spot, line: Str) -> Text {
+  line.replace(`"row":0,"column":1`, "\"row\":{spot.row},\"column\":{spot.column}")
+}
