@@ -5,7 +5,7 @@ import server/scenarios {
 }
 import ./fixtures { at, noise, photograph, shot_of, tile_line, tissue }
 import ./grid { Spot }
-import ./protocol { Abandonment, Message, Question, Request, Stuck }
+import ./protocol { Abandonment, Message, Question, Request, Restoration, Stuck }
 import ./record { Record, SeamOutcome }
 
 const command = "--tiles in --out out --rows 2 --columns 3 --width 72 --height 64 --overlap 24"
@@ -298,13 +298,20 @@ type Step =
   | shoot_good(Place)
   | shoot_broken(Place)
   | give_up(Place)
+  | take_back(Place)  // This counts among the gaps, if there are any.
   | ask_again
   | power_loss
 
 type Steps = List<Step> where it.size <= 16
 
 // What the controller knows of a tile, from what it has sent and heard.
-data Known { take_number: Int = 0, retakes: Int = 0, state: KnownState = :owed }
+data Known {
+  take_number: Int = 0,
+  retakes: Int = 0,
+  state: KnownState = :owed,
+  before_gap: KnownState? = none,  // its state when it was last abandoned
+}
+
 type KnownState = owed | good | broken | abandoned
 
 type Controller {
@@ -324,6 +331,19 @@ fn Controller.take_step(edit self, step: Step) {
     :give_up(place) => {
       Spot { row, column } = spots[place]
       @send_request(:abandon(Abandonment { layer: @number, row, column, reason: "debris" }))
+    }
+    :take_back(place) => {
+      gaps = @spots_in(:abandoned)
+      Spot { row, column } = if gaps.is_empty() { spots[place] } else { gaps[place % gaps.size] }
+      request = Request.restore(Restoration { layer: @number, row, column })
+      reply = exchange(@process, "{json.encode(request)}\n")
+      if gaps.is_empty() {
+        expect json.decode<Message>(reply) is :refused(refused)
+          and refused.reason == "that tile isn't abandoned"
+      } else {
+        expect reply.starts_with(json.encode(request).replace("restore", "restored"))
+        @hear(reply)
+      }
     }
     :ask_again => if @number > 1 {
       reply = exchange(@process, "{json.encode(Request.ask(Question { layer: @number - 1 }))}\n")
@@ -372,13 +392,21 @@ fn Controller.hear(edit self, said: Str) {
         tile.retakes += 1
         tile.state = :owed
       }
-      :abandoned(gap) => @tiles[3 * gap.row + gap.column].state = :abandoned
+      :abandoned(gap) => {
+        edit tile = @tiles[3 * gap.row + gap.column]
+        if tile.state is not :abandoned { tile.before_gap = tile.state }
+        tile.state = :abandoned
+      }
+      :restored(told) => {
+        edit tile = @tiles[3 * told.row + told.column]
+        tile.state = tile.before_gap else panic("only a gap is restored")
+      }
       :stuck(stuck) => expect stuck.tiles == @spots_in(:broken)
       :cut(permit) => {
         expect permit.layer == @number
         @cut()
       }
-      :hold | :resume | :restored(_) | :accepted(_) | :refused(_) =>
+      :hold | :resume | :accepted(_) | :refused(_) =>
         panic("the worker had no reason to say {line}")
     }
   }
@@ -436,6 +464,70 @@ test "a retake, a stuck tile and a gap that's filled after all each survive a po
     :shoot_good(2),
     :shoot_owed,
   ])
+}
+
+test "a restored tile is owed, awaits its retake or is judged, before and after a power cut"
+    with scenarios {
+  restart = each(Step.power_loss, Step.ask_again)
+  check_history([
+    :shoot_owed,
+    :give_up(0),
+    :take_back(0),
+    restart,
+    :ask_again,
+    :shoot_broken(1),
+    :shoot_broken(4),
+    :shoot_owed,
+    :give_up(4),
+    restart,
+    :take_back(0),
+    restart,
+    :shoot_broken(1),
+    :shoot_broken(4),
+    :give_up(4),
+    :take_back(0),
+    restart,
+  ])
+}
+
+const restore = `{"type":"restore","layer":1,"row":0,"column":1}`
+const restored = restore.replace("restore", "restored")
+
+test "the record shows no trace of a gap that was taken back" with scenarios {
+  with_machine(() => {
+    _ = run_command(command.replace("--out out", "--out plain"), input: shoot_well(1, spots))
+
+    // Each line has been dealt with before the next is sent.
+    process = start_worker()
+    for lines in [shoot_well(1, spots[..5]), "{abandon}\n", "{restore}\n"] {
+      _ = exchange(process, lines)
+    }
+
+    expect exchange(process, shoot_well(1, spots[5..])) == cut(1)
+    expect read_file("out/layer-000001.json") == read_file("plain/layer-000001.json")
+  })
+}
+
+test "whatever fails, a restore that was answered still holds" with scenarios {
+  with_machine(() => {
+    _ = run_command(command, input: shoot_well(1, [middle]) + "{abandon}\n")
+    was_answered =
+      simulate(() => run_command(command, input: "{restore}\n").stdout.contains(restored))
+    scenarios.power_loss()
+    expect exchange(start_worker(), shoot_well(1, others)) == cut(1)
+    if was_answered { expect_true_positions(1) }
+  })
+}
+
+test "a restored tile whose file has gone is retaken" with scenarios {
+  with_machine(() => {
+    process = start_worker()
+    _ = exchange(process, shoot_well(1, spots[..5]))
+    _ = exchange(process, "{abandon}\n")
+    scenarios.remove_file("in/0-1-1.pgm")
+    expect exchange(process, "{restore}\n") == restored
+    expect exchange(process, shoot_well(1, spots[5..])) == retake
+  })
 }
 
 test "--tolerance decides whether a drifting tile is retaken" with scenarios {
@@ -745,6 +837,18 @@ test "a second look survives a restart, and passes if it's featureless too" with
     entry = saved_record(1).tiles[4]
     expect entry.take_number == 2 and entry.retakes == 1 and entry.placed_by == :stage
     expect entry.abandoned is none
+  })
+}
+
+test "abandoning and restoring a tile doesn't get its layer cut without the second look"
+    with scenarios {
+  mistake = "{abandon}\n{restore}\n".replace(`"row":0`, `"row":1`)
+  answers = mistake.replace("abandon", "abandoned").replace("restore", "restored")
+  with_machine(() => {
+    expect run_grid(fine_grid, "", fine_layer(:elsewhere)) == (1, [retake_center])
+    (exit_code, said) = run_grid(fine_grid, "", mistake)
+    expect exit_code == 1 and said.join("\n") == answers.trim()
+    expect run_grid(fine_grid, "", shoot(1, center, 2, fine_picture(center))) == (0, [cut(1)])
   })
 }
 
