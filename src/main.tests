@@ -1171,15 +1171,15 @@ test "whatever fails, an acceptance that was announced still holds" with scenari
 
 const pictures = embed "pictures/"
 
-// Runs a 2 by 2 grid of 40-pixel tiles, with these files copied from pictures/.
-fn run_small(options: Str, files: [(Str, Str)], input: [Text]) -> (Int, List<Text>) {
+// Runs a grid of 40-pixel tiles in two columns, with these files copied from pictures/.
+fn run_small(options: Str, files: [(Str, Str)], input: [Text], rows: Int = 2) -> (Int, List<Text>) {
   for (file, source) in files {
     (_, picture) =
       pictures.first_where(((name, _)) => name == "{source}.pgm") else panic("there's no {source}")
     write_file("in/{file}.pgm", picture)
   }
 
-  frame = "--rows 2 --columns 2 --width 40 --height 40 --overlap 20 --max-shift 2"
+  frame = "--rows {rows} --columns 2 --width 40 --height 40 --overlap 20 --max-shift 2"
   ended = run_command(
     "--tiles in --out out {frame} {options}",
     input: input.map(line => "{line.trim()}\n").join(""),
@@ -1334,6 +1334,204 @@ test "a flat layer is stuck, though the allowance covers it" with scenarios {
         [
           waiting_for_four(1),
           `{"type":"stuck","layer":1,"tiles":[{"row":0,"column":0},{"row":0,"column":1},{"row":1,"column":0},{"row":1,"column":1}]}`,
+        ],
+      )
+  })
+}
+
+const grainy: List<(Str, Str)> = [
+  ("0-0-1", "grainy-0-0"),
+  ("0-1-1", "grainy-0-1"),
+  ("1-0-1", "grainy-1-0"),
+  ("1-1-1", "grainy-1-1"),
+]
+
+const grainy_but_first: List<(Str, Str)> = [
+  ("0-0-1", "blank-0-0"),
+  ("0-1-1", "grainy-0-1"),
+  ("1-0-1", "grainy-1-0"),
+  ("1-1-1", "grainy-1-1"),
+]
+
+fn expect_whole_first_layer() {
+  Record { tiles, seams, .. } = saved_record(1)
+  expect tiles.size == 4 and tiles.all(tile => tile.abandoned is none)
+  expect seams.size == 4 and seams.all(seam => seam.outcome is :matched)
+}
+
+test "restored tiles are checked for fading, even after a mistyped start" with scenarios {
+  with_machine(() => {
+    expect run_small("--min-detail 50", grainy, [
+      tile_line(1, at(0, 0)),
+      tile_line(1, at(0, 1)),
+      `{"type":"abandon","layer":1,"row":0,"column":0,"reason":"wrong tile"}`,
+      `{"type":"restore","layer":1,"row":0,"column":0}`,
+      tile_line(1, at(1, 0)),
+      tile_line(1, at(1, 1)),
+    ])
+      == (
+        0,
+        [
+          waiting_for_four(1),
+          `{"type":"abandoned","layer":1,"row":0,"column":0,"reason":"wrong tile"}`,
+          `{"type":"restored","layer":1,"row":0,"column":0}`,
+          cut(1),
+        ],
+      )
+    expect_whole_first_layer()
+
+    // This start records nothing.
+    expect run_small("--min-detail 50", [], [], rows: 3)
+      == (
+        0,
+        [
+          waiting_for_four(2)
+            .replace("]", `,{"row":2,"column":0,"take":1},{"row":2,"column":1,"take":1}]`),
+        ],
+      )
+
+    // Two tiles have faded, and one of them keeps its acceptance.
+    expect run_small(
+      "--min-detail 50",
+      [
+        ("0-0-1", "grainy-0-0"),
+        ("0-1-1", "blurred-0-1"),
+        ("1-0-1", "blurred-1-0"),
+        ("1-1-1", "grainy-1-1"),
+      ],
+      [
+        tile_line(2, at(0, 1)),
+        `{"type":"accept","layer":2,"row":0,"column":1,"take":1,"reason":"blood vessel"}`,
+        `{"type":"abandon","layer":2,"row":0,"column":1,"reason":"wrong tile"}`,
+        `{"type":"restore","layer":2,"row":0,"column":1}`,
+        tile_line(2, at(1, 0)),
+        `{"type":"abandon","layer":2,"row":1,"column":0,"reason":"wrong tile"}`,
+        `{"type":"restore","layer":2,"row":1,"column":0}`,
+        tile_line(2, at(0, 0)),
+        tile_line(2, at(1, 1)),
+      ],
+    )
+      == (
+        1,
+        [
+          waiting_for_four(2),
+          `{"type":"accepted","layer":2,"row":0,"column":1,"take":1,"reason":"blood vessel"}`,
+          `{"type":"abandoned","layer":2,"row":0,"column":1,"reason":"wrong tile"}`,
+          `{"type":"restored","layer":2,"row":0,"column":1}`,
+          `{"type":"abandoned","layer":2,"row":1,"column":0,"reason":"wrong tile"}`,
+          `{"type":"restored","layer":2,"row":1,"column":0}`,
+          `{"type":"retake","layer":2,"row":1,"column":0,"take":2,"reason":"faded"}`,
+        ],
+      )
+  })
+}
+
+test "only a gap can be restored, even one from an earlier run" with scenarios {
+  with_machine(() => {
+    expect run_small("", grainy, [
+      `{"type":"restore","layer":1,"row":1,"column":1}`,
+      `{"type":"abandon","layer":1,"row":1,"column":1,"reason":"wrong tile"}`,
+      `{"type":"restore","layer":1,"row":1,"column":1}`,
+      `{"type":"restore","layer":1,"row":1,"column":1}`,
+      `{"type":"restore","layer":1,"row":2,"column":0}`,
+      `{"type":"restore","layer":2,"row":1,"column":1}`,
+      `{"type":"ask","layer":1}`,
+    ])
+      == (
+        1,
+        [
+          waiting_for_four(1),
+          `{"type":"refused","line":1,"reason":"that tile isn't abandoned"}`,
+          `{"type":"abandoned","layer":1,"row":1,"column":1,"reason":"wrong tile"}`,
+          `{"type":"restored","layer":1,"row":1,"column":1}`,
+          `{"type":"refused","line":4,"reason":"that tile isn't abandoned"}`,
+          `{"type":"refused","line":5,"reason":"there's no such tile in the grid"}`,
+          `{"type":"refused","line":6,"reason":"the current layer is 1"}`,
+          waiting_for_four(1),
+        ],
+      )
+
+    expect run_small(
+      "",
+      [],
+      [
+        tile_line(1, at(0, 0)),
+        `{"type":"restore","layer":1,"row":0,"column":0}`,
+        tile_line(1, at(0, 1)),
+        tile_line(1, at(1, 0)),
+        `{"type":"abandon","layer":1,"row":0,"column":1,"reason":"wrong tile"}`,
+      ],
+    )
+      == (
+        1,
+        [
+          waiting_for_four(1),
+          `{"type":"refused","line":2,"reason":"that tile isn't abandoned"}`,
+          `{"type":"abandoned","layer":1,"row":0,"column":1,"reason":"wrong tile"}`,
+        ],
+      )
+
+    expect run_small(
+      "",
+      [],
+      [`{"type":"restore","layer":1,"row":0,"column":1}`, tile_line(1, at(1, 1))],
+    )
+      == (
+        0,
+        [
+          `{"type":"waiting","layer":1,"tiles":[{"row":1,"column":1,"take":1}]}`,
+          `{"type":"restored","layer":1,"row":0,"column":1}`,
+          cut(1),
+        ],
+      )
+    expect_whole_first_layer()
+  })
+}
+
+test "a bad tile that's restored is stuck" with scenarios {
+  with_machine(() => {
+    expect run_small("--max-retakes 0", grainy_but_first, [
+      tile_line(1, at(0, 0)),
+      `{"type":"abandon","layer":1,"row":0,"column":0,"reason":"wrong tile"}`,
+      `{"type":"restore","layer":1,"row":0,"column":0}`,
+      tile_line(1, at(0, 1)),
+      tile_line(1, at(1, 0)),
+      tile_line(1, at(1, 1)),
+    ])
+      == (
+        1,
+        [
+          waiting_for_four(1),
+          `{"type":"abandoned","layer":1,"row":0,"column":0,"reason":"wrong tile"}`,
+          `{"type":"restored","layer":1,"row":0,"column":0}`,
+          `{"type":"stuck","layer":1,"tiles":[{"row":0,"column":0}]}`,
+        ],
+      )
+  })
+}
+
+test "restored tiles leave the allowance free for the worker" with scenarios {
+  with_machine(() => {
+    expect run_small("--max-retakes 0 --max-abandoned 1", grainy_but_first, [
+      tile_line(1, at(1, 1)),
+      `{"type":"abandon","layer":1,"row":1,"column":1,"reason":"wrong tile"}`,
+      `{"type":"restore","layer":1,"row":1,"column":1}`,
+      tile_line(1, at(0, 0)),
+      `{"type":"abandon","layer":1,"row":0,"column":0,"reason":"wrong tile"}`,
+      `{"type":"restore","layer":1,"row":0,"column":0}`,
+      tile_line(1, at(0, 1)),
+      tile_line(1, at(1, 0)),
+    ])
+      == (
+        0,
+        [
+          waiting_for_four(1),
+          `{"type":"abandoned","layer":1,"row":1,"column":1,"reason":"wrong tile"}`,
+          `{"type":"restored","layer":1,"row":1,"column":1}`,
+          `{"type":"abandoned","layer":1,"row":0,"column":0,"reason":"wrong tile"}`,
+          `{"type":"restored","layer":1,"row":0,"column":0}`,
+          `{"type":"abandoned","layer":1,"row":0,"column":0,"reason":"it was still suspect after its last retake"}`,
+          cut(1),
         ],
       )
   })
