@@ -8,7 +8,7 @@
 import io
 import json { Json }
 import ./grid { Grid, Length, Spot }
-import ./layer { Change, Clearance, Layer, LayerNumber, Status }
+import ./layer { Change, Clearance, Layer, LayerNumber, Shot, Status }
 import ./record
 import ./references { Percent, References }
 import ./soundness
@@ -80,8 +80,9 @@ pub fn Journal.resume(self) -> (Layer, Permit?) {
 
   // A restart neither moves the journal on nor drops a change from it. So a journal names a later
   // layer than the first only if `finish` has saved the record of the one before.
-  claim before Journal.begin(_, number, changes, _) {
-    @has_read(number, changes)
+  // Nor does it forget the references, or which view they're for, whatever its own settings are.
+  claim before Journal.begin(_, number, changes, referenced) {
+    @has_read(number, changes, referenced)
       or (number == 1 and changes.is_empty() and io.read failed io.Error { reason: :missing, .. })
   }
 
@@ -95,6 +96,19 @@ pub fn Journal.resume(self) -> (Layer, Permit?) {
   }
 
   claim if succeeds { result.0.min_detail == @min_detail }
+
+  // A run with the option uses the references exactly when they're for its own view.
+  claim if succeeds {
+    any Journal.begin(_, number, _, referenced) returned _ {
+      if @min_detail is not none and referenced is some(view) and view.is_that_of(@setup) {
+        any Journal.read_references(_, asked) returned found {
+          asked == number and identical(result.0.expected, found)
+        }
+      } else {
+        result.0.expected.is_empty()
+      }
+    }
+  }
 
   claim if succeeds and result.1 is some(permit) {
     permit.layer + 1 == result.0.number and result.0.is_untouched()
@@ -131,6 +145,13 @@ fn Setup.view(self) -> View {
   View { grid: @grid, width: @frame.width, height: @frame.height, overlap: @frame.overlap }
 }
 
+spec fn View.is_that_of(self, setup: Setup) -> Bool {
+  @grid == setup.grid
+    and @width == setup.frame.width
+    and @height == setup.frame.height
+    and @overlap == setup.frame.overlap
+}
+
 // Returns the view that the layer's references are for, if it has any.
 fn Header.referenced_view(self) -> View? {
   if @has_references { @setup.view() } else { @set_aside }
@@ -146,11 +167,12 @@ fn Journal.read_references(self, number: LayerNumber) -> References {
   take saved.tiles
 }
 
-spec fn Journal.has_read(self, number: LayerNumber, changes: [Change]) -> Bool {
+spec fn Journal.has_read(self, number: LayerNumber, changes: [Change], referenced: View?) -> Bool {
   any io.read(path, _) returned saved {
     path == @path()
       and parse(saved) returns found
       and found.0.layer == number
+      and found.0.referenced_view() == referenced
       and found.1 == changes
   }
 }
@@ -163,7 +185,9 @@ fn Journal.replay(
 ) -> Layer {
   claim if succeeds { result.number == number and is_replay_of(result, changes) }
   claim if succeeds and changes.is_empty() { result.is_untouched() }
-  claim if succeeds { result.min_detail == @min_detail }
+  claim if succeeds {
+    result.min_detail == @min_detail and identical(result.expected, old expected)
+  }
 
   var current = @new_layer(number, expected)
   for at, change in changes {
@@ -183,6 +207,25 @@ spec fn is_replay_of(current: Layer, changes: [Change]) -> Bool {
         == changes.count(change => change is :retake_ordered(ordered) and ordered == spot)
       and current.tile(spot).status == status_after(changes, spot)
       and current.tile(spot).accepted == accepted_after(changes, spot)
+      and current.tile(spot).shot == shot_after(changes, spot)
+      and current.tile(spot).owes_retake == owes_retake_after(changes, spot)
+  }
+}
+
+spec fn shot_after(changes: [Change], spot: Spot) -> Shot? {
+  latest = changes.last() else return none
+  match latest {
+    :arrived(shot) if shot.spot == spot => shot
+    else => shot_after(changes[..changes.size - 1], spot)
+  }
+}
+
+spec fn owes_retake_after(changes: [Change], spot: Spot) -> Bool {
+  latest = changes.last() else return false
+  match latest {
+    :arrived(shot) if shot.spot == spot => false
+    :retake_ordered(ordered) if ordered == spot => true
+    else => owes_retake_after(changes[..changes.size - 1], spot)
   }
 }
 
@@ -201,6 +244,11 @@ spec fn status_after(changes: [Change], spot: Spot) -> Status {
     :arrived(shot) if shot.spot == spot => :unread
     :retake_ordered(ordered) if ordered == spot => :retake_pending
     :abandoned(gap) if gap.spot == spot => :abandoned(gap.reason)
+    :restored(restored) if restored == spot => {
+      earlier = changes[..changes.size - 1]
+      if owes_retake_after(earlier, spot) { return :retake_pending }
+      if shot_after(earlier, spot) is none { :missing } else { :unread }
+    }
     else => status_after(changes[..changes.size - 1], spot)
   }
 }

@@ -69,11 +69,18 @@ pub type Layer {
   claim every seam, measured in @measurements { is_current(@tiles, seam, measured) }
   claim every spot, tile in @tiles { @grid.has(spot) and tile.retakes <= @max_retakes }
 
+  // Only a gap stands in for a retake that hasn't come, and only for as long as it lasts.
+  claim every _, tile in @tiles { tile.keeps_its_retake() }
+
   // If fading is checked, each readable tile has its detail, and no other tile does.
   claim every spot: Spot {
     @details.has(spot)
       == (@min_detail is not none and @tiles.get(spot) is some(tile) and tile.status is :readable)
   }
+
+spec fn Tile.keeps_its_retake(self) -> Bool {
+  @status is :abandoned(_) or @owes_retake == (@status is :retake_pending)
+}
 
 // Proof that the layer has no open gap. Only `Layer.clearance` makes one.
 pub check Clearance { pub layer: read Layer }
@@ -188,6 +195,7 @@ pub fn Change.spot(self) -> Spot {
 pub fn Layer.apply(edit self, change: Change) {
   claim succeeds == is_allowed(old self, change)
   claim if fails { identical(self, old self) }
+  claim if succeeds { not @is_untouched() }
   claim only_forgets(old self, self)
   claim every other: Spot {
     other == change.spot() or @tile(other) == (old self).tile(other)
@@ -359,7 +367,7 @@ fn shows(tiles: Map<Spot, Tile>, spot: Spot, shot: Shot) -> Bool {
 }
 
 fn Layer.replace_tile(edit self, spot: Spot, tile: Tile, detail: Patches? = none) {
-  proved require @grid.has(spot), tile.retakes <= @max_retakes
+  proved require @grid.has(spot), tile.retakes <= @max_retakes, tile.keeps_its_retake()
   proved require (detail is not none) == (@min_detail is not none and tile.status is :readable)
   claim every other: Spot {
     @tile(other) == if other == spot { tile } else { (old self).tile(other) }

@@ -153,6 +153,21 @@ fn Session.handle_request(edit self, request: Request) {
     and (old @layer).is_untouched()
   claim @cuts_sent() == (old self).cuts_sent() + if is_repeat { 1 } else { 0 }
 
+  // Any gap in this layer can be restored. That's answered, and it touches no other tile.
+  claim if request is :restore(told) {
+    spot = Spot { row: told.row, column: told.column }
+    succeeds == (told.layer == (old @layer).number and is_abandoned(old @layer, spot))
+      and (every other: Spot {
+        other == spot or @layer.tile(other) == (old @layer).tile(other)
+      })
+      and if succeeds {
+        layer.follows(:restored(spot), (old @layer).tile(spot), @layer.tile(spot))
+          and @output.messages == old @output.messages + [:restored(told)]
+      } else {
+        identical(self, old self)
+      }
+  }
+
   match request {
     :tile(arrival) => {
       @expect_layer(arrival.layer)
