@@ -55,12 +55,8 @@
   was usable, and each of their neighbors that would be left has a matched seam with another tile that
   would be left. Otherwise it abandons none, and `stuck` names them all. Neighbors share a seam, and left
   means neither abandoned nor about to be.
-- `restore` takes back a gap, whoever made it, and the layer is judged again. The tile's latest picture is
-  read and measured afresh, unless it has none or a retake was pending, and then it's owed. It keeps its
-  count of retakes and any acceptance, and no longer counts toward `--max-abandoned`. The worker may give
-  it up again. The layer still counts as begun, and its record shows no trace of that gap.
 - `restore` is refused wherever `abandon` would be for its layer or position, and otherwise if the tile
-  isn't abandoned.
+  isn't abandoned. A layer still counts as begun if its only gap has been restored.
 - A picture has 4 by 4 *patches*, and pixel (x, y) is in column 4x/width and row 4y/height, rounded down.
   *Near* is the mean squared difference over all pairs of a patch's pixels that are 1 apart, across or
   down, and *far* is the same for pairs 2 apart. Its *detail* is far minus near, or 0 if that's negative.

@@ -28,6 +28,7 @@ Each message is one line of JSON. Layers and takes count from 1, and rows and co
 |-|-|
 | `{"type":"tile","layer":1,"row":0,"column":1,"take":1,"file":"a.pgm"}` | This picture is complete, in the tiles folder. It has to stay there, unchanged, until the cut. A higher take replaces a lower one. |
 | `{"type":"abandon","layer":1,"row":0,"column":1,"reason":"debris"}` | An operator gives this tile up. |
+| `{"type":"restore","layer":1,"row":0,"column":1}` | An operator takes back this tile's abandonment. |
 | `{"type":"accept","layer":1,"row":0,"column":1,"take":2,"reason":"blood vessel"}` | An operator excuses this take for being faded, and for nothing else. It has to be the tile's current picture. |
 | `{"type":"ask","layer":1}` | What's the state of this layer? The answer is `waiting`, `stuck` or `cut`. |
 
@@ -38,6 +39,7 @@ Each message is one line of JSON. Layers and takes count from 1, and rows and co
 | `{"type":"hold"}`, `{"type":"resume"}` | Memory is full, so stop imaging until `resume`, or until a new run begins. |
 | `{"type":"stuck","layer":1,"tiles":[{"row":0,"column":1}]}` | These tiles are still suspect, and have no retakes left. An operator has to abandon them, or send better takes. |
 | `{"type":"abandoned","layer":1,"row":0,"column":1,"reason":"debris"}` | This gap has been recorded. |
+| `{"type":"restored","layer":1,"row":0,"column":1}` | This tile is no longer a gap, and that has been saved. |
 | `{"type":"accepted","layer":1,"row":0,"column":1,"take":2,"reason":"blood vessel"}` | This acceptance has been recorded. |
 | `{"type":"cut","layer":1}` | This layer may be shaved away, once. The worker now expects the next. |
 | `{"type":"refused","line":7,"reason":"the current layer is 2"}` | That line of input changed nothing. |
@@ -50,6 +52,20 @@ repeats a `cut` unprompted, so a controller that may have missed one sends `ask`
 
 It exits with 0 if its input ends between layers, 1 if that's in the middle of one, 2 for unusable
 options, journal or references, and 3 if it can't read or write something other than a tile.
+
+## Taking back an abandonment
+`restore` takes back a gap, whether an operator or the worker made it, and the layer is judged again. The
+tile goes back to its latest picture, which is read, measured and judged like any other. It keeps its count
+of retakes and any acceptance of that picture, and the record shows no trace of the gap. It no longer counts
+toward `--max-abandoned`, and the worker may give it up again.
+
+If no picture has arrived, the tile is owed. If a retake was pending when it was abandoned, that retake is
+owed again, and the old picture isn't used. `restored` doesn't say so, and the `retake` isn't repeated, so a
+controller should follow it with `ask`.
+
+A `restore` is refused for a tile that isn't abandoned, or a layer that's finished. So it's too late if the
+gap was all that the layer was waiting for, since the `cut` then follows at once. That's usually so for the
+worker's own gaps.
 
 ## Catching lost focus
 Overlaps can match even if a whole layer is out of focus, or a tile's middle is black. So
@@ -69,7 +85,9 @@ To choose PERCENT:
 Detail goes with the square of contrast, so a picture with half the contrast keeps 25%.
 
 The references are in the output folder's `references-odd.jsonl` and `references-even.jsonl`, which have
-to stay with the journal. They lapse if the grid, the tile size or the overlap changes, or a layer is
+to stay with the journal. They lapse once a layer has begun with another grid, tile size or overlap, which
+is when a tile or a gap has been recorded, even a gap that's then restored. So after a start with a mistyped
+`--rows` that recorded nothing, just start again with the right one. They also lapse when a layer is
 finished without the option. The option sets aside 2.5K more of `--memory` for each tile.
 
 ## The positions
@@ -111,9 +129,14 @@ Each item says what's proved, and then where its proof stops.
   tested.
 - **References.** When a layer is finished with the option, each tile that isn't abandoned gets a
   reference that holds only details measured for its final picture, and the others keep theirs. They're
-  saved durably before the journal moves on. Without the option, the next layer begins with none. That a
-  restart reads the right ones back, whatever the crash, and that they lapse with a new grid, size or
-  overlap, is only tested.
+  saved durably before the journal moves on. Without the option, the next layer begins with none. Whatever
+  its settings, a restart keeps the journal's note of which grid, size and overlap they're for, and with
+  the option it uses them exactly when those are its own. That it reads the right ones back, whatever the
+  crash, and that they lapse for good once a layer has begun with other settings, is only tested.
+- **Restoring.** A `restore` request succeeds exactly when it names a gap in the current layer, and it's
+  then answered. It changes no other tile, and keeps this one's picture, retakes and acceptance. The tile
+  then awaits its retake if one was pending, and otherwise is unread, or missing if it has no picture. The
+  layer still counts as begun. That the picture does get read and measured again is only tested.
 - **A second look.** If retakes are allowed, no layer is finished while a tile has no match and has had
   no retake ordered, though it has neighbors and they all match something. Abandoned tiles don't count,
   as the tile or as its neighbors. Reviewing a layer that has no fault and no faded tile makes no tile
@@ -125,14 +148,14 @@ Each item says what's proved, and then where its proof stops.
   and the permit is given only after both. The record has every tile, with its file, take, retakes and
   any reason for a gap or an acceptance, and calls a seam matched only if it was. The positions, offsets
   and exact `detail_kept` in it, and how the file's name is spelled, are only tested.
-- **Nothing is announced before it's saved.** Each `retake`, `abandoned` and `accepted` has its change in
-  the journal before the message is written. The messages' JSON, and the tiles that `waiting` and `stuck`
-  list, are only tested.
-- **Restarts.** A restart rebuilds each tile's state, acceptance and count of retakes from the changes
-  that it read, and never moves the journal on. It has a permit only for the layer before the journal's,
-  and only if the journal has no changes. It takes the journal's word that the record was saved, and
-  doesn't look for it. Reading the journal's lines back, refusing one that's damaged or older than the
-  records, and what a crash leaves on the disk, are only tested.
+- **Nothing is announced before it's saved.** Each `retake`, `abandoned`, `restored` and `accepted` has its
+  change in the journal before the message is written. The messages' JSON, and the tiles that `waiting` and
+  `stuck` list, are only tested.
+- **Restarts.** A restart rebuilds each tile's state, picture, acceptance and count of retakes from the
+  changes that it read, restores included, and never moves the journal on. It has a permit only for the
+  layer before the journal's, and only if the journal has no changes. It takes the journal's word that the
+  record was saved, and doesn't look for it. Reading the journal's lines back, refusing one that's damaged
+  or older than the records, and what a crash leaves on the disk, are only tested.
 - **Retakes.** A retake, a new picture or an abandonment drops every offset of that tile, and a late
   result for the old picture is never kept. Every `retake` is counted, and a layer never accepts more
   for a tile than the limit. That a job measures the pixels of the pictures that it names is only tested.
