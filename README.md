@@ -114,70 +114,80 @@ Tissue can still be lost in these ways.
   lets the rest pass as resin.
 
 ## What's proved, and what's tested
-Each item says what's proved, and then where its proof stops.
+Each item says what's proved, and then where its proof stops. They all share these gaps:
+- Reading the input, and passing on what was found in each picture, are only tested. So is that the worker
+  uses the grid, sizes, `--max-shift`, `--max-retakes`, `--min-score` and `--min-contrast` that you gave it.
+- The proofs go by what the worker measured. They don't say that a picture is good, or that a match is real.
+  REVIEWS.md has bad pictures that pass.
+
+The rules:
 
 - **When a layer is cut.** A layer is finished only if every tile has been read or abandoned, every
   seam between two readable tiles has been measured, no square has failed, no seam is mismatched, no
-  tile is faded and not accepted, no tile is owed a second look, and at least one seam matched, if any was
-  measured. Such a layer passes its review once no work is left, unless the worker is waiting for an
-  operator. Which tiles get the blame for a fault is only tested. This doesn't mean that every picture is
-  good, since a bad tile can pass if its overlaps match or look featureless.
+  tile is faded and not accepted, and no tile is owed a second look. At least one seam has to match too,
+  unless the grid or its gaps leave none to measure. A layer that meets all of this passes once the
+  worker's jobs are done, unless it's already waiting for an operator. A square is checked only if all
+  four of its seams matched. Which tiles get the blame for a fault is only tested.
 - **Fading.** With `--min-detail`, no layer is finished while a watched patch has less than that
   percentage of its reference's detail, unless the tile is accepted or abandoned. Only a tile's latest
-  take can be accepted, a new take ends that, and a review accepts nothing by itself. Measuring detail
-  from the pixels, choosing the watched patches, and the retakes and `stuck` for faded tiles are only
-  tested.
-- **References.** When a layer is finished with the option, each tile that isn't abandoned gets a
-  reference that holds only details measured for its final picture, and the others keep theirs. They're
-  saved durably before the journal moves on. Without the option, the next layer begins with none. Whatever
-  its settings, a restart keeps the journal's note of which grid, size and overlap they're for, and with
-  the option it uses them exactly when those are its own. That it reads the right ones back, whatever the
-  crash, and that they lapse for good once a layer has begun with other settings, is only tested.
+  take can be accepted, a new take ends the acceptance, and judging a layer accepts nothing. Measuring
+  detail from the pixels, choosing the watched patches, and the retakes and `stuck` for faded tiles are
+  only tested.
+- **References.** When a layer is finished with `--min-detail`, each tile that isn't abandoned gets a
+  reference from its final picture alone, and the others keep theirs. They're safely on disk before the
+  next layer begins. If it's finished without the option, the next layer has none. No restart forgets
+  which grid, tile size and overlap they're for, and a run with the option uses them exactly when it has
+  the same ones. That the right ones are read back after any crash, and that they lapse for good once a
+  layer has begun with other settings, is only tested.
 - **Restoring.** A `restore` request succeeds exactly when it names a gap in the current layer, and it's
   then answered. It changes no other tile, and keeps this one's picture, retakes and acceptance. The tile
   then awaits its retake if one was pending, and otherwise is unread, or missing if it has no picture. The
   layer still counts as begun. That the picture does get read and measured again is only tested.
 - **A second look.** If retakes are allowed, no layer is finished while a tile has no match and has had
   no retake ordered, though it has neighbors and they all match something. Abandoned tiles don't count,
-  as the tile or as its neighbors. Reviewing a layer that has no fault and no faded tile makes no tile
+  as the tile or as its neighbors. Judging a layer that has no fault and no faded tile makes no tile
   stuck or abandoned. That just those tiles are retaken, row by row, is only tested.
 - **Which layer is cut.** A `cut` only ever names the layer before the one that the worker now expects,
   and only while that new layer has no tile or gap. It's sent once when a layer is finished, and
   otherwise only for an `ask` about that same layer.
-- **The record comes first.** The record is saved durably before the journal moves on to the next layer,
-  and the permit is given only after both. The record has every tile, with its file, take, retakes and
-  any reason for a gap or an acceptance, and calls a seam matched only if it was. The positions, offsets
-  and exact `detail_kept` in it, and how the file's name is spelled, are only tested.
+- **The record comes first.** A layer's record is safely on disk before the journal moves on to the next
+  layer, and `cut` is sent only after both. The record has every tile, with its file, take, retakes and
+  any reason for a gap or an acceptance, and calls a seam matched only if it was. The rest of it, such as
+  the positions, offsets, `placed_by` and exact `detail_kept`, and the record's own name, are only tested.
 - **Nothing is announced before it's saved.** Each `retake`, `abandoned`, `restored` and `accepted` has its
-  change in the journal before the message is written. The messages' JSON, and the tiles that `waiting` and
-  `stuck` list, are only tested.
+  change in the journal before the message is written. The messages' JSON, the take that a `retake` asks
+  for, and the tiles that `waiting` and `stuck` list, are only tested.
 - **Restarts.** A restart rebuilds each tile's state, picture, acceptance and count of retakes from the
-  changes that it read, restores included, and never moves the journal on. It has a permit only for the
-  layer before the journal's, and only if the journal has no changes. It takes the journal's word that the
-  record was saved, and doesn't look for it. Reading the journal's lines back, refusing one that's damaged
-  or older than the records, and what a crash leaves on the disk, are only tested.
+  changes that it read in the journal, restores included, and starts in the journal's layer. It can repeat
+  a `cut` only for the layer before that, and only if it read no changes. It takes the journal's word that
+  the record was saved. Reading the journal's lines back, refusing a bad journal, and what a crash leaves
+  on the disk, are only tested. Two kinds of bad journal aren't refused: damaged changes at the very end
+  are taken for a crash and dropped, and a copy that's just one layer out of date is believed.
 - **Retakes.** A retake, a new picture or an abandonment drops every offset of that tile, and a late
-  result for the old picture is never kept. Every `retake` is counted, and a layer never accepts more
-  for a tile than the limit. That a job measures the pixels of the pictures that it names is only tested.
-- **Giving up.** When the worker reviews a layer, it abandons only tiles that have had all their
+  result for the old picture is never kept. Every `retake` is counted, and the worker never orders more
+  for a tile than the limit. That a job, which reads a picture or compares two, uses the right pixels is
+  only tested.
+- **Giving up.** When the worker judges a layer, it abandons only tiles that have had all their
   retakes, and only once every tile has arrived or been abandoned. It never takes the layer past
   `--max-abandoned`, counting the operator's gaps too, and never gives up all that's left. It abandons
   nothing while a tile is faded and not accepted. Each tile that it abandons had a latest file that
   was read, and each neighbor that's left had matched another tile that's left. That it does abandon
   them when all of this holds, and otherwise sends `stuck`, is only tested.
-- **Layers don't mix.** The next layer begins only when no job is running, and with no picture or strip
-  left waiting. That goes by the worker's count of its jobs. That each job reports back exactly once is
-  only tested.
-- **Featureless overlaps.** An overlap isn't a match if the measured contrast of either tile or the
-  correlation is too low, if the correlation rests on fewer than 20 pixels, or if a distant shift scores
-  over 80% as much. A square passes only if all four of its seams matched. Measuring those numbers from
-  the pixels is only tested, and so is that a good overlap does match, and that a bad one is a mismatch.
+- **No work is carried into the next layer.** The next layer begins only when the worker counts no job as
+  running, and no picture or *strip* (a tile's edge, kept for comparing) is left waiting. That each job
+  reports back exactly once is only tested. Nothing checks that a file isn't left over from an earlier layer.
+- **Featureless overlaps.** An overlap isn't a match if the measured contrast of either tile, or the
+  correlation, is too low. A square passes only if all four of its seams matched. The step that weighs a
+  match also rejects one that rests on fewer than 20 pixels, or where a distant shift scores over 80% as
+  much, but that the seam's outcome follows that step is only tested. So is measuring those numbers from
+  the pixels, that a good overlap does match, and that a bad one is a mismatch.
 - **Memory.** The waiting strips never outnumber their allowance, nor the running comparisons `--jobs`,
   and the memory that's set aside for both fits in `--memory`. Each time that the worker starts jobs, it
   sends `hold` if there's newly no room for a tile, and `resume` if a hold has ended. It keeps the hold
   only if a job is running. That every job ends, and that the worker then looks again, is only tested.
-  How many bytes a job and the program itself need is an estimate, made on four cores. To check it on
-  your machine, run `python3 slow/memory.py tmp/main`.
+  That the whole worker stays within `--memory` isn't proved. Input lines and replies aren't counted, so
+  a burst of `ask` on a large grid can exceed it. What a job and the program itself need is an estimate,
+  made on four cores. To check it on your machine, run `python3 slow/memory.py tmp/main`.
 
 Checked at run time: there's still room for a tile's strips when its picture has been read, its detail
 was measured if the option is on, and sums and indexes are in range.
