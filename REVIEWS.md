@@ -75,3 +75,67 @@ Each of these was seen, and could cost tissue or data. README.md, NOTES.md or a 
   that way, and the layer was cut with the gap.
 - Only a nuisance: a new output folder that holds any name beginning with `layer-`, such as `layer-notes.txt`, is
   refused as having "records but no journal".
+
+## 2027-01-09, at b979bb9
+
+A second review of the same code, which looked where the first didn't. Its two bugs haven't been fixed.
+
+Tried on the built program, with synthetic pictures only: reads that hang; a full disk, an I/O error or a kill at
+each write, sync and rename of a three-layer run, and 70 limits on file size; either folder replaced while in use;
+idle input, unread output and a closed standard error; odd reasons across restarts; 320 layers of cell-like tissue
+at known offsets, in 8 and 16 bits, with noise and a resin border; a torn or sheared tile at each place in a grid;
+positions around random gaps, with oblong tiles in any order; retaking and accepting a whole 300 by 300 layer; and
+memory over 3,000 layers, with 256 jobs, half-tile overlaps and 16384-pixel tiles. Not tried: power cuts, and a
+real network disk.
+
+### Bug
+
+**A read that hangs is never given up, so one file stops the microscope without a word.**
+
+Input: a tile whose file doesn't answer. Here another program holds a Linux lease on it, as a file server can.
+
+    mkdir tiles && { printf 'P5 64 64 255\n'; head -c 4096 /dev/urandom; } > tiles/a.pgm
+    python3 - <<'END' &
+    import fcntl, signal, time
+    signal.signal(signal.SIGIO, signal.SIG_IGN)
+    file = open("tiles/a.pgm", "r+b")
+    fcntl.fcntl(file, fcntl.F_SETLEASE, fcntl.F_WRLCK)
+    time.sleep(44)
+    END
+    sleep 1; echo '{"type":"tile","layer":1,"row":0,"column":0,"take":1,"file":"a.pgm"}' > lines
+    time tmp/main --tiles tiles --out out --rows 1 --columns 1 --width 64 --height 64 --overlap 20 < lines
+
+Right answer: a `retake` after 30 seconds. NOTES.md says that a file is unusable if it can't be read within 30
+seconds, and rule 6 that a microscope that's held back is always released.
+
+What it did: it waited 43 seconds, until the lease ended, and then sent `cut`. With a tile's open or read held up
+for 120 seconds (`strace -e inject=preadv2:delay_enter=120s`), it waited all 120, and printed no warning. Meanwhile:
+- `ask` answered `waiting` with no tiles, so nothing showed which file was at fault.
+- A higher take in a good file didn't free the layer. Nor did `abandon`, though it was answered.
+- In a run with a lease and the least `--memory`, a `hold` lasted for the whole 45 seconds of the hang.
+
+The test "a file that can't be read in 30 seconds costs a retake" covers this only on the simulated machine.
+
+### For the owner to decide
+
+Each of these was seen, and README.md or NOTES.md allows it or doesn't say.
+
+- **If the beam dies where the overlaps are bare resin, the rest of the layer is lost unasked.** In a 6 by 3 layer
+  with resin of gray 170 and noise 3 between two pieces of tissue, the last 12 tiles were wholly black. It was cut
+  with no retake. `--min-detail 50` caught it after a good layer. README.md's limits don't name this case.
+- **Following README.md's advice can bring two `cut` lines for one layer.** If the `ask` after a `restore` arrives
+  just after the layer is finished, its answer is the same as the first `cut`. That happened in 20 of 20 runs with
+  a 20 ms delay. A controller that doesn't check the layer's number would shave twice.
+- **`--max-abandoned` can give up a good tile and keep the bad one.** One tile of a 4 by 4 grid had its scan jump
+  6 pixels, a fifth of the way down, in every take. With an allowance of 2, a good tile was abandoned and the torn
+  one kept in 16 of 64 runs. In 16 more, all in the top row, the tear went unnoticed.
+- **A change from 8 bits to 16 switches off the focus check for a layer.** A blurred layer that's faded at 8 bits
+  was cut at 16, with a `detail_kept` of about 780,000.
+- **Accepting a blurred layer excuses the blur for good.** The next two layers, just as blurred, were cut unasked.
+- **A restart with the wrong `--tiles` folder, or an empty one, costs the whole layer's pictures.** Once the last
+  tile was announced, every tile was ordered again. A restart with the right folder still awaited those retakes.
+- **The worker doesn't notice if its journal is moved away with the records.** After `mv out/* archive`, it went on
+  answering `abandoned`, and the next start refused the new journal as damaged. If the output folder is replaced
+  by a copy while it runs, a second worker can start in it too.
+- Only a nuisance: each `accept` brings the whole `stuck` list again. Accepting a 100 by 100 layer, one answer at a
+  time, took 31 seconds and 1.1G of output.
