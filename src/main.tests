@@ -1536,3 +1536,40 @@ test "restored tiles leave the allowance free for the worker" with scenarios {
       )
   })
 }
+
+// Runs a whole layer of the four pictures that have this name.
+fn run_four(options: Str, number: Int, name: Str) -> (Int, List<Text>) {
+  places = Grid { rows: 2, columns: 2 }.spots()
+  files = places.map(spot => ("{spot.row}-{spot.column}-1", "{name}-{spot.row}-{spot.column}"))
+  run_small(
+    options,
+    files.map(((file, source)) => (file[..], source[..])),
+    places.map(spot => tile_line(number, spot)),
+  )
+}
+
+test "a layer that shows only the detector's pattern is retaken whole, or else stuck"
+    with scenarios {
+  places = Grid { rows: 2, columns: 2 }.spots()
+  retakes = places.map(spot => {
+    retake.replace(`"row":0,"column":1`, "\"row\":{spot.row},\"column\":{spot.column}")
+  })
+
+  max_retakes = each(2, 0)
+  expected: List<Text> = if max_retakes > 0 { retakes } else { [stuck_at(places)] }
+  with_machine(() => {
+    expect run_four("--max-retakes {max_retakes}", 1, "dark")
+      == (1, [waiting_for_four(1)] + expected)
+  })
+}
+
+test "tissue under the detector's pattern is placed where it really is" with scenarios {
+  with_machine(() => {
+    expect run_four("--min-detail 50", 1, "patterned") == (0, [waiting_for_four(1), cut(1)])
+    expect_whole_first_layer()
+    for tile in saved_record(1).tiles {
+      expect (tile.x - F64(20 * tile.column)).abs() < 0.1
+      expect (tile.y - F64(20 * tile.row)).abs() < 0.1
+    }
+  })
+}
