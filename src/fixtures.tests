@@ -45,11 +45,13 @@ pub fn noise(seed: Int, x: Int, y: Int) -> Int { random.stream(seed, y * 10_000 
 // An endless specimen, with grains of 3 by 3 pixels.
 pub fn tissue(seed: Int, x: Int, y: Int) -> Int { noise(seed, (x + 300) / 3, (y + 300) / 3) }
 
-// Returns an 8-bit PGM file that fits `small_frame`.
-pub fn photograph(gray: fn(Int, Int) -> Int) -> List<u8> {
-  var file = copy "P5 {small_frame.width} {small_frame.height} 255\n".bytes
+// Returns a PGM file that fits `small_frame`. It has 16 bits if `white` needs them.
+pub fn photograph(gray: fn(Int, Int) -> Int, white: Int = 255) -> List<u8> {
+  var file = copy "P5 {small_frame.width} {small_frame.height} {white}\n".bytes
   for y in 0..small_frame.height {
-    for x in 0..small_frame.width { file.push(u8(gray(x, y))) }
+    for x in 0..small_frame.width {
+      if white > 255 { file.put_be16(u16(gray(x, y))) } else { file.push(u8(gray(x, y))) }
+    }
   }
 
   file

@@ -15,6 +15,7 @@ fn outcome_of(
   first: fn(Int, Int) -> Int,
   second: fn(Int, Int) -> Int,
   min_score: F64 = 0.5,
+  white: Int = 255,
 ) -> Outcome {
   Frame { width, height, overlap, .. } = small_frame
   (left, top) = if direction is :right {
@@ -24,7 +25,7 @@ fn outcome_of(
   }
 
   seam = Seam { first: at(0, 0), direction }
-  files = [photograph(first), photograph((i, j) => second(left + i, top + j))]
+  files = [photograph(first, white), photograph((i, j) => second(left + i, top + j), white)]
   measure(
     strips.cut(pgm.parse(files[0], width, height), small_frame, seam.first, seam),
     strips.cut(pgm.parse(files[1], width, height), small_frame, seam.second(), seam),
@@ -333,4 +334,130 @@ test "a rival is a shift that's 4 pixels or more from the best" {
   scores.values[10 * 21 + 10] = 1.0
   scores.values[(10 + row) * 21 + 10 + column] = 0.5
   expect find_peak(scores).rival_score == if is_rival { 0.5 } else { 0.0 }
+}
+
+// A detector adds an offset for each of its rows and one for each of its columns, and then noise.
+// What falls outside its range is recorded as black or white.
+data Detector {
+  seed: u16,
+  is_16_bit: Bool,
+  level: Share,  // with the beam off
+  row_spread: Spread,
+  column_spread: Spread,
+  band: BandWidth,  // this many lines in a row have the same offset
+  noise_range: NoiseRange,
+}
+
+// These two are in hundredths of the range from black to white.
+type Share = Int where 0 <= it <= 100
+type Spread = Int where 0 <= it <= 400
+type BandWidth = Int where 1 <= it <= 6
+type NoiseRange = Int where 0 <= it <= 12
+
+fn Detector.white(self) -> Int {
+  if @is_16_bit { 65_535 } else { 255 }
+}
+
+// Returns what pixel (x, y) of a tile records, when the specimen adds `signal`.
+fn Detector.gray(self, tile: Int, x: Int, y: Int, signal: Int) -> Int {
+  row = (noise(@seed, 0, y / @band) - 100) * @row_spread * @white() / 10_000
+  column = (noise(@seed, 1, x / @band) - 100) * @column_spread * @white() / 10_000
+  static = (noise(100_000 + 2 * Int(@seed) + tile, x, y) - 100) * @noise_range / 200
+  (@level * @white() / 100 + row + column + static + signal).clamp(0, @white())
+}
+
+// The pattern moves with the second tile, and the specimen doesn't. `signal` is given the tile, as
+// 0 or 1, and a point of the specimen.
+fn Detector.outcome(
+  self,
+  direction: Direction,
+  x: Int,
+  y: Int,
+  signal: readonly fn(Int, Int, Int) -> Int,
+  min_score: F64 = 0.5,
+) -> Outcome {
+  (left, top) = if direction is :right { (48 + x, y) } else { (x, 40 + y) }
+  outcome_of(
+    direction,
+    x,
+    y,
+    (i, j) => @gray(0, i, j, signal(0, i, j)),
+    (i, j) => @gray(1, i - left, j - top, signal(1, i, j)),
+    min_score,
+    @white(),
+  )
+}
+
+test "a detector's pattern and noise are featureless, however strong the pattern" (
+  detector: Detector,
+  direction: Direction,
+) {
+  expect detector.outcome(direction, 0, 0, (_, _, _) => 0, each(0.5, 0.01)) == :featureless
+}
+
+test "so are they for a hundred detectors of each kind, even if the pattern is clipped" {
+  (level, spread) = each((25, 5), (50, 25), (0, 10), (100, 30), (50, 200))
+  (is_16_bit, band) = (each(false, true), each(1, 4))
+  for seed in 0..100 {
+    detector = Detector {
+      seed: u16(seed),
+      is_16_bit,
+      level,
+      row_spread: spread / 2,
+      column_spread: spread,
+      band,
+      noise_range: 7,
+    }
+
+    expect detector.outcome(Direction.all[seed % 2], 0, 0, (_, _, _) => 0) == :featureless
+  }
+}
+
+// The pattern may be stronger than the tissue, but it leaves room for it between black and white.
+type MildSpread = Int where 0 <= it <= 19
+
+fn mild_detector(seed: u16, is_16_bit: Bool, spreads: [MildSpread; 2]) -> Detector {
+  [row_spread, column_spread] = spreads
+  Detector { seed, is_16_bit, level: 40, row_spread, column_spread, band: 1, noise_range: 7 }
+}
+
+test "tissue under a pattern matches at its true offset" (
+  seed: u16,
+  is_16_bit: Bool,
+  spreads: [MildSpread; 2],
+  direction: Direction,
+  x: Shift,
+  y: Shift,
+) {
+  outcome = mild_detector(seed, is_16_bit, spreads)
+    .outcome(direction, x, y, (_, i, j) => tissue(200_000 + Int(seed), i, j) / 5)
+  expect is_near(outcome, F64(x), F64(y))
+}
+
+test "a dark tile is at fault beside tissue, under any such pattern" (
+  seed: u16,
+  is_16_bit: Bool,
+  spreads: [MildSpread; 2],
+  direction: Direction,
+) {
+  (dark, culprit) = each((0, Culprit.first), (1, Culprit.second))
+  outcome = mild_detector(seed, is_16_bit, spreads).outcome(direction, 0, 0, (tile, i, j) => {
+    if tile == dark { 0 } else { tissue(200_000 + Int(seed), i, j) / 5 }
+  })
+
+  expect outcome == :mismatched(culprit)
+}
+
+test "an edge or knife marks that run nearly along the rows or columns are featureless too" {
+  (direction, is_upright, is_edge) = (each(Direction.all), each(true, false), each(true, false))
+  for slope in -12..=12 {
+    outcome = outcome_of_scene(direction, 1, -2, (x, y) => {
+      (across, along) = if is_upright { (x - 58, y - 50) } else { (y - 50, x - 58) }
+      distance = F64(across) + F64(slope * along) / 100.0
+      wave = if not is_edge { (distance / 2.0).sin() } else if distance < 0.0 { -1.0 } else { 1.0 }
+      (128.0 + 60.0 * wave).to_int_clamped(0, 255)
+    })
+
+    expect outcome == :featureless
+  }
 }
