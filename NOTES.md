@@ -10,7 +10,8 @@
 1. No cut is permitted while a tile is missing or a retake is pending, unless that gap has been
    recorded as abandoned.
 2. A retake invalidates every offset that was measured from the old tile.
-3. A featureless overlap never counts as a good match.
+3. A featureless overlap never counts as a good match, and the detector's pattern of rows and columns
+   never makes a match by itself.
 4. No tile is retaken more often than the limit allows.
 5. A layer's positions and gaps are on disk before its cut is permitted, and a restart forgets no
    retake that was ordered.
@@ -41,6 +42,10 @@
 - An overlap that's flat, only noise, or unable to fix an offset to within 4 pixels (stripes, a lone
   edge, a lattice, a heavy blur) is featureless. So is one whose detail is fewer than about 20 stray
   pixels. While another seam has features, it's no fault, and costs at most a second look.
+- A detector's *pattern* is a fixed offset for each row plus one for each column, which may be clipped at
+  black or at the file's white. It's taken out of each overlap before anything is judged, along with
+  whatever the specimen adds to whole rows or columns. So an overlap that shows only a pattern and noise is
+  featureless, however strong the pattern is, and `--min-contrast` and `--min-score` apply to what's left.
 - When a layer would otherwise be cut, a tile gets a *second look* if it isn't abandoned, has no matched
   seam, has had no retake ordered, and has neighbors that aren't abandoned, all of which have a matched
   seam. These are ordinary retakes, ordered by row and then column, so `--max-retakes 0` allows none.

@@ -4,7 +4,8 @@ import ./grid { Grid, Spot }
 
 // A strip whose pixels say which picture it came from.
 fn strip_of(shot: Shot) -> Strip {
-  Strip { length: 3, pixels: [u16(shot.spot.row), u16(shot.spot.column), u16(shot.take_number)] }
+  pixels: List<u16> = [u16(shot.spot.row), u16(shot.spot.column), u16(shot.take_number)]
+  Strip { length: 3, pixels, white: 255 }
 }
 
 fn Backlog.announce(edit self, edit current: Layer, spot: Spot, take_number: Int = 1) {

@@ -2,9 +2,14 @@
 //
 // The *core* of a strip is the part that lies inside the other tile at every shift within reach.
 // The core with more detail is the *template*, and it's looked for in the whole of the other strip.
+//
+// The detector's pattern is taken out of each strip first. That takes some of the specimen too, and
+// not the same from both. So the template, and what it covers at each shift, are centered again.
+import math
 import ./fourier
 import ./grid { Direction }
 import ./layer { Culprit, Offset, Outcome }
+import ./pattern
 import ./planes { Plane }
 import ./strips { Frame, Strip }
 
@@ -23,8 +28,15 @@ const max_rival_share = 0.8
 // Unrelated noise correlates by about 1 / sqrt(pixels), and a match needs this many times as much.
 const min_significance = 6.0
 
+// Centering leaves less to compare, so different places could match by chance. A match has to score
+// this much without it too, unless --min-score is lower.
+const min_plain_score = 0.5
+
 // What rests on fewer pixels than this is a detector's stray bright spots, and not the specimen.
 const min_support = 20.0
+
+// What lies along fewer rows or columns than this is the jagged side of one edge.
+const min_lines = 4.0
 
 // Below this, a core is mostly noise.
 const min_structure = 0.25
@@ -32,10 +44,11 @@ const min_structure = 0.25
 // Two pictures of one place differ in contrast by less than this factor.
 const max_contrast_ratio = 3.0
 
-// `structure` is the correlation between diagonal neighbors, which is 0 for noise. It's also about
-// the least that the core should score against another picture of the same place.
+// `structure` is the correlation between diagonal neighbors, which is 0 for noise.
+// `least_score` is that between direct neighbors. The core should score about as much, or more,
+// against another picture of the same place.
 // `support` is the number of pixels that its contrast rests on.
-data Texture { contrast: F64, structure: F64, support: F64 }
+data Texture { contrast: F64, structure: F64, least_score: F64, support: F64, is_one_edge: Bool }
 
 // The best shift. `across` is away from the template's tile, and `along` is down the seam.
 // `shift` is its index among the scores.
@@ -47,6 +60,7 @@ data Evidence {
   peak: Peak,
   chance_score: F64,
   covered_contrast: F64,  // of what the template covers at the peak
+  plain_score: F64,       // at the peak, without centering
   support: F64,           // the number of pixels that the peak's score rests on
 }
 
@@ -68,12 +82,12 @@ pub fn measure(
 
   details = [detail_of(first), detail_of(second)]
   cores = details.map(detail => core_of(detail, frame))
-  textures = [texture_of(cores[0], details[0]), texture_of(cores[1], details[1])]
+  textures = [texture_of(cores[0], details[0], frame), texture_of(cores[1], details[1], frame)]
   is_first_chosen =
     textures[0].rank(textures[1], thresholds) >= textures[1].rank(textures[0], thresholds)
   (chosen, other) = if is_first_chosen { (0, 1) } else { (1, 0) }
 
-  power = details[other].box_power(cores[chosen].rows, cores[chosen].columns)
+  power = pattern.centered_power(details[other], cores[chosen].rows, cores[chosen].columns)
   peak = find_peak(scores_of(cores[chosen], textures[chosen], details[other], power, thresholds))
   (top, left) = (peak.shift / power.columns, peak.shift % power.columns)
   evidence = Evidence {
@@ -82,6 +96,7 @@ pub fn measure(
     peak,
     chance_score: min_significance / F64(cores[chosen].values.size).sqrt(),
     covered_contrast: F64(power.values[peak.shift]).sqrt(),
+    plain_score: score_at(crop(details[chosen], frame), details[other], top, left),
     support: support_of(cores[chosen], details[other], top, left),
   }
 
@@ -107,8 +122,8 @@ spec fn has_contrast_at(
   thresholds: Thresholds,
 ) -> Bool {
   core = core_of(one, frame)
-  power = other.box_power(core.rows, core.columns)
-  texture = texture_of(core, one)
+  power = pattern.centered_power(other, core.rows, core.columns)
+  texture = texture_of(core, one, frame)
   texture.contrast >= thresholds.min_contrast
     and any shift, value in scores_of(core, texture, other, power, thresholds).values {
       F64(value) == score
@@ -131,16 +146,20 @@ fn judge(evidence: Evidence, thresholds: Thresholds) -> Verdict {
       and evidence.peak.score >= thresholds.min_score
       and evidence.peak.score >= evidence.chance_score
       and evidence.support >= 20.0
+      and not evidence.template.is_one_edge
       and evidence.peak.rival_score <= 0.8 * evidence.peak.score
   }
 
-  Evidence { template, other, peak, chance_score, covered_contrast, support } = evidence
+  Evidence { template, other, peak, chance_score, covered_contrast, plain_score, support } =
+    evidence
   if template.is_flat(thresholds) { return :featureless }
 
-  is_strong = peak.score >= thresholds.min_score and peak.score >= chance_score
+  is_strong = peak.score >= thresholds.min_score
+    and peak.score >= chance_score
+    and plain_score >= min(min_plain_score, thresholds.min_score)
   if is_strong and covered_contrast >= thresholds.min_contrast {
     // Stripes, a lone straight edge and a repeating pattern all fit in more than one place.
-    is_distinct = peak.rival_score <= max_rival_share * peak.score
+    is_distinct = peak.rival_score <= max_rival_share * peak.score and not template.is_one_edge
     is_supported = support >= min_support and template.support >= min_support
     return if not (is_distinct and is_supported) {
       :featureless
@@ -155,7 +174,7 @@ fn judge(evidence: Evidence, thresholds: Thresholds) -> Verdict {
   // faint or speckled overlap doesn't cost a retake.
   if not template.is_vivid(thresholds) { return :featureless }
   if other.is_flat(thresholds) { return :other_is_blank }
-  if template.has_features(thresholds) and peak.score < template.structure {
+  if template.has_features(thresholds) and peak.score < template.least_score {
     // A tile with no structure is blank, unless it's so much stronger that it may be fine tissue.
     is_blank = other.structure < min_structure / 2.0 and other.contrast < 1.5 * template.contrast
     return if is_blank { :other_is_blank } else { :different }
@@ -187,13 +206,12 @@ fn Texture.rank(self, other: Texture, thresholds: Thresholds) -> (Bool, Bool, Bo
   (not @is_flat(thresholds), @outshines(other, thresholds), @has_features(thresholds), @structure)
 }
 
-fn detail_of(strip: Strip) -> Plane {
-  values = strip.pixels.map(pixel => F32(pixel))
-  Plane { rows: values.size / strip.length, columns: strip.length, values }.high_pass(detail_radius)
-}
+fn detail_of(strip: Strip) -> Plane { pattern.remove_from(strip).high_pass(detail_radius) }
+
+fn core_of(detail: Plane, frame: Frame) -> Plane { pattern.centered(crop(detail, frame)) }
 
 // The rows are reversed, because going out of one tile is going into the other.
-fn core_of(detail: Plane, frame: Frame) -> Plane {
+fn crop(detail: Plane, frame: Frame) -> Plane {
   reach = frame.reach()
   rows = detail.rows - 2 * reach
   Plane.build(
@@ -203,38 +221,59 @@ fn core_of(detail: Plane, frame: Frame) -> Plane {
   )
 }
 
-fn texture_of(core: Plane, detail: Plane) -> Texture {
-  power = core.values.sum(value => F64(value) * F64(value)) / F64(core.values.size)
-  var products = 0.0
-  for row in 1..core.rows {
-    for column in 1..core.columns {
-      products += F64(core.at(row, column)) * F64(core.at(row - 1, column - 1))
-    }
-  }
-
-  covariance = products / F64((core.rows - 1) * (core.columns - 1))
+fn texture_of(core: Plane, detail: Plane, frame: Frame) -> Texture {
+  // Centering a thin core makes even coarse tissue look like noise, so its shape is taken without.
+  shape = crop(detail, frame)
+  power = core.power()
   Texture {
     contrast: power.sqrt(),
-    structure: if power > 0.0 { covariance / power } else { 0.0 },
+    structure: share(shape.covariance(1, 1), shape.power()),
+    least_score: share(core.covariance(1, 0) + core.covariance(0, 1), 2.0 * power),
     // The whole strip counts too, since a spot just outside the core leaves a wide halo in it.
     support: min(support_of(core, core, 0, 0), support_of(detail, detail, 0, 0)),
+    is_one_edge: lines_of(shape) < min(min_lines, F64(shape.rows) / 2.0),
   }
+}
+
+fn share(part: F64, whole: F64) -> F64 {
+  if whole > 0.0 { part / whole } else { 0.0 }
+}
+
+// Returns about how many rows the contrast lies along, or how many columns if they're fewer.
+fn lines_of(core: Plane) -> F64 {
+  counts = [core.box_power(1, core.columns), core.box_power(core.rows, 1)].map(powers => {
+    total = powers.values.sum(power => F64(power))
+    share(total * total, powers.values.sum(power => F64(power) * F64(power)))
+  })
+
+  min(counts[0], counts[1])
 }
 
 // Returns about how many pixels the correlation at one shift rests on. It's n if n pixels each add
 // the same amount, and the rest add nothing.
-fn support_of(template: Plane, window: Plane, top: Int, left: Int) -> F64 {
-  var sum = 0.0, squares = 0.0
+simd fn support_of(template: Plane, window: Plane, top: Int, left: Int) -> F64 {
+  var sum = 0.0, squares = 0.0, products = List.filled(template.columns, F32(0))
   for row in 0..template.rows {
     covered = window.row(top + row)[left..left + template.columns]
-    for column, value in template.row(row) {
-      product = F64(value) * F64(covered[column])
-      sum += product
-      squares += product * product
-    }
+    values = template.row(row)
+    for at in 0..products.size { products[at] = values[at] * covered[at] }
+    sum += F64(math.sum(products))
+    squares += F64(math.dot(products, products))
   }
 
-  if squares > 0.0 { sum * sum / squares } else { 0.0 }
+  share(sum * sum, squares)
+}
+
+// Returns the normalized correlation at one shift.
+fn score_at(template: Plane, window: Plane, top: Int, left: Int) -> F64 {
+  var products = 0.0, squares = 0.0
+  for row in 0..template.rows {
+    covered = window.row(top + row)[left..left + template.columns]
+    products += F64(math.dot(template.row(row), covered))
+    squares += F64(math.dot(covered, covered))
+  }
+
+  share(products, (squares * template.power() * F64(template.values.size)).sqrt())
 }
 
 // Returns the normalized correlation at each shift. `power` is the window's, under the template.

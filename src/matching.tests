@@ -294,6 +294,15 @@ test "pictures of different places don't match" (direction: Direction, seed: u8)
   expect outcome == :mismatched(:either)
 }
 
+test "nor does any of these pairs, though one scores 0.57 by chance once it's centered" {
+  direction = each(Direction.all)
+  for seed in 0..256 {
+    outcome =
+      outcome_of(direction, 0, 0, (x, y) => tissue(seed, x, y), (x, y) => tissue(seed + 256, x, y))
+    expect outcome == :mismatched(:either)
+  }
+}
+
 test "a shift beyond the limit doesn't match" {
   shift = each(-12, -8, -7, 7, 8, 12)
   expect outcome_of_scene(each(Direction.all), shift, 0, (x, y) => tissue(1, x, y))

@@ -1,6 +1,12 @@
 // Reads binary PGM (P5) pictures, with 8 or 16 bits for each pixel.
 
-pub type Picture { pub readonly width: Int, pub readonly height: Int, is_wide: Bool, raster: [u8] }
+pub type Picture {
+  pub readonly width: Int,
+  pub readonly height: Int,
+  pub readonly white: u16,  // the highest gray level
+  is_wide: Bool,
+  raster: [u8],
+}
 
 pub table Problem | message: Str {
   not_pgm         | "it isn't a binary PGM file"
@@ -30,7 +36,7 @@ pub fn parse(file: [u8], width: Int, height: Int) -> Picture {
   is_wide = white > 255
   raster = rest[1..]
   if raster.size != width * height * (if is_wide { 2 } else { 1 }) { fail Problem.wrong_length }
-  Picture { width, height, is_wide, raster }
+  Picture { width, height, white: u16(white), is_wide, raster }
 }
 
 // Skips whitespace and comments.

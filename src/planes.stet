@@ -1,4 +1,5 @@
 // Rectangles of floats, and the filters that matching needs.
+import math
 
 pub data Plane { rows: Size, columns: Size, values: List<F32> }
 
@@ -34,6 +35,14 @@ pub fn Plane.transposed(self) -> Plane {
   turned
 }
 
+// Takes each column's amount from every row.
+pub simd fn Plane.subtract_from_rows(edit self, amounts: [F32]) {
+  for row in 0..@rows {
+    edit values = @values[row * @columns..(row + 1) * @columns]
+    for at in 0..values.size { values[at] -= amounts[at] }
+  }
+}
+
 // Subtracts the local mean, which leaves the detail and removes brightness and uneven lighting.
 pub fn Plane.high_pass(take self, radius: Size) -> Plane {
   background = @smoothed_down(radius).transposed().smoothed_down(radius).transposed()
@@ -59,26 +68,45 @@ simd fn Plane.smoothed_down(self, radius: Size) -> Plane {
   smooth
 }
 
+// Returns the mean of the squares.
+pub fn Plane.power(self) -> F64 { @covariance(0, 0) }
+
+// Returns the mean product of each value with the one that's this far down and to the right.
+pub fn Plane.covariance(self, down: Size, right: Size) -> F64 {
+  var products = 0.0
+  for row in down..@rows {
+    products += F64(math.dot(@row(row)[right..], @row(row - down)[..@columns - right]))
+  }
+
+  products / F64((@rows - down) * (@columns - right))
+}
+
 // Returns the mean of the squares in each box of the given size, indexed by its top left corner.
-pub fn Plane.box_power(self, rows: Size, columns: Size) -> Plane {
-  var power = Plane.zeros(@rows - rows + 1, @columns - columns + 1)
+pub simd fn Plane.box_power(self, rows: Size, columns: Size) -> Plane {
+  @box_mean_of(rows, columns, value => F64(value) * F64(value))
+}
+
+pub simd fn Plane.box_mean(self, rows: Size, columns: Size) -> Plane {
+  @box_mean_of(rows, columns, value => F64(value))
+}
+
+inline fn Plane.box_mean_of(self, rows: Size, columns: Size, term: fn(F32) -> F64) -> Plane {
+  var means = Plane.zeros(@rows - rows + 1, @columns - columns + 1)
   var column_sums = List.filled(@columns, 0.0)
   for bottom in 0..@rows {
-    for at, value in @row(bottom) { column_sums[at] += square(value) }
+    for at, value in @row(bottom) { column_sums[at] += term(value) }
     top = bottom + 1 - rows
     if top < 0 { continue }
 
-    var sum = column_sums[..columns - 1].sum()
-    for left in 0..power.columns {
+    var sum = math.sum(column_sums[..columns - 1])
+    for left in 0..means.columns {
       sum += column_sums[left + columns - 1]
-      power.values[top * power.columns + left] = F32(sum / F64(rows * columns))
+      means.values[top * means.columns + left] = F32(sum / F64(rows * columns))
       sum -= column_sums[left]
     }
 
-    for at, value in @row(top) { column_sums[at] -= square(value) }
+    for at, value in @row(top) { column_sums[at] -= term(value) }
   }
 
-  power
+  means
 }
-
-fn square(value: F32) -> F64 { F64(value) * F64(value) }

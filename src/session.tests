@@ -16,7 +16,7 @@ fn result_of(job: Job, shape: Grid, is_blank: fn(Shot) -> Bool) -> JobResult {
     :load(shot) => {
       :loaded(
         shot,
-        shape.seams_of(shot.spot).map(seam => (seam, Strip { length: 1, pixels: [] })),
+        shape.seams_of(shot.spot).map(seam => (seam, Strip { length: 1, pixels: [], white: 255 })),
         none,
       )
     }

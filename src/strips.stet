@@ -29,7 +29,7 @@ pub fn Frame.reach(self) -> Int { @max_shift + margin }
 pub fn Frame.strip_depth(self) -> Int { @overlap + @reach() }
 
 // The pixels along one edge. Each row runs along the edge, and the first row is the outermost.
-pub data Strip { length: Int, pixels: List<u16> }
+pub data Strip { length: Int, pixels: List<u16>, white: u16 }
 
 // Copies the edge that the tile at `spot` has on `seam`.
 pub fn cut(picture: Picture, frame: Frame, spot: Spot, seam: Seam) -> Strip {
@@ -48,5 +48,5 @@ pub fn cut(picture: Picture, frame: Frame, spot: Spot, seam: Seam) -> Strip {
     }
   }
 
-  Strip { length, pixels }
+  Strip { length, pixels, white: picture.white }
 }

@@ -14,7 +14,7 @@ test "each strip runs along its edge, from the outside in" {
   picture = pgm.parse(file, 20, 24)
   seams = Grid { rows: 3, columns: 3 }.seams_of(at(1, 1))
   samples = seams.map(seam => {
-    Strip { length, pixels } = cut(picture, frame, at(1, 1), seam)
+    Strip { length, pixels, .. } = cut(picture, frame, at(1, 1), seam)
     expect pixels.size == length * 15
     value = Int(pixels[2 * length + 5])
     (value % 256, value / 256)
