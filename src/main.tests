@@ -1097,7 +1097,7 @@ test "a faded tile whose next file is unusable is stuck for that, and not for fa
 
 test "a restart in the middle of a layer judges it by the new --min-detail" with scenarios {
   (option, expected) =
-    each(("--min-detail 26", stuck_faded), ("--min-detail 25", cut(2)), ("", cut(2)))
+    each(("--min-detail 26", stuck_faded), ("--min-detail 25", cut(2)), ("--min-detail 0", cut(2)))
   with_machine(() => {
     expect exchange(worker_at_second_layer("--max-retakes 0 --min-detail 50"), dim_middle(2))
       == stuck_faded
@@ -1195,7 +1195,7 @@ fn waiting_for_four(number: Int) -> Text {
   )
 }
 
-test "four layers fade, are accepted and lapse, over seven runs" with scenarios {
+test "three layers fade, are accepted and get stuck, over seven runs" with scenarios {
   with_machine(() => {
     // A first layer isn't compared.
     expect run_small(
@@ -1294,11 +1294,10 @@ test "four layers fade, are accepted and lapse, over seven runs" with scenarios 
         ],
       )
 
-    // Without the option, the layer is cut.
-    expect run_small("--max-retakes 0", [], [])
-      == (0, [`{"type":"waiting","layer":3,"tiles":[]}`, cut(3)])
+    // The option can't be dropped now, so the layer isn't cut.
+    expect run_small("--max-retakes 0", [], []) == (2, [])
 
-    // So the references have lapsed.
+    // So it's still the current layer, whose limit on retakes can't change.
     expect run_small(
       "--min-detail 50",
       [
@@ -1313,7 +1312,7 @@ test "four layers fade, are accepted and lapse, over seven runs" with scenarios 
         tile_line(4, at(1, 0)),
         tile_line(4, at(1, 1)),
       ],
-    ) == (0, [waiting_for_four(4), cut(4)])
+    ) == (2, [])
   })
 }
 
@@ -1571,5 +1570,43 @@ test "tissue under the detector's pattern is placed where it really is" with sce
       expect (tile.x - F64(20 * tile.column)).abs() < 0.1
       expect (tile.y - F64(20 * tile.row)).abs() < 0.1
     }
+  })
+}
+
+const dropped_option = refusal(
+  "can't use out: --min-detail can be dropped only between layers, "
+    + "but --min-detail 0 lets the faded tiles pass"
+)
+
+test "a restart that forgets --min-detail is refused, and changes nothing" with scenarios {
+  with_machine(() => {
+    expect exchange(worker_at_second_layer("--max-retakes 0 --min-detail 50"), dim_middle(2))
+      == stuck_faded
+    scenarios.power_loss()
+
+    journal_before = read_file("out/journal.jsonl")
+    for _ in 0..2 {
+      expect run_command("{command} --max-retakes 0", input: ask_second) == dropped_option
+      expect read_file("out/journal.jsonl") == journal_before
+    }
+
+    expect read_file("out/layer-000002.json") is none
+  })
+}
+
+test "--min-detail 0 lets a faded layer pass, and the option can be dropped after it"
+    with scenarios {
+  with_machine(() => {
+    expect run_four("--min-detail 50", 1, "patterned") == (0, [waiting_for_four(1), cut(1)])
+
+    all_faded = Stuck { layer: 2, tiles: Grid { rows: 2, columns: 2 }.spots(), reason: :faded }
+    expect run_four("--min-detail 50 --max-retakes 0", 2, "dim")
+      == (1, [waiting_for_four(2), json.encode(Message.stuck(all_faded))])
+    expect run_small("--min-detail 0 --max-retakes 0", [], [])
+      == (0, [`{"type":"waiting","layer":2,"tiles":[]}`, cut(2)])
+
+    // This layer is finished without the option, so the next has no references to fade from.
+    expect run_four("", 3, "clear") == (0, [waiting_for_four(3), cut(3)])
+    expect run_four("--min-detail 50", 4, "dimmer") == (0, [waiting_for_four(4), cut(4)])
   })
 }
