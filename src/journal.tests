@@ -331,3 +331,66 @@ test "a journal from before there were references is read as having none" {
   expect not io.read_text("out/journal.jsonl").contains("references")
   expect checking_journal().resume().0.expected.is_empty()
 }
+
+data Start { has_option: Bool, is_wider: Bool }
+type Turn = start(Start) | record_gap | finish_layer | lose_references
+type Turns = List<Turn> where it.size <= 12
+
+fn Start.journal(self) -> Journal {
+  setup = open_journal(if @is_wider { 3 } else { 2 }).setup
+  Journal.new("out", setup, if @has_option { 50 } else { none })
+}
+
+// What an operator knows of the output folder.
+data History {
+  last_start: Start = Start { has_option: true, is_wider: false },  // that wasn't refused
+  has_begun: Bool = false,
+  references_are_wider: Bool? = none,
+  references_are_lost: Bool = false,
+}
+
+fn History.refuses(self, start: Start) -> Bool {
+  if @has_begun and start.is_wider != @last_start.is_wider { return true }
+  if @references_are_wider != start.is_wider { return false }
+  if @references_are_lost { return start.has_option }
+  @has_begun and @last_start.has_option and not start.has_option
+}
+
+fn History.take_turn(edit self, turn: Turn) {
+  journal = @last_start.journal()
+  saved = io.read(journal.path())
+  number = parse(saved).0.layer
+  match turn {
+    :start(start) => {
+      is_refused = (start.journal().resume().0.number != number) catch Problem(_) { true }
+      expect is_refused == @refuses(start)
+      if is_refused { expect io.read(journal.path()) == saved } else { @last_start = start }
+    }
+    :record_gap => {
+      journal.add(number, [:abandoned(Gap { spot: at(0, 1), reason: "dust" })])
+      @has_begun = true
+    }
+    :finish_layer => if not @refuses(@last_start) {
+      _ = finish_with_detail(journal, 10)
+      @has_begun = false
+      @references_are_wider = if @last_start.has_option { @last_start.is_wider } else { none }
+      @references_are_lost = false
+    }
+    :lose_references => {
+      io.remove(journal.references_path(number))
+      @references_are_lost = true
+    }
+  }
+}
+
+test "in any history, the option can be dropped only where no tile is being checked for fading" (
+  turns: Turns,
+) {
+  var history = History {}
+  _ = history.last_start.journal().resume()
+  if each(true, false) { history.take_turn(:finish_layer) }
+  for turn in turns { history.take_turn(turn) }
+
+  history.take_turn(:record_gap)
+  history.take_turn(:start(Start { ..history.last_start, has_option: false }))
+}
