@@ -30,6 +30,8 @@
 13. No restart forgets a `restore` that was answered.
 14. Restoring a tile changes no other tile's picture, gap or acceptance.
 15. A start that records nothing loses no reference.
+16. While a layer's references are intact, dropping `--min-detail` in the middle of it never lets a faded
+    tile be cut, except on a journal that was last written before this rule.
 
 ## Other rules
 - A layer is judged only once all its tiles have arrived or been abandoned, so retakes come in rounds.
@@ -72,9 +74,13 @@
   least half the median detail of that layer's clear patches (the lower middle one, for an even count).
 - References all lapse once a layer has begun with another grid, tile size or overlap, which is when a
   tile or a gap has been recorded. They also lapse when a layer is finished without the option, even by a
-  run that got no input. The option itself can change at any restart.
+  run that got no input.
+- The option can be added, or its percentage changed, at any restart. A start without it is refused if the
+  layer has begun, has references for this grid, tile size and overlap, and the last start that wasn't
+  refused had the option. That exits with 2, prints nothing on standard output, and changes nothing.
 - If the current layer's references are missing or damaged, the worker refuses to start with the option.
-  It still starts without it, or with another grid, tile size or overlap.
+  It still starts without it, or with another grid, tile size or overlap. A disk error in reading them
+  counts as neither, and exits with 3.
 - A tile's `detail_kept` is the lowest, over its watched patches, of its detail as a percentage of the
   reference's, rounded down. It's *faded* if that's below `--min-detail`. A tile that's abandoned or
   unusable, or has no watched patch, is never faded.

@@ -26,6 +26,7 @@ data Header {
   carried: Size = 0,  // the changes that were saved in one piece with the header, by a restart
   has_references: Bool = false,  // for this setup's view
   set_aside: View? = none,  // the view that the references are for, if it's another
+  checks_detail: Bool = false,  // the latest start had --min-detail
 }
 
 Header is Json { is_saved = true }
@@ -49,6 +50,7 @@ pub table Problem | message: Str {
   damaged         | "its journal is damaged"
   no_references   | "the references for its current layer are missing or damaged"
   other_setup     | "its current layer was begun with another grid, frame or limit on retakes"
+  dropped_option  | "--min-detail can be dropped only between layers, but --min-detail 0 lets the faded tiles pass"
 }
 
 pub fn Journal.new(folder: Path, setup: Setup, min_detail: Percent? = none) -> Journal {
@@ -97,6 +99,13 @@ pub fn Journal.resume(self) -> (Layer, Permit?) {
 
   claim if succeeds { result.0.min_detail == @min_detail }
 
+  // Only the loss of its references lets a layer that's being checked go on without the option.
+  claim before Journal.begin(_, number, _, _) {
+    if @min_detail is none and @has_read_checked_layer() {
+      Journal.read_references(self, number) failed Problem.no_references
+    }
+  }
+
   // A run with the option uses the references exactly when they're for its own view.
   claim if succeeds {
     any Journal.begin(_, number, _, referenced) returned _ {
@@ -124,7 +133,7 @@ pub fn Journal.resume(self) -> (Layer, Permit?) {
   if @last_recorded() > header.layer { fail Problem.outdated }
   if header.setup != @setup and not changes.is_empty() { fail Problem.other_setup }
 
-  // A run without the option, or with another view, doesn't read the references, but it keeps them
+  // A run without the option, or with another view, doesn't use the references, but it keeps them
   // for one that can. Once the layer has begun, its view is fixed, so no run goes back to another.
   referenced = header.referenced_view()
   expected: References = if referenced == @setup.view() and @min_detail is not none {
@@ -134,6 +143,11 @@ pub fn Journal.resume(self) -> (Layer, Permit?) {
   }
 
   current = @replay(header.layer, changes, expected)
+
+  is_dropping = header.checks_detail and @min_detail is none and not changes.is_empty()
+  if is_dropping and referenced == @setup.view() and @has_intact_references(header.layer) {
+    fail Problem.dropped_option
+  }
 
   // This drops a torn end, and makes sure that what was just read is really on the disk.
   @begin(header.layer, changes, referenced)
@@ -165,6 +179,24 @@ fn Journal.read_references(self, number: LayerNumber) -> References {
   saved = json.decode<Expected>(line) catch _ { fail Problem.no_references }
   if saved.layer != number { fail Problem.no_references }
   take saved.tiles
+}
+
+// A file that can't be read just now may well be intact, so that's a failure.
+fn Journal.has_intact_references(self, number: LayerNumber) -> Bool {
+  _ = @read_references(number) catch Problem(_) { return false }
+  true
+}
+
+// The journal that was read is for a layer that has begun, and is being checked for fading.
+spec fn Journal.has_read_checked_layer(self) -> Bool {
+  any io.read(path, _) returned saved {
+    path == @path()
+      and parse(saved) returns found
+      and found.0.checks_detail
+      and found.0.referenced_view() is some(view)
+      and view.is_that_of(@setup)
+      and not found.1.is_empty()
+  }
 }
 
 spec fn Journal.has_read(self, number: LayerNumber, changes: [Change], referenced: View?) -> Bool {
@@ -364,10 +396,12 @@ fn Journal.begin(self, number: LayerNumber, changes: [Change], referenced: View?
 fn Journal.header(self, number: LayerNumber, carried: Size, referenced: View?) -> Header {
   claim result.layer == number and result.setup == @setup and result.carried == carried
   claim result.referenced_view() == referenced
+  claim result.checks_detail == (@min_detail is not none)
 
   has_references = referenced == @setup.view()
   set_aside: View? = if has_references { none } else { referenced }
-  Header { layer: number, setup: @setup, carried, has_references, set_aside }
+  checks_detail = @min_detail is not none
+  Header { layer: number, setup: @setup, carried, has_references, set_aside, checks_detail }
 }
 
 fn batch_line(number: LayerNumber, changes: [Change]) -> Text {

@@ -394,3 +394,39 @@ test "in any history, the option can be dropped only where no tile is being chec
   history.take_turn(:record_gap)
   history.take_turn(:start(Start { ..history.last_start, has_option: false }))
 }
+
+// Returns a journal whose second layer has begun, and is being checked for fading.
+fn checked_layer() -> Journal {
+  journal = checking_journal()
+  _ = finish_with_detail(journal, 10)
+  journal.add(2, [:arrived(shot_of(at(0, 0)))])
+  journal
+}
+
+test "the option can be dropped in mid-layer if the references are damaged" {
+  path = checked_layer().references_path(2)
+  expect open_journal().resume() fails Problem.dropped_option
+
+  saved = io.read_text(path)
+  io.save(path, each("", saved.replace("10", "0"), saved.replace(`"layer":2`, `"layer":4`)))
+  expect open_journal().resume().0.number == 2
+}
+
+test "and on a journal that doesn't say whether the last start had it" {
+  _ = checked_layer()
+  overwrite(text => text.replace(`,"checks_detail":true`, ""))
+  expect open_journal().resume().0.number == 2
+}
+
+test "whatever fails, it can't be dropped while the references are intact" {
+  (journal, without) = (checked_layer(), open_journal())
+  simulate(() => sim.with_crashes(() => {
+    for started in [without, journal, without] {
+      _ = started.resume() catch _ { continue }
+      expect started.min_detail is not none
+    }
+  }))
+
+  Disk.restart(Sim.below(9))
+  expect without.resume() fails Problem.dropped_option
+}
