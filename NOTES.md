@@ -15,7 +15,8 @@
 4. No tile is retaken more often than the limit allows.
 5. A layer's positions and gaps are on disk before its cut is permitted, and a restart forgets no
    retake that was ordered.
-6. The worker stays within `--memory`, and a microscope that's held back is always released.
+6. The worker stays within `--memory`, and a microscope that's held back is always released. No hung file
+   holds it for good.
 7. No cut is permitted until every seam between readable tiles has been measured, or while a square
    fails or a seam is mismatched.
 8. A cut names only the layer that was just finished, and no picture of that layer is measured in the next.
@@ -40,7 +41,9 @@
   if an overlap with features doesn't match within `--max-shift`. Even an overlap that looks like noise
   has to match if one tile has three times the other's contrast there, unless it's faint in both.
 - A file is unusable if it can't be read within 30 seconds, or is a link that leaves the tiles folder.
-  It costs a retake even if the disk is at fault.
+  That goes for each read of it, and a later answer changes nothing. Standard error names it, and it costs
+  a retake even if the disk is at fault. New pictures are read one at a time, so each hung one delays the
+  others by 30 seconds.
 - An overlap that's flat, only noise, or unable to fix an offset to within 4 pixels (stripes, a lone
   edge, a lattice, a heavy blur) is featureless. So is one whose detail is fewer than about 20 stray
   pixels. While another seam has features, it's no fault, and costs at most a second look.

@@ -1,6 +1,7 @@
 // Does the session's jobs, on helper threads, and works out how much memory they take.
 import cores
 import io
+import tasks
 import ./backlog { Comparison }
 import ./grid { Grid, Seam }
 import ./layer { Measurement, Shot }
@@ -22,6 +23,8 @@ type Unusable { shot: Shot }
 
 // Room for a PGM file's header, with its comments.
 const header_bytes = 64 * 1024
+
+const max_read_time = 30s
 
 // Fails with NoAnswer if the task is canceled.
 pub fn Bench.run(self, take job: Job) -> JobResult {
@@ -59,10 +62,15 @@ fn Bench.load(
 ) -> (List<(Seam, Strip)>, Patches?) {
   path = @folder.inside(shot.file) else unusable(shot, "it isn't inside the tiles folder")
   limit = file_bytes(@frame)
-  file = cores.without_blocking(() => io.read(path, limit)) catch e {
+
+  // Only this limit ends a call that the system never answers. The read's own doesn't.
+  file = tasks.limit_waits(max_read_time, () => {
+    cores.without_blocking(() => io.read(path, limit))
+  }) catch e {
     match e {
       io.Error(problem) => unusable(shot, "{problem.reason}")
-      cores.Interrupted(_) => fail NoAnswer {}
+      cores.Interrupted(_) if tasks.is_canceled() => fail NoAnswer {}
+      cores.Interrupted(_) => unusable(shot, "it couldn't be read within {max_read_time}")
     }
   }
 
