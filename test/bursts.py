@@ -1,0 +1,43 @@
+#!/usr/bin/env python3
+"""Sends the built program bursts of requests, and checks its replies and its peak memory."""
+import itertools
+import json
+import os
+import subprocess
+import sys
+import tempfile
+import time
+
+KILOBYTE = 1024 if sys.platform == "darwin" else 1  # in the units of ru_maxrss
+ASK = {"type": "ask", "layer": 1}
+
+
+def line(message):
+    return json.dumps(message, separators=(",", ":")) + "\n"
+
+
+def waiting(side):
+    return line({"type": "waiting", "layer": 1, "tiles": [
+        {"row": row, "column": column, "take": 1} for row in range(side) for column in range(side)]})
+
+
+def check_burst(name, side, megabytes, requests, replies):
+    """The requests are all there at once, and nobody reads the replies for the first second."""
+    with tempfile.TemporaryDirectory(dir=".") as folder, open(f"{folder}/lines", "w+") as lines:
+        lines.writelines(map(line, requests))
+        lines.seek(0)
+        with subprocess.Popen(
+                [os.environ["PROGRAM"], "--tiles", ".", "--out", f"{folder}/out",
+                 *f"--rows {side} --columns {side} --width 64 --height 64 --overlap 20".split(),
+                 "--memory", f"{megabytes}M"],
+                stdin=lines, stdout=subprocess.PIPE, stderr=subprocess.DEVNULL, text=True) as worker:
+            time.sleep(1)
+            assert worker.stdout.readline() == waiting(side)
+            for number, (said, reply) in enumerate(itertools.zip_longest(worker.stdout, replies)):
+                assert said == reply, f"{name}: reply {number} is {said!r:.200}"
+            peak = os.wait4(worker.pid, 0)[2].ru_maxrss // KILOBYTE // 1024
+    print(f"{name}: {peak}M of {megabytes}M")
+    assert peak < megabytes
+
+
+check_burst("asks", 300, 1024, [ASK] * 300, [waiting(300)] * 300)
