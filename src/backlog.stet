@@ -29,6 +29,9 @@ pub type Backlog {
   claim 2 * @parked.size <= @capacity
   claim @parked.size + 2 * @comparisons.size <= @capacity
 
+  // However often a tile is announced or restored, it waits to be read only once.
+  claim every i in 0..@unread.size, j in 0..i { @unread[i].spot != @unread[j].spot }
+
 pub fn Backlog.new(capacity: Capacity) -> Backlog { Backlog { capacity } }
 
 pub fn Backlog.is_empty(self) -> Bool { @unread.is_empty() and @comparisons.is_empty() }

@@ -16,6 +16,9 @@ import ./strips { Strip }
 
 pub type JobCount = Int where 1 <= it <= 256
 
+// Each write may need a sync first, so replies are gathered until they list this many tiles.
+const max_listed = 4096
+
 pub data Policy {
   tolerance: F64,       // how far the offsets around a square may disagree, in pixels
   max_abandoned: Size,  // the worker abandons no tile that would take a layer past this many
@@ -92,6 +95,18 @@ spec fn Output.supports(self, message: Message, number: Int) -> Bool {
   }
 }
 
+// True once the replies have to be sent before another request is handled. A `waiting` or a `stuck`
+// may list the whole grid. Any other reply is about as long as its request.
+pub fn Output.is_full(self) -> Bool {
+  listed = @messages.sum(message => match message {
+    :waiting(waiting) => waiting.tiles.size
+    :stuck(stuck) => stuck.tiles.size
+    else => 0
+  })
+
+  listed > max_listed
+}
+
 type Rejection { reason: Text }
 
 pub fn Session.new(take current: Layer, last_permit: Permit?, policy: Policy) -> Session {
@@ -131,6 +146,10 @@ pub fn Session.take_output(edit self) -> Output {
 }
 
 pub fn Session.handle_line(edit self, line: [u8]) {
+  // However many requests come at once, their replies never pile up.
+  proved require not @output.is_full()
+  claim @output.messages.size <= (old @output).messages.size + 1
+
   @lines_read += 1
   if line.trim().is_empty() { return }
 

@@ -21,6 +21,14 @@ def waiting(side):
         {"row": row, "column": column, "take": 1} for row in range(side) for column in range(side)]})
 
 
+def about(kind, column=0, **more):
+    return {"type": kind, "layer": 1, "row": 0, "column": column, **more}
+
+
+def repeated(count, *items):
+    return (item for _ in range(count) for item in items)
+
+
 def check_burst(name, side, megabytes, requests, replies):
     """The requests are all there at once, and nobody reads the replies for the first second."""
     with tempfile.TemporaryDirectory(dir=".") as folder, open(f"{folder}/lines", "w+") as lines:
@@ -40,4 +48,22 @@ def check_burst(name, side, megabytes, requests, replies):
     assert peak < megabytes
 
 
+# Each reply lists the grid, between changes that have to be saved first.
+check_burst("restores and asks", 100, 104,
+            repeated(300, about("abandon", reason="typo"), about("restore"), ASK),
+            repeated(300, line(about("abandoned", reason="typo")), line(about("restored")), waiting(100)))
+
+# No one of these lines is too much, but a few hundred are.
+LONG = "x" * 500_000
+check_burst("long reasons", 2, 80, repeated(300, about("abandon", reason=LONG)),
+            repeated(300, line(about("abandoned", reason=LONG))))
+check_burst("long mistakes", 2, 80, repeated(300, {**about("abandon", reason=LONG), "layer": 2}),
+            (line({"type": "refused", "line": number, "reason": "the current layer is 1"})
+             for number in range(1, 301)))
+
+# The takes come faster than they can be read.
+check_burst("takes", 2, 80,
+            (about("tile", take=take, file="x" * 4000) for take in range(1, 30_000)), [])
+
+# This goes last, since a child's peak starts from what this script has used.
 check_burst("asks", 300, 1024, [ASK] * 300, [waiting(300)] * 300)
