@@ -15,8 +15,8 @@
 4. No tile is retaken more often than the limit allows.
 5. A layer's positions and gaps are on disk before its cut is permitted, and a restart forgets no
    retake that was ordered.
-6. The worker stays within `--memory`, and a microscope that's held back is always released. No hung file
-   holds it for good.
+6. The worker stays within `--memory`, whatever burst of requests it gets. A microscope that's held back is
+   always released, and no hung file holds it for good.
 7. No cut is permitted until every seam between readable tiles has been measured, or while a square
    fails or a seam is mismatched.
 8. A cut names only the layer that was just finished, and no picture of that layer is measured in the next.
@@ -97,6 +97,8 @@
   It doesn't count toward the limit on retakes. A take above 1,000,000,000 is refused, and so is a tile
   for any other layer.
 - A tile that's announced during a hold isn't lost. It waits on disk.
+- Requests are answered in order. While the controller isn't reading the replies, the worker stops reading
+  requests.
 - Each group of tiles is placed so that on average it's where the stage put it. Layers aren't aligned
   with each other.
 - The grid, the tile size, the overlap, `--max-shift` and `--max-retakes` can change only between layers.

@@ -4,7 +4,7 @@
 // is freed when that's done. Parked strips can wait for as long as the microscope does, so they get
 // only half of the memory. The rest drains with no help from the microscope, and so every hold
 // ends.
-import ./grid { Seam }
+import ./grid { Seam, Spot }
 import ./layer { Layer, Shot }
 import ./strips { Strip }
 
@@ -21,7 +21,8 @@ pub data Comparison { seam: Seam, first: Side, second: Side }
 
 pub type Backlog {
   pub readonly capacity: Capacity,  // in strips
-  unread: Deque<Shot> = Deque(),
+  unread: Deque<Spot> = Deque(),
+  in_line: Set<Spot> = Set(),  // the same spots
   parked: Map<Seam, Side> = Map(),
   comparisons: Deque<Comparison> = Deque(),
   pub readonly is_holding: Bool = false,
@@ -30,7 +31,13 @@ pub type Backlog {
   claim @parked.size + 2 * @comparisons.size <= @capacity
 
   // However often a tile is announced or restored, it waits to be read only once.
-  claim every i in 0..@unread.size, j in 0..i { @unread[i].spot != @unread[j].spot }
+  claim @lists_each_once()
+
+spec fn Backlog.lists_each_once(self) -> Bool {
+  every spot: Spot {
+    @unread.count(waiting => waiting == spot) == if @in_line.has(spot) { 1 } else { 0 }
+  }
+}
 
 pub fn Backlog.new(capacity: Capacity) -> Backlog { Backlog { capacity } }
 
@@ -46,16 +53,26 @@ pub fn Backlog.has_room(self) -> Bool {
   @used() + 2 * strips_per_tile <= @capacity
 }
 
-pub fn Backlog.add_unread(edit self, take shot: Shot) { @unread.push_back(shot) }
+// Whichever picture the tile has when its turn comes is the one that's read.
+pub fn Backlog.add_unread(edit self, spot: Spot) {
+  claim @unread.has(spot)
+
+  if @in_line.has(spot) { return }
+  @in_line.add(spot)
+  @unread.push_back(spot)
+}
 
 // Returns the next picture to read, if there's room for it. Only one may be read at a time.
 pub fn Backlog.next_unread(edit self, current: Layer) -> Shot? {
   claim if result is not none { @has_room() } else { @unread.is_empty() or not @has_room() }
 
   if not @has_room() { return none }
-  while @unread.pop_front() is some(shot) {
-    tile = current.tile(shot.spot)
-    if tile.status is :unread and tile.shot == shot { return shot }
+  while @unread.pop_front() is some(spot) {
+    invariant @lists_each_once()
+
+    @in_line.swap_remove(spot)
+    tile = current.tile(spot)
+    if tile.status is :unread and tile.shot is some(shot) { return shot }
   }
 
   none

@@ -10,7 +10,7 @@ fn strip_of(shot: Shot) -> Strip {
 
 fn Backlog.announce(edit self, edit current: Layer, spot: Spot, take_number: Int = 1) {
   current.apply(:arrived(shot_of(spot, take_number)))
-  @add_unread(shot_of(spot, take_number))
+  @add_unread(spot)
 }
 
 // Returns false if there was nothing to read, or no room.

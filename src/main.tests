@@ -1610,3 +1610,27 @@ test "--min-detail 0 lets a faded layer pass, and the option can be dropped afte
     expect run_four("--min-detail 50", 4, "dimmer") == (0, [waiting_for_four(4), cut(4)])
   })
 }
+
+test "a line of any length is one request, and counts as one line" with scenarios {
+  length = each(4095, 4096, 4097, 8192, 8193)
+  long = abandon.replace("debris", "x".repeat(length - abandon.size + "debris".size))
+  with_machine(() => {
+    expect run_command(command, input: "{long}\n{ask_second}").stdout.lines()[1..].join("\n")
+      == long.replace("abandon", "abandoned")
+        + "\n"
+        + `{"type":"refused","line":2,"reason":"the current layer is 1"}`
+  })
+}
+
+test "whatever fails, a gap that was announced early in a burst is still abandoned" with scenarios {
+  // One `waiting` for this grid is enough to have the replies sent.
+  large = command.replace("--rows 2 --columns 3", "--rows 1 --columns 4100")
+  burst = "{abandon}\n" + ask_second.replace("2", "1").repeat(2)
+  with_machine(() => {
+    was_announced = simulate(() => run_command(large, input: burst).stdout.contains("abandoned"))
+    scenarios.power_loss()
+    if was_announced {
+      expect not run_command(large).stdout.contains(`"row":0,"column":1,`)
+    }
+  })
+}

@@ -115,8 +115,7 @@ pub fn Session.new(take current: Layer, last_permit: Permit?, policy: Policy) ->
 
   var waiting_work = Backlog.new(policy.capacity)
   for spot in current.grid.spots() {
-    tile = current.tile(spot)
-    if tile.status is :unread and tile.shot is some(shot) { waiting_work.add_unread(shot) }
+    if current.tile(spot).status is :unread { waiting_work.add_unread(spot) }
   }
 
   var session = Session { layer: current, policy, backlog: waiting_work, last_permit }
@@ -191,9 +190,8 @@ fn Session.handle_request(edit self, request: Request) {
     :tile(arrival) => {
       @expect_layer(arrival.layer)
       spot = Spot { row: arrival.row, column: arrival.column }
-      shot = Shot { spot, take_number: arrival.take_number, file: arrival.file }
-      @change(:arrived(shot))
-      @backlog.add_unread(shot)
+      @change(:arrived(Shot { spot, take_number: arrival.take_number, file: arrival.file }))
+      @backlog.add_unread(spot)
     }
     :abandon(gap) => {
       @expect_layer(gap.layer)
@@ -203,8 +201,7 @@ fn Session.handle_request(edit self, request: Request) {
       @expect_layer(told.layer)
       spot = Spot { row: told.row, column: told.column }
       @change(:restored(spot))
-      tile = @layer.tile(spot)
-      if tile.status is :unread and tile.shot is some(shot) { @backlog.add_unread(shot) }
+      if @layer.tile(spot).status is :unread { @backlog.add_unread(spot) }
       @send(:restored(told))
     }
     :accept(told) => {

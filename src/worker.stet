@@ -9,9 +9,15 @@ import ./protocol { Message }
 import ./session { Job, JobResult, Policy, Session }
 import ./soundness
 
-type Event = line(List<u8>) | end_of_input(io.Error?) | finished(JobResult)
+// A long line comes in parts, so that a full queue holds only so many bytes.
+type Event =
+  | part_of_line(List<u8>)
+  | rest_of_line(List<u8>)
+  | end_of_input(io.Error?)
+  | finished(JobResult)
 
 const max_events = 256
+const max_part_bytes = 4096
 
 shared port Events = queue.Queue<Event> { handle }
 shared port Jobs = queue.Queue<Job> { handle }
@@ -44,7 +50,7 @@ fn coordinate(log: Journal, policy: Policy) -> Int? {
   }
 
   (current, last_permit) = log.resume()
-  var state = Session.new(current, last_permit, policy), has_input = true
+  var state = Session.new(current, last_permit, policy), has_input = true, line = List<u8>()
   loop {
     for job in take state.start_jobs() {
       if not queue.put(job_queue, job) { fail NoAnswer {} }
@@ -58,11 +64,18 @@ fn coordinate(log: Journal, policy: Policy) -> Int? {
     :ok(batch) = queue.pop_many(events, max_events) else fail NoAnswer {}
     for event in take batch {
       match take event {
-        :line(line) => state.handle_line(line)
+        :part_of_line(part) => line.extend(part)
+        :rest_of_line(rest) => {
+          if state.output.is_full() { flush(edit state, log) }
+          state.handle_line(replace(edit line, []) + rest)
+        }
         :finished(outcome) => state.handle_result(outcome)
         :end_of_input(none) => has_input = false
         :end_of_input(some(problem)) => fail problem
       }
+
+      // A burst mustn't keep a read waiting until its time is up.
+      if not tasks.yield_now() { fail NoAnswer {} }
     }
   }
 
@@ -114,12 +127,22 @@ fn lines_of(messages: [Message]) -> Text {
 }
 
 fn read_input() {
-  io.each_stdin_line(line => { _ = queue.put(events, :line(copy line)) }) catch problem {
+  io.each_stdin_line(line => put_line(line)) catch problem {
     _ = queue.put(events, :end_of_input(problem))
     return
   }
 
   _ = queue.put(events, :end_of_input(none))
+}
+
+fn put_line(line: [u8]) {
+  var rest = line
+  while rest.size > max_part_bytes {
+    _ = queue.put(events, :part_of_line(copy rest[..max_part_bytes]))
+    rest = rest[max_part_bytes..]
+  }
+
+  _ = queue.put(events, :rest_of_line(copy rest))
 }
 
 fn do_jobs(bench: Bench) {
