@@ -1634,3 +1634,23 @@ test "whatever fails, a gap that was announced early in a burst is still abandon
     }
   })
 }
+
+fn with_take(line: Str, take_number: Int) -> Text {
+  line.replace(`"take":1`, "\"take\":{take_number}")
+}
+
+test "the retake of take 1000000000 is taken, after a restart" with scenarios {
+  (shape, corner) = (Grid { rows: 1, columns: 1 }, at(0, 0))
+  with_machine(() => {
+    broken = with_take(shoot(1, corner, 1, Flaw.truncated.picture()), 1_000_000_000)
+    expect run_grid(shape, "", broken)
+      == (1, [`{"type":"retake","layer":1,"row":0,"column":0,"take":1000000001}`])
+
+    ended = run_command(
+      command.replace("--rows 2 --columns 3", "--rows 1 --columns 1"),
+      input: with_take(shoot_well(1, [corner]), 1_000_000_001),
+    )
+    waiting = `{"type":"waiting","layer":1,"tiles":[{"row":0,"column":0,"take":1000000001}]}`
+    expect ended == CommandResult { exit_code: 0, stdout: "{waiting}\n{cut(1)}\n" }
+  })
+}
