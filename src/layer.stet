@@ -269,7 +269,7 @@ pub spec fn only_forgets(was: Layer, now: Layer) -> Bool {
     }
 }
 
-spec fn is_allowed(layer: Layer, change: Change) -> Bool {
+pub spec fn is_allowed(layer: Layer, change: Change) -> Bool {
   was = layer.tile(change.spot())
   layer.grid.has(change.spot()) and match change {
     :arrived(shot) => was.shot is not some(last) or last.take_number < shot.take_number

@@ -6,7 +6,7 @@ import ./blame
 import ./caution
 import ./grid { Seam, Spot }
 import ./journal { Permit }
-import ./layer { Change, Excuse, Gap, Layer, Measurement, Shot, only_forgets }
+import ./layer { Change, Excuse, Gap, Layer, Measurement, Shot, Take, only_forgets }
 import ./patches { Patches }
 import ./protocol {
   Abandonment, Cause, Message, Reason, Refused, Request, Retake, Stuck, Waiting, Wanted,
@@ -523,6 +523,14 @@ fn Session.abandoned_count(self) -> Int {
 }
 
 fn Session.wanted(self, spot: Spot) -> Wanted {
+  // The worker never asks for a take that it would refuse.
+  claim result.row == spot.row and result.column == spot.column
+  claim if @layer.grid.has(spot) {
+    Take.of(result.take_number) is some(take_number) and every file: Text {
+      layer.is_allowed(@layer, :arrived(Shot { spot, take_number, file }))
+    }
+  }
+
   last_take = @layer.tile(spot).shot?.take_number else 0
   Wanted { row: spot.row, column: spot.column, take_number: last_take + 1 }
 }
