@@ -33,6 +33,7 @@
 15. A start that records nothing loses no reference.
 16. While a layer's references are intact, dropping `--min-detail` in the middle of it never lets a faded
     tile be cut, except on a journal that was last written before this rule.
+17. The worker never asks for a take that it would refuse.
 
 ## Other rules
 - A layer is judged only once all its tiles have arrived or been abandoned, so retakes come in rounds.
@@ -94,8 +95,8 @@
   for its layer, position or reason, and otherwise if that take isn't the latest to arrive, or the tile
   is abandoned or owes a retake.
 - A higher take is accepted without an order, even for an abandoned tile, until the layer is finished.
-  It doesn't count toward the limit on retakes. A take above 1,000,000,000 is refused, and so is a tile
-  for any other layer.
+  It doesn't count toward the limit on retakes. A take above 1,000,000,000 is refused, unless it's one more
+  than the tile's latest. A tile for any other layer is refused too.
 - A tile that's announced during a hold isn't lost. It waits on disk.
 - Requests are answered in order. While the controller isn't reading the replies, the worker stops reading
   requests.

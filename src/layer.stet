@@ -9,7 +9,10 @@ import ./soundness
 pub type LayerNumber = Int where it >= 1
 
 // The microscope numbers its pictures of each tile from 1. A higher take replaces a lower one.
-pub type Take = Int where 1 <= it <= 1_000_000_000
+pub type Take = Int where it >= 1, "must be 1 to 1000000000"
+
+// Above this, a take has to be just one more than the tile's latest, as a retake's is.
+const max_take = 1_000_000_000
 
 // One picture of one tile.
 pub data Shot { spot: Spot, take_number: Take, file: Text }
@@ -50,6 +53,7 @@ pub Change is Json
 pub table Refusal | message: Str {
   outside_grid    | "there's no such tile in the grid"
   old_take        | "that take, or a later one, has already arrived"
+  take_too_high   | "\"take\": must be 1 to 1000000000"
   no_retakes_left | "the tile has no retakes left"
   not_current     | "that isn't the tile's current picture"
   not_abandoned   | "that tile isn't abandoned"
@@ -221,7 +225,9 @@ pub fn Layer.apply(edit self, change: Change) {
   var tile = @tile(spot)
   match change {
     :arrived(shot) => {
-      if tile.shot is some(last) and shot.take_number <= last.take_number { fail Refusal.old_take }
+      latest = tile.shot?.take_number else 0
+      if shot.take_number <= latest { fail Refusal.old_take }
+      if shot.take_number > max(max_take, latest + 1) { fail Refusal.take_too_high }
       tile.status = :unread
       tile.shot = shot
       tile.accepted = none
@@ -272,7 +278,10 @@ pub spec fn only_forgets(was: Layer, now: Layer) -> Bool {
 pub spec fn is_allowed(layer: Layer, change: Change) -> Bool {
   was = layer.tile(change.spot())
   layer.grid.has(change.spot()) and match change {
-    :arrived(shot) => was.shot is not some(last) or last.take_number < shot.take_number
+    :arrived(shot) => {
+      latest = was.shot?.take_number else 0
+      shot.take_number == latest + 1 or latest < shot.take_number <= 1_000_000_000
+    }
     :retake_ordered(_) => was.retakes < layer.max_retakes
     :abandoned(_) => true
     :accepted(excuse) => {

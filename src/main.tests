@@ -1654,3 +1654,13 @@ test "the retake of take 1000000000 is taken, after a restart" with scenarios {
     expect ended == CommandResult { exit_code: 0, stdout: "{waiting}\n{cut(1)}\n" }
   })
 }
+
+test "a take above 1,000,000,000 outlasts a power cut, and is in the record" with scenarios {
+  with_machine(() => {
+    lines = shoot_well(1, [middle], 1_000_000_000) + shoot_well(1, [middle], 1_000_000_001)
+    expect exchange(start_worker(), lines) == ""
+    scenarios.power_loss()
+    expect exchange(start_worker(), shoot_well(1, others)) == cut(1)
+    expect saved_record(1).tiles[1].take_number == 1_000_000_001
+  })
+}

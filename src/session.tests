@@ -403,3 +403,29 @@ test "however gaps, restores, takes and jobs interleave, every seam is measured"
 fn about(spot: Spot, line: Str) -> Text {
   line.replace(`"row":0,"column":1`, "\"row\":{spot.row},\"column\":{spot.column}")
 }
+
+test "above 1,000,000,000, only the take after the tile's latest is let in" {
+  (latest, take_number) =
+    (each(0, 1, 999_999_999, 1_000_000_000), each(1_000_000_001, 1_000_000_002, Int.max_value()))
+  var session = new_session(1, 2)
+  if latest > 0 { _ = session.reply([tile_line(1, at(0, 1), latest)]) }
+
+  line = tile_line(1, at(0, 1), take_number)
+  if take_number - 1 == latest {
+    expect session.reply([line]) == []
+  } else {
+    expect session.refusal_of(line) == `"take": must be 1 to 1000000000`
+  }
+}
+
+test "such a take is like any other" {
+  var session = new_session(1, 2)
+  for take_number in 1_000_000_000..=1_000_000_002 {
+    line = tile_line(1, at(0, 1), take_number)
+    expect session.reply([line]) == []
+    expect session.refusal_of(line) == "that take, or a later one, has already arrived"
+
+    excuse = accept.replace(`"take":1`, "\"take\":{take_number}")
+    expect session.reply([excuse]) == [excuse.replace("accept", "accepted")]
+  }
+}
