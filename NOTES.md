@@ -1,10 +1,10 @@
 # Notes
 
 ## Open questions
-- **Should `restore` cancel a retake that was pending when the tile was abandoned?** It doesn't, so the
-  retake is owed again. The ticket sends every restored tile back to its latest picture, but for such a tile
-  that would break rules 1, 2 and 10: the layer could be cut on the picture that was to be replaced, with
-  neither the retake nor a gap.
+- **Should there be a limit on the length of a reason, or on the changes in one layer?** There's none, since
+  the ticket wants the same replies as before. So what a layer has to remember can still break rule 6. Each
+  tile's reasons and file name are kept for the record, and `--memory` allows for about 1,000 bytes of them.
+  A restart reads the layer's whole journal, which takes about 180M for a million changes.
 
 ## Rules that must always hold
 1. No cut is permitted while a tile is missing or a retake is pending, unless that gap has been
@@ -34,6 +34,7 @@
 16. While a layer's references are intact, dropping `--min-detail` in the middle of it never lets a faded
     tile be cut, except on a journal that was last written before this rule.
 17. The worker never asks for a take that it would refuse.
+18. A retake that was pending when a tile was abandoned is owed again after `restore`.
 
 ## Other rules
 - A layer is judged only once all its tiles have arrived or been abandoned, so retakes come in rounds.

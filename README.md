@@ -50,6 +50,11 @@ A `retake` or a `stuck` for faded tiles ends with `"reason":"faded"`. An operato
 The worker can be killed at any time, and carries on from its journal in the output folder. It never
 repeats a `cut` unprompted, so a controller that may have missed one sends `ask`.
 
+A tile's file is given up if it can't be read in 30 seconds. Standard error names it, and it costs a retake.
+
+A controller may send any number of requests at once, but has to go on reading the replies, or the worker
+stops reading its requests.
+
 It exits with 0 if its input ends between layers, 1 if that's in the middle of one, 2 for unusable
 options, journal or references, and 3 if it can't read or write something other than a tile.
 
@@ -82,6 +87,10 @@ To choose PERCENT:
    lower still. Too high a PERCENT costs retakes and calls for an operator, and too low a one misses a
    slight blur.
 
+The option can be added or changed at any restart, but dropped only between layers. Once a layer that has
+references has begun, a start that leaves it out is refused. To let that layer's faded tiles pass, use
+`--min-detail 0`.
+
 Detail goes with the square of contrast, so a picture with half the contrast keeps 25%.
 
 The references are in the output folder's `references-odd.jsonl` and `references-even.jsonl`, which have
@@ -112,6 +121,17 @@ Tissue can still be lost in these ways.
 - Failed squares can blame a good tile.
 - After a dead beam, `stuck` names only the blank tiles beside good ones. An operator who abandons those
   lets the rest pass as resin.
+- A detector's fixed pattern is taken out only if it's an offset for each row plus one for each column. If
+  it's clipped, that has to be at 0 or at the white that the file's header gives.
+
+Taking out that pattern takes some of the specimen too, so faint or coarse tissue needs a wider overlap
+than a few dozen pixels to match reliably.
+
+`--memory` covers any burst of requests, but not these:
+- A single enormous line of input, which takes several times its length.
+- More than about 1,000 bytes of reasons and file name for each tile, which are kept until the cut.
+- A restart in a layer that has had a great many changes. It takes about four times the size of the journal.
+- A read that hangs partway, which keeps what it has read until the system answers.
 
 ## What's proved, and what's tested
 Each item says what's proved, and then where its proof stops. They all share these gaps:
@@ -133,6 +153,10 @@ The rules:
   take can be accepted, a new take ends the acceptance, and judging a layer accepts nothing. Measuring
   detail from the pixels, choosing the watched patches, and the retakes and `stuck` for faded tiles are
   only tested.
+- **Dropping `--min-detail`.** If the journal says that the latest start had the option, and its layer has
+  begun and has references for this grid, tile size and overlap, a start without it goes ahead only after
+  finding them missing or damaged. Each journal that's written says whether its run has the option. That the
+  other starts do go ahead, and the refusal's message and exit code, are only tested.
 - **References.** When a layer is finished with `--min-detail`, each tile that isn't abandoned gets a
   reference from its final picture alone, and the others keep theirs. They're safely on disk before the
   next layer begins. If it's finished without the option, the next layer has none. No restart forgets
@@ -155,8 +179,11 @@ The rules:
   any reason for a gap or an acceptance, and calls a seam matched only if it was. The rest of it, such as
   the positions, offsets, `placed_by` and exact `detail_kept`, and the record's own name, are only tested.
 - **Nothing is announced before it's saved.** Each `retake`, `abandoned`, `restored` and `accepted` has its
-  change in the journal before the message is written. The messages' JSON, the take that a `retake` asks
-  for, and the tiles that `waiting` and `stuck` list, are only tested.
+  change in the journal before the message is written. The messages' JSON, and the tiles that `waiting`
+  and `stuck` list, are only tested.
+- **Takes.** A tile's picture is let in exactly when its take is one more than the latest, or is higher than
+  the latest and at most 1,000,000,000. The function that picks the take to ask for always picks one that
+  would be let in. That `retake` and `waiting` carry that take is only tested.
 - **Restarts.** A restart rebuilds each tile's state, picture, acceptance and count of retakes from the
   changes that it read in the journal, restores included, and starts in the journal's layer. It can repeat
   a `cut` only for the layer before that, and only if it read no changes. It takes the journal's word that
@@ -180,18 +207,21 @@ The rules:
   correlation, is too low. A square passes only if all four of its seams matched. The step that weighs a
   match also rejects one that rests on fewer than 20 pixels, or where a distant shift scores over 80% as
   much, but that the seam's outcome follows that step is only tested. So is measuring those numbers from
-  the pixels, that a good overlap does match, and that a bad one is a mismatch.
+  the pixels, that a good overlap does match, and that a bad one is a mismatch. That a detector's pattern
+  never makes a match is only tested too.
 - **Memory.** The waiting strips never outnumber their allowance, nor the running comparisons `--jobs`,
   and the memory that's set aside for both fits in `--memory`. Each time that the worker starts jobs, it
   sends `hold` if there's newly no room for a tile, and `resume` if a hold has ended. It keeps the hold
-  only if a job is running. That every job ends, and that the worker then looks again, is only tested.
-  That the whole worker stays within `--memory` isn't proved. Input lines and replies aren't counted, so
-  a burst of `ask` on a large grid can exceed it. What a job and the program itself need is an estimate,
-  made on four cores. To check it on your machine, run `python3 slow/memory.py tmp/main`.
+  only if a job is running. That every job ends, even on a hung file, and that the worker then looks again,
+  is only tested. No request is handled while the unsent replies list more than 4,096 tiles, each adds at
+  most one reply, and no tile waits twice to be read. That the whole worker stays within `--memory`, in a
+  burst or otherwise, is only tested. What a job and the program itself need is an estimate, made on four
+  cores. To check it on your machine, run `python3 slow/memory.py tmp/main`.
 
 Checked at run time: there's still room for a tile's strips when its picture has been read, its detail
 was measured if the option is on, and sums and indexes are in range.
 
 The tests include kills, power cuts, disk faults and hung files on a simulated machine, and generated
-histories of several layers. They also run the built program on 4096-pixel tiles and on a grid of
-10,000. All of their pictures are synthetic, so tune `--min-score` and `--min-contrast` on real ones.
+histories of several layers. They also run the built program on 4096-pixel tiles, on a grid of
+10,000, on files that hang and on bursts of requests. All of their pictures are synthetic, so tune
+`--min-score` and `--min-contrast` on real ones.
