@@ -181,9 +181,9 @@ The rules:
 - **Nothing is announced before it's saved.** Each `retake`, `abandoned`, `restored` and `accepted` has its
   change in the journal before the message is written. The messages' JSON, and the tiles that `waiting`
   and `stuck` list, are only tested.
-- **Takes.** A tile's picture is let in exactly when its take is one more than the latest, or is higher than
-  the latest and at most 1,000,000,000. The function that picks the take to ask for always picks one that
-  would be let in. That `retake` and `waiting` carry that take is only tested.
+- **Takes.** A layer lets in a picture of one of its tiles exactly when the take is one more than the
+  tile's latest, or is higher and at most 1,000,000,000. The take that the worker picks to ask for is always
+  one that would be let in. That `retake` and `waiting` carry that take is only tested.
 - **Restarts.** A restart rebuilds each tile's state, picture, acceptance and count of retakes from the
   changes that it read in the journal, restores included, and starts in the journal's layer. It can repeat
   a `cut` only for the layer before that, and only if it read no changes. It takes the journal's word that
