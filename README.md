@@ -44,6 +44,8 @@ Each message is one line of JSON. Layers and takes count from 1, and rows and co
 | `{"type":"cut","layer":1}` | This layer may be shaved away, once. The worker now expects the next. |
 | `{"type":"refused","line":7,"reason":"the current layer is 2"}` | That line of input changed nothing. |
 
+A take above 1,000,000,000 is refused, unless it's one more than the tile's latest.
+
 A `retake` or a `stuck` for faded tiles ends with `"reason":"faded"`. An operator can also answer that
 `stuck` by accepting them.
 
