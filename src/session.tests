@@ -1,7 +1,19 @@
 import random
-import ./fixtures { at, deliver, measure_all, offset_by, tile_line }
+import ./fixtures { at, deliver, measure_all, offset_by }
 import ./grid { Grid }
 import ./layer { Outcome }
+import ./messages {
+  abandon, abandoned, about, accept, accepted, ask, given_up, restore, restored, retake, stuck,
+  tile, tile_in_file, waiting,
+}
+
+// The tile that goes wrong in most of these tests.
+const suspect = Spot { row: 0, column: 1 }
+const first_takes: List<Text> = [tile(1, at(0, 0)), tile(1, suspect)]
+
+fn second_row(columns: Int) -> List<Text> {
+  List.filled_by(columns, column => tile(1, at(1, column)))
+}
 
 fn new_session(rows: Int, columns: Int, max_abandoned: Size = 0) -> Session {
   policy = Policy { tolerance: 2.0, max_abandoned, max_comparisons: 2, capacity: 16 }
@@ -40,11 +52,11 @@ fn Session.finish_work(edit self, is_blank: fn(Shot) -> Bool) {
   }
 }
 
-// Handles the lines and all the work that follows, and returns what was sent. Each take of the tile
-// at row 0 and column 1 is blank, up to `blank_takes`.
+// Handles the lines and all the work that follows, and returns what was sent. Each take of
+// `suspect` is blank, up to `blank_takes`.
 fn Session.reply(edit self, lines: [Text], blank_takes: Int = 0) -> List<Text> {
   for line in lines { @handle_line(line) }
-  @finish_work(shot => shot.spot == at(0, 1) and shot.take_number <= blank_takes)
+  @finish_work(shot => shot.spot == suspect and shot.take_number <= blank_takes)
 
   is_sound = @review()
   var sent = @take_output().messages.map(message => json.encode(message))
@@ -52,55 +64,53 @@ fn Session.reply(edit self, lines: [Text], blank_takes: Int = 0) -> List<Text> {
   sent
 }
 
-const first_takes: List<Text> = [tile_line(1, at(0, 0)), tile_line(1, at(0, 1))]
-const retake = `{"type":"retake","layer":1,"row":0,"column":1,"take":2}`
-const stuck = `{"type":"stuck","layer":1,"tiles":[{"row":0,"column":1}]}`
-const ask = `{"type":"ask","layer":1}`
-const abandon = `{"type":"abandon","layer":1,"row":0,"column":1,"reason":"dust"}`
-const abandoned = `{"type":"abandoned","layer":1,"row":0,"column":1,"reason":"dust"}`
-const given_up = abandoned.replace("dust", "it was still suspect after its last retake")
-
-fn second_row(columns: Int) -> List<Text> {
-  List.filled_by(columns, column => tile_line(1, at(1, column)))
+// Returns the reason why the line is refused.
+fn Session.refusal_of(edit self, line: Str) -> Text {
+  @handle_line(line)
+  output = @take_output()
+  expect output.changes == []
+  [:refused(refused)] = output.messages else panic("{line} wasn't refused")
+  refused.reason
 }
 
 test "a bad tile is retaken, and the layer is sound once the retake fits" {
   var session = new_session(1, 2)
-  expect session.reply(first_takes, blank_takes: 1) == [retake]
-  expect session.reply([ask])
-    == [`{"type":"waiting","layer":1,"tiles":[{"row":0,"column":1,"take":2}]}`]
-  expect session.reply([tile_line(1, at(0, 1), 2)]) == ["sound"]
+  expect session.reply(first_takes, blank_takes: 1) == [retake(1, suspect)]
+  expect session.reply([ask(1)]) == [waiting(1, [suspect], 2)]
+  expect session.reply([tile(1, suspect, 2)]) == ["sound"]
 }
 
 test "with its retakes used up, a tile waits for the operator" {
   var session = new_session(1, 3)
-  _ = session.reply(first_takes + [tile_line(1, at(0, 2))], blank_takes: 2)
-  expect session.reply([tile_line(1, at(0, 1), 2)], blank_takes: 2) == [stuck]
+  _ = session.reply(first_takes + [tile(1, at(0, 2))], blank_takes: 2)
+  expect session.reply([tile(1, suspect, 2)], blank_takes: 2) == [stuck(1, [suspect])]
   expect session.reply([]) == []
-  expect session.reply([ask]) == [stuck]
+  expect session.reply([ask(1)]) == [stuck(1, [suspect])]
 
-  (line, expected) =
-    each((abandon, [abandoned, "sound"].join(" ")), (tile_line(1, at(0, 1), 3), "sound"))
+  (line, expected) = each(
+    (abandon(1, suspect), [abandoned(1, suspect), "sound"].join(" ")),
+    (tile(1, suspect, 3), "sound"),
+  )
   expect session.reply([line]).join(" ") == expected
 }
 
 test "within its allowance, the worker abandons such a tile itself" {
   var session = new_session(2, 2, max_abandoned: 1)
   _ = session.reply(first_takes + second_row(2), blank_takes: 2)
-  expect session.reply([tile_line(1, at(0, 1), 2)], blank_takes: 2) == [given_up, "sound"]
+  expect session.reply([tile(1, suspect, 2)], blank_takes: 2) == [given_up(1, suspect), "sound"]
 }
 
 test "only the operator abandons a tile whose neighbor matches nothing else" {
   var session = new_session(1, 2, max_abandoned: 1)
   _ = session.reply(first_takes, blank_takes: 2)
-  expect session.reply([tile_line(1, at(0, 1), 2)], blank_takes: 2) == [stuck]
-  expect session.reply([abandon]) == [abandoned, "sound"]
+  expect session.reply([tile(1, suspect, 2)], blank_takes: 2) == [stuck(1, [suspect])]
+  expect session.reply([abandon(1, suspect)]) == [abandoned(1, suspect), "sound"]
 }
 
 test "only the operator abandons a tile that never came" {
   var session = new_session(1, 2, max_abandoned: 9)
   expect session.reply([first_takes[0]]) == []
-  expect session.reply([abandon]) == [abandoned, "sound"]
+  expect session.reply([abandon(1, suspect)]) == [abandoned(1, suspect), "sound"]
 }
 
 test "a line that makes no sense is refused, and changes nothing" {
@@ -108,12 +118,12 @@ test "a line that makes no sense is refused, and changes nothing" {
   _ = session.reply([first_takes[0], ""])
   cases: List<(Text, Text)> = [
     (first_takes[0], "has already arrived"),
-    (tile_line(2, at(0, 1)), "the current layer is 1"),
-    (tile_line(1, at(1, 0)), "no such tile"),
-    (first_takes[1].replace("0-1-1", "../secret"), "inside the tiles folder"),
-    (first_takes[1].replace(`"take":1`, `"take":0`), "take"),
-    (abandon.replace("dust", " "), "can't be blank"),
-    (abandon.replace(`"layer":1`, `"layer":2`), "the current layer is 1"),
+    (tile(2, suspect), "the current layer is 1"),
+    (tile(1, at(1, 0)), "no such tile"),
+    (tile_in_file(1, suspect, 1, "../secret.pgm"), "inside the tiles folder"),
+    (tile_in_file(1, suspect, 0, "0-1-1.pgm"), "take"),
+    (abandon(1, suspect, " "), "can't be blank"),
+    (abandon(2, suspect), "the current layer is 1"),
     (`{"type":"cut","layer":1}`, "type"),
     ("tile 0 1", ""),
   ]
@@ -134,7 +144,7 @@ test "however retakes and jobs interleave, only the last takes' offsets are kept
   while not to_send.is_empty() or not session.is_idle() {
     if rng.chance(0.3) and to_send.pop() is some(spot) {
       takes.increment(spot)
-      session.handle_line(tile_line(1, spot, takes[spot]))
+      session.handle_line(tile(1, spot, takes[spot]))
     } else if not running.is_empty() {
       job = running.swap_remove(rng.below(running.size))
       session.handle_result(result_of(job, session.layer.grid, _ => false))
@@ -165,8 +175,8 @@ test "a layer isn't judged while a job is running, even one whose result is no l
   }
 
   [job] = session.start_jobs() else panic("one job can start")
-  session.handle_line(abandon)
-  session.handle_line(abandon.replace(`"column":1`, `"column":0`))
+  session.handle_line(abandon(1, suspect))
+  session.handle_line(abandon(1, at(0, 0)))
   expect session.start_jobs() == [] and session.layer.is_settled()
   expect not session.review()
 
@@ -177,16 +187,16 @@ test "a layer isn't judged while a job is running, even one whose result is no l
 test "the allowance covers the operator's gaps and the exhausted tiles together" {
   (allowance, is_enough) = each((1, false), (2, true))
   var session = new_session(2, 3, max_abandoned: allowance)
-  gap = abandon.replace(`"column":1`, `"column":2`)
+  gap = abandon(1, at(0, 2))
   _ = session.reply(first_takes + [gap] + second_row(3), blank_takes: 2)
-  sent = session.reply([tile_line(1, at(0, 1), 2)], blank_takes: 2)
-  expect sent == if is_enough { [given_up, "sound"] } else { [stuck] }
+  sent = session.reply([tile(1, suspect, 2)], blank_takes: 2)
+  expect sent == if is_enough { [given_up(1, suspect), "sound"] } else { [stuck(1, [suspect])] }
 }
 
 test "if the exhausted tiles don't all fit in the allowance, none is abandoned" {
   var session = new_session(1, 2, max_abandoned: 1)
   for take_number in 1..=2 {
-    for spot in session.layer.grid.spots() { session.handle_line(tile_line(1, spot, take_number)) }
+    for spot in session.layer.grid.spots() { session.handle_line(tile(1, spot, take_number)) }
     session.finish_work(_ => true)
     expect not session.review()
   }
@@ -237,25 +247,12 @@ test "whichever tiles are bad, each is recorded as a gap, or else the layer is s
   }
 }
 
-const accept = `{"type":"accept","layer":1,"row":0,"column":1,"take":1,"reason":"dust"}`
-const accepted = accept.replace("accept", "accepted")
-
-// Returns the reason why the line is refused.
-fn Session.refusal_of(edit self, line: Str) -> Text {
-  @handle_line(line)
-  output = @take_output()
-  expect output.changes == []
-  [:refused(refused)] = output.messages else panic("{line} wasn't refused")
-  refused.reason
-}
-
 test "an accept is refused wherever an abandon would be, whatever its take" {
   var session = new_session(1, 2)
   _ = session.reply([first_takes[1]])
-  (good, bad) =
-    each((`"layer":1`, `"layer":2`), (`"row":0`, `"row":1`), (`"row":0`, `"row":-1`), ("dust", " "))
-  line = accept.replace(good, bad).replace(`"take":1`, "\"take\":{each(0, 1, 2)}")
-  expect session.refusal_of(line) == session.refusal_of(abandon.replace(good, bad))
+  (number, row, reason) = each((2, 0, "dust"), (1, 1, "dust"), (1, -1, "dust"), (1, 0, " "))
+  expect session.refusal_of(about("accept", number, row, 1, each(0, 1, 2), reason: reason))
+    == session.refusal_of(about("abandon", number, row, 1, reason: reason))
 }
 
 test "only the tile's current picture can be accepted" {
@@ -264,23 +261,23 @@ test "only the tile's current picture can be accepted" {
     ([first_takes[1]], 0),
     ([first_takes[1]], 2),
     ([first_takes[1]], 1_000_000_001),
-    ([first_takes[1], tile_line(1, at(0, 1), 2)], 1),
-    ([first_takes[1], abandon], 1),
+    ([first_takes[1], tile(1, suspect, 2)], 1),
+    ([first_takes[1], abandon(1, suspect)], 1),
     (first_takes, 1),  // A retake is owed.
   ]
   (lines, take_number) = each(cases)
   var session = new_session(1, 2)
   _ = session.reply(lines, blank_takes: 1)
-  expect session.refusal_of(accept.replace(`"take":1`, "\"take\":{take_number}"))
+  expect session.refusal_of(accept(1, suspect, take_number))
     == "that isn't the tile's current picture"
 }
 
 test "accepting excuses no other fault" {
   var session = new_session(1, 2)
-  expect session.reply(first_takes + [accept], blank_takes: 2) == [accepted, retake]
-  expect session.reply([tile_line(1, at(0, 1), 2)], blank_takes: 2) == [stuck]
-  expect session.reply([accept.replace(`"take":1`, `"take":2`)])
-    == [accepted.replace(`"take":1`, `"take":2`), stuck]
+  expect session.reply(first_takes + [accept(1, suspect)], blank_takes: 2)
+    == [accepted(1, suspect), retake(1, suspect)]
+  expect session.reply([tile(1, suspect, 2)], blank_takes: 2) == [stuck(1, [suspect])]
+  expect session.reply([accept(1, suspect, 2)]) == [accepted(1, suspect, 2), stuck(1, [suspect])]
 }
 
 test "a picture can be accepted while it's being read or compared" {
@@ -288,29 +285,20 @@ test "a picture can be accepted while it's being read or compared" {
   for line in first_takes { session.handle_line(line) }
   while not session.is_idle() {
     for job in session.start_jobs() {
-      session.handle_line(accept)
+      session.handle_line(accept(1, suspect))
       session.handle_result(result_of(job, session.layer.grid, _ => false))
     }
   }
 
-  expect session.review() and session.layer.tile(at(0, 1)).accepted == "dust"
+  expect session.review() and session.layer.tile(suspect).accepted == "a fold"
 }
-
-const restore = `{"type":"restore","layer":1,"row":0,"column":1}`
-const restored = restore.replace("restore", "restored")
 
 test "a restore is refused wherever an abandon would be" {
   var session = new_session(1, 2)
-  _ = session.reply(if each(true, false) { [abandon] } else { [ask] })
-  (good, bad) = each(
-    (`"layer":1`, `"layer":2`),
-    (`"layer":1`, `"layer":0`),
-    (`"row":0`, `"row":1`),
-    (`"row":0`, `"row":-1`),
-    (`"column":1`, `"column":2`),
-  )
-  expect session.refusal_of(restore.replace(good, bad))
-    == session.refusal_of(abandon.replace(good, bad))
+  _ = session.reply(if each(true, false) { [abandon(1, suspect)] } else { [ask(1)] })
+  (number, row, column) = each((2, 0, 1), (0, 0, 1), (1, 1, 1), (1, -1, 1), (1, 0, 2))
+  expect session.refusal_of(about("restore", number, row, column))
+    == session.refusal_of(about("abandon", number, row, column, reason: "dust"))
 }
 
 test "only a tile that's abandoned can be restored" {
@@ -318,56 +306,58 @@ test "only a tile that's abandoned can be restored" {
     [],
     [first_takes[1]],
     first_takes,  // A retake is owed.
-    [abandon, restore],
-    [abandon, first_takes[1]],
+    [abandon(1, suspect), restore(1, suspect)],
+    [abandon(1, suspect), first_takes[1]],
   ]
   var session = new_session(1, 2)
   _ = session.reply(each(cases), blank_takes: 1)
-  expect session.refusal_of(restore) == "that tile isn't abandoned"
+  expect session.refusal_of(restore(1, suspect)) == "that tile isn't abandoned"
 }
 
 test "a restored tile that has no picture is owed, and its layer has still begun" {
   var session = new_session(1, 2)
-  expect session.reply([abandon, restore]) == [abandoned, restored]
+  expect session.reply([abandon(1, suspect), restore(1, suspect)])
+    == [abandoned(1, suspect), restored(1, suspect)]
   expect not session.layer.is_untouched()
   expect session.reply([first_takes[0]]) == []
-  expect session.reply([ask])
-    == [`{"type":"waiting","layer":1,"tiles":[{"row":0,"column":1,"take":1}]}`]
+  expect session.reply([ask(1)]) == [waiting(1, [suspect], 1)]
   expect session.reply([first_takes[1]]) == ["sound"]
 }
 
 test "abandoning and restoring a tile doesn't cancel its retake" {
   var session = new_session(1, 2)
-  expect session.reply(first_takes, blank_takes: 1) == [retake]
-  _ = session.reply(List.filled(each(1, 2), abandon) + [restore])
-  expect session.reply([ask])
-    == [`{"type":"waiting","layer":1,"tiles":[{"row":0,"column":1,"take":2}]}`]
-  expect session.reply([tile_line(1, at(0, 1), 2), abandon, restore])
-    == [abandoned, restored, "sound"]
+  expect session.reply(first_takes, blank_takes: 1) == [retake(1, suspect)]
+  _ = session.reply(List.filled(each(1, 2), abandon(1, suspect)) + [restore(1, suspect)])
+  expect session.reply([ask(1)]) == [waiting(1, [suspect], 2)]
+  expect session.reply([tile(1, suspect, 2), abandon(1, suspect), restore(1, suspect)])
+    == [abandoned(1, suspect), restored(1, suspect), "sound"]
 }
 
 test "a restored tile is judged again, with no more retakes than it had" {
   var session = new_session(1, 2)
   _ = session.reply(first_takes, blank_takes: 2)
-  expect session.reply([tile_line(1, at(0, 1), 2)], blank_takes: 2) == [stuck]
-  expect session.reply([abandon, restore], blank_takes: 2) == [abandoned, restored, stuck]
+  expect session.reply([tile(1, suspect, 2)], blank_takes: 2) == [stuck(1, [suspect])]
+  expect session.reply([abandon(1, suspect), restore(1, suspect)], blank_takes: 2)
+    == [abandoned(1, suspect), restored(1, suspect), stuck(1, [suspect])]
 }
 
 test "the worker's own gap can be restored, and it may give the tile up again" {
-  (blank_takes, expected) = each((2, [restored, given_up].join(" ")), (0, restored))
+  (blank_takes, expected) =
+    each((2, [restored(1, suspect), given_up(1, suspect)].join(" ")), (0, restored(1, suspect)))
   var session = new_session(2, 2, max_abandoned: 1)
   _ = session.reply(first_takes + second_row(2), blank_takes: 2)
-  expect session.reply([tile_line(1, at(0, 1), 2)], blank_takes: 2) == [given_up, "sound"]
-  expect session.reply([restore], blank_takes).join(" ") == "{expected} sound"
+  expect session.reply([tile(1, suspect, 2)], blank_takes: 2) == [given_up(1, suspect), "sound"]
+  expect session.reply([restore(1, suspect)], blank_takes).join(" ") == "{expected} sound"
 }
 
 test "restoring a tile frees its share of the allowance, for a layer that's stuck" {
   var session = new_session(2, 3, max_abandoned: 1)
-  (gap, undo) = (abandon.replace(`"row":0`, `"row":1`), restore.replace(`"row":0`, `"row":1`))
-  _ = session.reply(first_takes + [tile_line(1, at(0, 2))] + second_row(3) + [gap], blank_takes: 2)
-  expect session.reply([tile_line(1, at(0, 1), 2)], blank_takes: 2) == [stuck]
-  expect session.reply([undo], blank_takes: 2)
-    == [undo.replace("restore", "restored"), given_up, "sound"]
+  gap = at(1, 1)
+  lines = first_takes + [tile(1, at(0, 2))] + second_row(3) + [abandon(1, gap)]
+  _ = session.reply(lines, blank_takes: 2)
+  expect session.reply([tile(1, suspect, 2)], blank_takes: 2) == [stuck(1, [suspect])]
+  expect session.reply([restore(1, gap)], blank_takes: 2)
+    == [restored(1, gap), given_up(1, suspect), "sound"]
 }
 
 test "however gaps, restores, takes and jobs interleave, every seam is measured" (seed: u16) {
@@ -379,12 +369,12 @@ test "however gaps, restores, takes and jobs interleave, every seam is measured"
   while to_send.size + to_abandon.size + gaps.size > 0 or not session.is_idle() {
     if rng.chance(0.2) and to_send.pop() is some(spot) {
       takes.increment(spot)
-      session.handle_line(tile_line(1, spot, takes[spot]))
+      session.handle_line(tile(1, spot, takes[spot]))
     } else if rng.chance(0.15) and to_abandon.pop() is some(spot) {
-      session.handle_line(about(spot, abandon))
+      session.handle_line(abandon(1, spot))
       gaps.push(spot)
     } else if rng.chance(0.4) and gaps.pop() is some(spot) {
-      session.handle_line(about(spot, restore))
+      session.handle_line(restore(1, spot))
     } else if not running.is_empty() {
       job = running.swap_remove(rng.below(running.size))
       session.handle_result(result_of(job, session.layer.grid, _ => false))
@@ -400,17 +390,13 @@ test "however gaps, restores, takes and jobs interleave, every seam is measured"
   }
 }
 
-fn about(spot: Spot, line: Str) -> Text {
-  line.replace(`"row":0,"column":1`, "\"row\":{spot.row},\"column\":{spot.column}")
-}
-
 test "above 1,000,000,000, only the take after the tile's latest is let in" {
   (latest, take_number) =
     (each(0, 1, 999_999_999, 1_000_000_000), each(1_000_000_001, 1_000_000_002, Int.max_value()))
   var session = new_session(1, 2)
-  if latest > 0 { _ = session.reply([tile_line(1, at(0, 1), latest)]) }
+  if latest > 0 { _ = session.reply([tile(1, suspect, latest)]) }
 
-  line = tile_line(1, at(0, 1), take_number)
+  line = tile(1, suspect, take_number)
   if take_number - 1 == latest {
     expect session.reply([line]) == []
   } else {
@@ -421,11 +407,10 @@ test "above 1,000,000,000, only the take after the tile's latest is let in" {
 test "such a take is like any other" {
   var session = new_session(1, 2)
   for take_number in 1_000_000_000..=1_000_000_002 {
-    line = tile_line(1, at(0, 1), take_number)
+    line = tile(1, suspect, take_number)
     expect session.reply([line]) == []
     expect session.refusal_of(line) == "that take, or a later one, has already arrived"
 
-    excuse = accept.replace(`"take":1`, "\"take\":{take_number}")
-    expect session.reply([excuse]) == [excuse.replace("accept", "accepted")]
+    expect session.reply([accept(1, suspect, take_number)]) == [accepted(1, suspect, take_number)]
   }
 }
