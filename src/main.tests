@@ -11,7 +11,7 @@ import ./record { Record, SeamOutcome }
 const command = "--tiles in --out out --rows 2 --columns 3 --width 72 --height 64 --overlap 24"
 const spots: List<Spot> = Grid { rows: 2, columns: 3 }.spots()
 
-fn with_machine(scene: fn()) {
+pub fn with_machine(scene: fn()) {
   scenarios.run(main, autostart: false, files: [("in/notes", "")], scene)
 }
 
@@ -65,30 +65,6 @@ fn expect_true_positions(number: Int) {
     expect (tile.x - F64(x)).abs() < 0.2 and (tile.y - F64(y)).abs() < 0.2
     expect tile.placed_by == :square
   }
-}
-
-test "layer after layer is placed, recorded and cut" with scenarios {
-  with_machine(() => {
-    process = start_worker()
-    expect process.stdout()
-      .starts_with(`{"type":"waiting","layer":1,"tiles":[{"row":0,"column":0,"take":1},`)
-    for number in 1..=3 {
-      expect exchange(process, shoot_well(number, spots[1..])) == ""
-      expect exchange(process, shoot_well(number, spots[..1])) == cut(number)
-      expect_true_positions(number)
-    }
-
-    process.close_input()
-    expect process.wait_for_exit(1m) == 0
-  })
-}
-
-test "input that ends in the middle of a layer gets no cut" with scenarios {
-  with_machine(() => {
-    ended = run_command(command, input: shoot_well(1, spots[1..]))
-    expect ended.exit_code == 1 and not ended.stdout.contains("cut")
-    expect ended.stderr == "seams: the input ended before layer 1 was finished\n"
-  })
 }
 
 fn refusal(message: Str) -> CommandResult {
@@ -174,15 +150,6 @@ test "a neighbor whose file has gone is retaken too" with scenarios {
   })
 }
 
-test "an abandoned retake is in the record that precedes the cut" with scenarios {
-  with_machine(() => {
-    process = start_worker()
-    _ = exchange(process, flawed_layer(:blank))
-    expect exchange(process, "{abandon}\n") == "{abandon.replace("abandon", "abandoned")}\n{cut(1)}"
-    expect saved_record(1).tiles[1].abandoned == "debris"
-  })
-}
-
 test "a power cut forgets neither a pending retake nor the limit" with scenarios {
   with_machine(() => {
     expect exchange(start_worker("--max-retakes 1"), flawed_layer(:truncated)) == retake
@@ -193,65 +160,6 @@ test "a power cut forgets neither a pending retake nor the limit" with scenarios
       == `{"type":"waiting","layer":1,"tiles":[{"row":0,"column":1,"take":2}]}` + "\n"
     expect exchange(process, shoot(1, middle, 2, Flaw.truncated.picture()))
       == `{"type":"stuck","layer":1,"tiles":[{"row":0,"column":1}]}`
-  })
-}
-
-test "a cut is repeated only on request, and only until the next layer begins" with scenarios {
-  with_machine(() => {
-    expect exchange(start_worker(), shoot_well(1, spots)) == cut(1)
-    scenarios.power_loss()
-
-    process = start_worker()
-    ask = `{"type":"ask","layer":1}` + "\n"
-    expect not process.stdout().contains("cut")
-    expect exchange(process, ask) == cut(1)
-    expect exchange(process, ask.replace("1", "2")).starts_with(`{"type":"waiting","layer":2,`)
-    expect exchange(process, ask.replace("1", "3"))
-      == `{"type":"refused","line":3,"reason":"the current layer is 2"}`
-    expect exchange(process, shoot_well(2, [middle]) + ask)
-      == `{"type":"refused","line":5,"reason":"the current layer is 2"}`
-  })
-}
-
-test "a full disk stops the worker without a cut, and the next run finishes" with scenarios {
-  with_machine(() => {
-    process = start_worker()
-    _ = exchange(process, shoot_well(1, others))
-    last = shoot_well(1, [middle])
-    scenarios.set_disk_fault(:full)
-    expect exchange(process, last) == ""
-    expect process.exit_code() == 3
-
-    scenarios.set_disk_fault(:ok)
-    expect exchange(start_worker(), last) == cut(1)
-  })
-}
-
-test "whatever fails, a cut follows only a whole record with the retake in it" with scenarios {
-  with_machine(() => {
-    expect run_command(command, input: flawed_layer(:drifting)).stdout.contains(retake)
-    input = shoot_well(1, [middle], 2)
-    was_cut = simulate(() => run_command(command, input: input).stdout.contains(cut(1)))
-    if was_cut { expect_true_positions(1) }
-
-    // A fault in reading a file costs a retake, which this microscope supplies.
-    process = start_worker()
-    _ = exchange(process, shoot_well(1, spots, 9))
-    expect exchange(process, `{"type":"ask","layer":1}` + "\n") == cut(1)
-    expect_true_positions(1)
-  })
-}
-
-test "nothing of a layer is measured in the next, though the file names are the same"
-    with scenarios {
-  with_machine(() => {
-    process = start_worker()
-
-    // The strips that face the middle tile are still waiting for it when the layer is cut.
-    expect exchange(process, shoot_well(1, others) + "{abandon}\n").ends_with(cut(1))
-    order = each([middle] + others, others + [middle])
-    expect exchange(process, shoot_well(2, order)) == cut(2)
-    expect_true_positions(2)
   })
 }
 
