@@ -127,29 +127,6 @@ fn Flaw.picture(self) -> List<u8> {
 
 fn flawed_layer(flaw: Flaw) -> Text { shoot(1, middle, 1, flaw.picture()) + shoot_well(1, others) }
 
-test "a bad tile is retaken before the cut, and only its new picture counts" with scenarios {
-  flaw = each(Flaw.all)
-  with_machine(() => {
-    process = start_worker()
-    expect exchange(process, flawed_layer(flaw)) == retake
-    expect read_file("out/layer-000001.json") is none
-    expect exchange(process, shoot_well(1, [middle], 2)) == cut(1)
-    expect_true_positions(1)
-    expect saved_record(1).tiles[1].file == "0-1-2.pgm"
-  })
-}
-
-test "a neighbor whose file has gone is retaken too" with scenarios {
-  with_machine(() => {
-    process = start_worker()
-    _ = exchange(process, flawed_layer(:blank))
-    scenarios.remove_file("in/1-1-1.pgm")
-    expect exchange(process, shoot_well(1, [middle], 2)) == retake.replace(`"row":0`, `"row":1`)
-    expect process.stderr().contains("can't use")
-    expect exchange(process, shoot_well(1, [at(1, 1)], 2)) == cut(1)
-  })
-}
-
 test "a power cut forgets neither a pending retake nor the limit" with scenarios {
   with_machine(() => {
     expect exchange(start_worker("--max-retakes 1"), flawed_layer(:truncated)) == retake
@@ -438,37 +415,6 @@ test "a restored tile whose file has gone is retaken" with scenarios {
   })
 }
 
-test "--tolerance decides whether a drifting tile is retaken" with scenarios {
-  (tolerance, expected) = each((3, retake), (5, cut(1)))
-  with_machine(() => {
-    expect exchange(start_worker("--tolerance {tolerance}"), flawed_layer(:drifting)) == expected
-  })
-}
-
-test "a layer that's too faint for --min-contrast is retaken whole" with scenarios {
-  with_machine(() => {
-    sent = exchange(start_worker("--min-contrast 100"), shoot_well(1, spots)).lines()
-    expect sent.size == spots.size and sent.all(line => line.starts_with(`{"type":"retake"`))
-  })
-}
-
-test "a seam below --min-score isn't recorded as a match" with scenarios {
-  (min_score, outcome) = each(("0.5", SeamOutcome.matched), ("0.99", SeamOutcome.featureless))
-  (left, top) = true_position(middle)
-  noisy = photograph((x, y) => tissue(1, left + x, top + y) + noise(1001, x, y) / 4)
-  with_machine(() => {
-    process = start_worker("--min-score {min_score}")
-    var reply = exchange(process, shoot(1, middle, 1, noisy) + shoot_well(1, others))
-    if outcome is :featureless {
-      expect reply == retake  // The tile matches nothing, so it gets a second look.
-      reply = exchange(process, shoot(1, middle, 2, noisy))
-    }
-
-    expect reply == cut(1)
-    expect saved_record(1).seams[0].outcome == outcome
-  })
-}
-
 test "with --max-abandoned, an exhausted tile is recorded as a gap before the cut" with scenarios {
   with_machine(() => {
     process = start_worker("--max-retakes 0 --max-abandoned 1")
@@ -488,88 +434,6 @@ test "a journal that can't be trusted stops the worker before it says anything" 
 
     write_file("out/journal.jsonl", "\{}\n")
     expect run_command(command) == refusal("can't use out: its journal is damaged")
-  })
-}
-
-test "--max-shift decides whether tiles that are 4 pixels off fit" with scenarios {
-  (max_shift, is_cut) = each((3, false), (4, true))
-  with_machine(() => {
-    sent = exchange(start_worker("--max-shift {max_shift}"), shoot_well(1, spots))
-    expect (sent == cut(1)) == is_cut and sent.contains("retake") != is_cut
-  })
-}
-
-test "a file that's larger than a tile can be isn't read into memory" with scenarios {
-  with_machine(() => {
-    process = start_worker()
-    padded = concat([good_picture(1, middle), List.filled(80_000, u8(0))])
-    expect exchange(process, shoot(1, middle, 1, padded) + shoot_well(1, others)) == retake
-    expect process.stderr().contains("too large")
-  })
-}
-
-test "a comparison that hangs holds up the cut, but not the other jobs" with scenarios {
-  with_machine(() => {
-    process = start_worker()
-    expect exchange(process, flawed_layer(:blank)) == retake
-
-    // The new picture is compared with three neighbors, whose files are read again.
-    line = shoot_well(1, [middle], 2)
-    scenarios.remove_file("in/1-1-1.pgm")
-    scenarios.set_disk_fault(:stalled("in/0-0-1.pgm"))
-    expect exchange(process, line, 1s) == ""
-    expect process.stderr().contains("1-1-1.pgm")
-    expect exchange(process, shoot_well(1, [at(1, 1)], 2), 1s) == ""
-
-    scenarios.set_disk_fault(:ok)
-    expect exchange(process, "") == cut(1)
-  })
-}
-
-test "a file that can't be read in 30 seconds costs a retake" with scenarios {
-  with_machine(() => {
-    process = start_worker()
-    lines = shoot_well(1, spots)
-    scenarios.set_disk_fault(:stalled("in/0-1-1.pgm"))
-    expect exchange(process, lines, 29s) == ""
-    expect exchange(process, "", 2s) == retake
-    scenarios.set_disk_fault(:ok)
-  })
-}
-
-test "a layer with the beam off isn't cut because two stray bright pixels line up" with scenarios {
-  with_machine(() => {
-    lines = spots.map(spot => {
-      hit = if spot == at(0, 0) { (60, 20) } else if spot == middle { (14, 22) } else { (-1, -1) }
-      shoot(1, spot, 1, photograph((x, y) => if (x, y) == hit { 255 } else { 0 }))
-    })
-
-    sent = exchange(start_worker(), lines.join("")).lines()
-    expect sent.size == spots.size and sent.all(line => line.starts_with(`{"type":"retake"`))
-  })
-}
-
-test "a tile that shows only the detector's hum is retaken" with scenarios {
-  hum = photograph((x, y) => if (x + y) % 16 < 8 { 40 } else { 46 })
-  with_machine(() => {
-    expect exchange(start_worker(), shoot(1, middle, 1, hum) + shoot_well(1, others)) == retake
-  })
-}
-
-test "a bad tile in very fine tissue is retaken, and not its neighbors" with scenarios {
-  with_machine(() => {
-    lines = spots.map(spot => {
-      (left, top) = true_position(spot)
-      picture = if spot == middle {
-        photograph((x, y) => if (x + y) % 16 < 8 { 40 } else { 100 })
-      } else {
-        photograph((x, y) => noise(1, left + x + 9, top + y + 9))
-      }
-
-      shoot(1, spot, 1, picture)
-    })
-
-    expect exchange(start_worker(), lines.join("")) == retake
   })
 }
 

@@ -1,7 +1,7 @@
 // Plays the microscope's camera. Each `shoot` function saves pictures in the tiles folder, and
 // returns the lines that announce them.
 import server/scenarios { write_file }
-import ../fixtures { at, photograph, shot_of, tissue }
+import ../fixtures { at, noise, photograph, shot_of, tissue }
 import ../grid { Spot }
 import ../messages { tile }
 import ./rig { saved_record, usual }
@@ -61,3 +61,11 @@ pub fn shoot_around(picture: [u8]) -> List<Text> {
 }
 
 pub fn shoot_flawed(flaw: Flaw) -> List<Text> { shoot_around(flaw.picture()) }
+
+// The grains are single pixels, so the tissue looks like a detector's noise.
+pub fn fine_tissue(spot: Spot, x: Int, y: Int) -> Int {
+  (left, top) = true_position(spot)
+  noise(1, left + x + 9, top + y + 9)
+}
+
+pub fn fine_picture(spot: Spot) -> List<u8> { photograph((x, y) => fine_tissue(spot, x, y)) }

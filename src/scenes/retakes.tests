@@ -1,0 +1,95 @@
+// Which pictures cost a retake, going by their overlaps.
+import server/scenarios
+import ../fixtures { at, noise, photograph, tissue }
+import ../main { with_machine }
+import ../messages { cut, retake }
+import ../record { SeamOutcome }
+import ./rig { exchange, record_text, saved_record, start_worker }
+import ./shots {
+  Flaw, expect_true_positions, fine_picture, middle, others, shoot, shoot_around, shoot_flawed,
+  shoot_well, spots, true_position,
+}
+
+const whole_layer_retaken: List<Text> = spots.map(spot => retake(1, spot))
+
+test "a bad tile is retaken before the cut, and only its new picture counts" with scenarios {
+  flaw = each(Flaw.all)
+  with_machine(() => {
+    process = start_worker()
+    expect exchange(process, shoot_flawed(flaw)) == [retake(1, middle)]
+    expect record_text(1) is none
+    expect exchange(process, shoot_well(1, [middle], 2)) == [cut(1)]
+    expect_true_positions(1)
+    expect saved_record(1).tiles[1].file == "0-1-2.pgm"
+  })
+}
+
+test "--tolerance decides whether a drifting tile is retaken" with scenarios {
+  (tolerance, expected) = each((3, retake(1, middle)), (5, cut(1)))
+  with_machine(() => {
+    expect exchange(start_worker("--tolerance {tolerance}"), shoot_flawed(:drifting)) == [expected]
+  })
+}
+
+test "--max-shift decides whether tiles that are 4 pixels off fit" with scenarios {
+  (max_shift, is_cut) = each((3, false), (4, true))
+  with_machine(() => {
+    sent = exchange(start_worker("--max-shift {max_shift}"), shoot_well(1, spots))
+    expect (sent == [cut(1)]) == is_cut and sent.any(line => line.contains("retake")) != is_cut
+  })
+}
+
+test "a layer that's too faint for --min-contrast is retaken whole" with scenarios {
+  with_machine(() => {
+    expect exchange(start_worker("--min-contrast 100"), shoot_well(1, spots)) == whole_layer_retaken
+  })
+}
+
+test "a seam below --min-score isn't recorded as a match" with scenarios {
+  (min_score, outcome) = each(("0.5", SeamOutcome.matched), ("0.99", SeamOutcome.featureless))
+  (left, top) = true_position(middle)
+  noisy = photograph((x, y) => tissue(1, left + x, top + y) + noise(1001, x, y) / 4)
+  with_machine(() => {
+    process = start_worker("--min-score {min_score}")
+    var reply = exchange(process, shoot_around(noisy))
+    if outcome is :featureless {
+      expect reply == [retake(1, middle)]  // The tile matches nothing, so it gets a second look.
+      reply = exchange(process, shoot(1, middle, 2, noisy))
+    }
+
+    expect reply == [cut(1)]
+    expect saved_record(1).seams[0].outcome == outcome
+  })
+}
+
+test "a layer with the beam off isn't cut because two stray bright pixels line up" with scenarios {
+  with_machine(() => {
+    lines = spots.flat_map(spot => {
+      hit = if spot == at(0, 0) { (60, 20) } else if spot == middle { (14, 22) } else { (-1, -1) }
+      shoot(1, spot, 1, photograph((x, y) => if (x, y) == hit { 255 } else { 0 }))
+    })
+
+    expect exchange(start_worker(), lines) == whole_layer_retaken
+  })
+}
+
+// A detector's hum makes slanting stripes, from gray level 40 to this one.
+fn hum(brightest: Int) -> List<u8> {
+  photograph((x, y) => if (x + y) % 16 < 8 { 40 } else { brightest })
+}
+
+test "a tile that shows only the detector's hum is retaken" with scenarios {
+  with_machine(() => {
+    expect exchange(start_worker(), shoot_around(hum(46))) == [retake(1, middle)]
+  })
+}
+
+test "a bad tile in very fine tissue is retaken, and not its neighbors" with scenarios {
+  with_machine(() => {
+    lines = spots.flat_map(spot => {
+      shoot(1, spot, 1, if spot == middle { hum(100) } else { fine_picture(spot) })
+    })
+
+    expect exchange(start_worker(), lines) == [retake(1, middle)]
+  })
+}
