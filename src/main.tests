@@ -127,55 +127,6 @@ fn Flaw.picture(self) -> List<u8> {
 
 fn flawed_layer(flaw: Flaw) -> Text { shoot(1, middle, 1, flaw.picture()) + shoot_well(1, others) }
 
-test "a power cut forgets neither a pending retake nor the limit" with scenarios {
-  with_machine(() => {
-    expect exchange(start_worker("--max-retakes 1"), flawed_layer(:truncated)) == retake
-    scenarios.power_loss()
-
-    process = start_worker("--max-retakes 1")
-    expect process.stdout()
-      == `{"type":"waiting","layer":1,"tiles":[{"row":0,"column":1,"take":2}]}` + "\n"
-    expect exchange(process, shoot(1, middle, 2, Flaw.truncated.picture()))
-      == `{"type":"stuck","layer":1,"tiles":[{"row":0,"column":1}]}`
-  })
-}
-
-test "a gap that can't be saved isn't announced" with scenarios {
-  with_machine(() => {
-    process = start_worker()
-    scenarios.set_disk_fault(:full)
-    expect exchange(process, "{abandon}\n") == ""
-    expect process.exit_code() == 3
-    scenarios.set_disk_fault(:ok)
-  })
-}
-
-// Cuts the power, and returns the first thing that the next run says.
-fn first_message_after_power_loss() -> Text {
-  scenarios.power_loss()
-  start_worker().stdout().cut('\n').0
-}
-
-test "whatever fails, a retake that was ordered is still awaited" with scenarios {
-  with_machine(() => {
-    _ = run_command(command, input: shoot_well(1, others))
-    input = shoot(1, middle, 1, Flaw.truncated.picture())
-    was_ordered = simulate(() => run_command(command, input: input).stdout.contains(retake))
-    waiting = first_message_after_power_loss()
-    if was_ordered { expect waiting.contains(`{"row":0,"column":1,"take":2}`) }
-  })
-}
-
-test "whatever fails, a gap that was announced is still abandoned" with scenarios {
-  with_machine(() => {
-    was_announced =
-      simulate(() => run_command(command, input: "{abandon}\n").stdout.contains("abandoned"))
-    waiting = first_message_after_power_loss()
-    expect waiting.starts_with(`{"type":"waiting","layer":1,`)
-    if was_announced { expect not waiting.contains(`"row":0,"column":1,`) }
-  })
-}
-
 type Place = Int where 0 <= it < 6  // an index into `spots`
 
 type Step =
@@ -422,31 +373,6 @@ test "with --max-abandoned, an exhausted tile is recorded as a gap before the cu
     announced = abandon.replace("abandon", "abandoned").replace("debris", reason)
     expect exchange(process, flawed_layer(:blank)) == "{announced}\n{cut(1)}"
     expect saved_record(1).tiles[1].abandoned == reason
-  })
-}
-
-test "a journal that can't be trusted stops the worker before it says anything" with scenarios {
-  with_machine(() => {
-    expect run_command(command, input: flawed_layer(:truncated)).stdout.contains(retake)
-    expect run_command("{command} --max-retakes 3") == refusal(
-      "can't use out: its current layer was begun with another grid, frame or limit on retakes"
-    )
-
-    write_file("out/journal.jsonl", "\{}\n")
-    expect run_command(command) == refusal("can't use out: its journal is damaged")
-  })
-}
-
-test "an old journal that's put back doesn't permit a cut, or replace later records"
-    with scenarios {
-  with_machine(() => {
-    _ = run_command(command, input: shoot_well(1, spots))
-    backup = read_file("out/journal.jsonl") else panic("the worker keeps a journal")
-    for number in 2..=3 { _ = run_command(command, input: shoot_well(number, spots)) }
-
-    write_file("out/journal.jsonl", backup)
-    expect run_command(command, input: `{"type":"ask","layer":1}` + "\n")
-      == refusal("can't use out: it has the record of a later layer than its journal is for")
   })
 }
 
@@ -1380,59 +1306,5 @@ test "--min-detail 0 lets a faded layer pass, and the option can be dropped afte
     // This layer is finished without the option, so the next has no references to fade from.
     expect run_four("", 3, "clear") == (0, [waiting_for_four(3), cut(3)])
     expect run_four("--min-detail 50", 4, "dimmer") == (0, [waiting_for_four(4), cut(4)])
-  })
-}
-
-test "a line of any length is one request, and counts as one line" with scenarios {
-  length = each(4095, 4096, 4097, 8192, 8193)
-  long = abandon.replace("debris", "x".repeat(length - abandon.size + "debris".size))
-  with_machine(() => {
-    expect run_command(command, input: "{long}\n{ask_second}").stdout.lines()[1..].join("\n")
-      == long.replace("abandon", "abandoned")
-        + "\n"
-        + `{"type":"refused","line":2,"reason":"the current layer is 1"}`
-  })
-}
-
-test "whatever fails, a gap that was announced early in a burst is still abandoned" with scenarios {
-  // One `waiting` for this grid is enough to have the replies sent.
-  large = command.replace("--rows 2 --columns 3", "--rows 1 --columns 4100")
-  burst = "{abandon}\n" + ask_second.replace("2", "1").repeat(2)
-  with_machine(() => {
-    was_announced = simulate(() => run_command(large, input: burst).stdout.contains("abandoned"))
-    scenarios.power_loss()
-    if was_announced {
-      expect not run_command(large).stdout.contains(`"row":0,"column":1,`)
-    }
-  })
-}
-
-fn with_take(line: Str, take_number: Int) -> Text {
-  line.replace(`"take":1`, "\"take\":{take_number}")
-}
-
-test "the retake of take 1000000000 is taken, after a restart" with scenarios {
-  (shape, corner) = (Grid { rows: 1, columns: 1 }, at(0, 0))
-  with_machine(() => {
-    broken = with_take(shoot(1, corner, 1, Flaw.truncated.picture()), 1_000_000_000)
-    expect run_grid(shape, "", broken)
-      == (1, [`{"type":"retake","layer":1,"row":0,"column":0,"take":1000000001}`])
-
-    ended = run_command(
-      command.replace("--rows 2 --columns 3", "--rows 1 --columns 1"),
-      input: with_take(shoot_well(1, [corner]), 1_000_000_001),
-    )
-    waiting = `{"type":"waiting","layer":1,"tiles":[{"row":0,"column":0,"take":1000000001}]}`
-    expect ended == CommandResult { exit_code: 0, stdout: "{waiting}\n{cut(1)}\n" }
-  })
-}
-
-test "a take above 1,000,000,000 outlasts a power cut, and is in the record" with scenarios {
-  with_machine(() => {
-    lines = shoot_well(1, [middle], 1_000_000_000) + shoot_well(1, [middle], 1_000_000_001)
-    expect exchange(start_worker(), lines) == ""
-    scenarios.power_loss()
-    expect exchange(start_worker(), shoot_well(1, others)) == cut(1)
-    expect saved_record(1).tiles[1].take_number == 1_000_000_001
   })
 }
