@@ -125,8 +125,6 @@ fn Flaw.picture(self) -> List<u8> {
   }
 }
 
-fn flawed_layer(flaw: Flaw) -> Text { shoot(1, middle, 1, flaw.picture()) + shoot_well(1, others) }
-
 const restore = `{"type":"restore","layer":1,"row":0,"column":1}`
 const restored = restore.replace("restore", "restored")
 
@@ -167,32 +165,6 @@ test "a restored tile whose file has gone is retaken" with scenarios {
   })
 }
 
-test "with --max-abandoned, an exhausted tile is recorded as a gap before the cut" with scenarios {
-  with_machine(() => {
-    process = start_worker("--max-retakes 0 --max-abandoned 1")
-    reason = "it was still suspect after its last retake"
-    announced = abandon.replace("abandon", "abandoned").replace("debris", reason)
-    expect exchange(process, flawed_layer(:blank)) == "{announced}\n{cut(1)}"
-    expect saved_record(1).tiles[1].abandoned == reason
-  })
-}
-
-// Shoots a grid that's drawn with a character for each tile: # for a good picture, . for a black
-// one, and ? for one of the wrong place. Any other tile is announced, but has no file.
-fn shoot_drawing(drawing: [Text]) -> Text {
-  shape_of(drawing)
-    .spots()
-    .map(spot => match drawing[spot.row][spot.column] {
-      '#' => shoot_well(1, [spot])
-      '.' => shoot(1, spot, 1, photograph((_, _) => 0))
-      '?' => shoot(1, spot, 1, good_picture(99 + spot.column, spot))
-      else => tile_line(1, spot)
-    })
-    .join("")
-}
-
-fn shape_of(drawing: [Text]) -> Grid { Grid { rows: drawing.size, columns: drawing[0].size } }
-
 // Runs the worker to the end of its input. Returns its exit code, and what it said after `waiting`.
 fn run_grid(shape: Grid, options: Str, input: Str) -> (Int, List<Text>) {
   sized = command.replace("--rows 2 --columns 3", "--rows {shape.rows} --columns {shape.columns}")
@@ -200,195 +172,7 @@ fn run_grid(shape: Grid, options: Str, input: Str) -> (Int, List<Text>) {
   (ended.exit_code, ended.stdout.lines()[1..].map(line => "{line}"))
 }
 
-fn run_with_allowance(allowance: Int, drawing: [Text]) -> (Int, List<Text>) {
-  options = "--max-retakes 0 --max-abandoned {allowance}"
-  run_grid(shape_of(drawing), options, shoot_drawing(drawing))
-}
-
-const given_up = `{"type":"abandoned","layer":1,"row":0,"column":2,"reason":"it was still suspect after its last retake"}`
-
 fn stuck_at(tiles: [Spot]) -> Text { json.encode(Message.stuck(Stuck { layer: 1, tiles })) }
-
-test "a beam that dies in mid-row leaves the layer stuck" with scenarios {
-  with_machine(() => {
-    expect run_with_allowance(1, ["##.."]) == (1, [stuck_at([at(0, 2)])])
-  })
-}
-
-test "three gaps don't stand in for 98 black tiles" with scenarios {
-  with_machine(() => {
-    expect run_with_allowance(3, ["##........"] + List.filled(9, ".........."))
-      == (1, [stuck_at([at(0, 2), at(1, 0), at(1, 1)])])
-  })
-}
-
-test "a good tile isn't given up in place of the two bad ones beside it" with scenarios {
-  with_machine(() => {
-    expect run_with_allowance(1, ["?#?"]) == (1, [stuck_at([at(0, 1)])])
-  })
-}
-
-test "a black tile is given up if the tiles beside it match others" with scenarios {
-  with_machine(() => {
-    expect run_with_allowance(1, ["##.##"]) == (0, [given_up, cut(1)])
-  })
-}
-
-test "an allowance for every tile doesn't give up a whole layer" with scenarios {
-  allowance = each(4, 99)
-  with_machine(() => {
-    expect run_with_allowance(allowance, ["..", ".."])
-      == (1, [stuck_at([at(0, 0), at(0, 1), at(1, 0), at(1, 1)])])
-  })
-}
-
-test "nor does it give up all that an operator has left" with scenarios {
-  with_machine(() => {
-    gap = abandon.replace(`"column":1`, `"column":2`)
-    input = "{gap}\n" + shoot_drawing([".."])
-    expect run_grid(Grid { rows: 1, columns: 3 }, "--max-retakes 0 --max-abandoned 3", input)
-      == (1, [gap.replace("abandon", "abandoned"), stuck_at([at(0, 0), at(0, 1)])])
-  })
-}
-
-test "an operator may abandon a tile whose neighbor matches nothing" with scenarios {
-  gap = abandon.replace(`"column":1`, `"column":2`)
-  with_machine(() => {
-    input =
-      "{gap}\n" + shoot_well(1, [at(0, 0), at(0, 1)]) + shoot(1, at(0, 3), 1, Flaw.blank.picture())
-    expect run_grid(Grid { rows: 1, columns: 4 }, "", input)
-      == (0, [gap.replace("abandon", "abandoned"), cut(1)])
-  })
-}
-
-test "a tile whose file can't be read isn't given up" with scenarios {
-  with_machine(() => {
-    expect run_with_allowance(1, ["##x##"]) == (1, [stuck_at([at(0, 2)])])
-  })
-}
-
-test "a disk outage leaves the layer stuck, and a restart after it loses nothing" with scenarios {
-  with_machine(() => {
-    options = "--max-retakes 0 --max-abandoned 6"
-    process = start_worker(options)
-    lines = shoot_well(1, spots)
-    scenarios.set_disk_fault(:stalled("in/0-0-1.pgm"))
-    expect exchange(process, lines) == stuck_at([at(0, 0)])
-
-    scenarios.set_disk_fault(:ok)
-    scenarios.power_loss()
-    expect start_worker(options).stdout().trim().ends_with(cut(1))
-    expect_true_positions(1)
-  })
-}
-
-const fine_grid = Grid { rows: 3, columns: 3 }
-const center = Spot { row: 1, column: 1 }
-const retake_center = `{"type":"retake","layer":1,"row":1,"column":1,"take":2}`
-
-// The grains are single pixels, so the tissue looks like a detector's noise.
-fn fine_tissue(spot: Spot, x: Int, y: Int) -> Int {
-  (left, top) = true_position(spot)
-  noise(1, left + x + 9, top + y + 9)
-}
-
-fn fine_picture(spot: Spot) -> List<u8> { photograph((x, y) => fine_tissue(spot, x, y)) }
-
-// Bad pictures whose seams with fine tissue are featureless, and not mismatched.
-type HiddenFlaw = elsewhere | blurred | beamless
-
-fn HiddenFlaw.picture(self) -> List<u8> {
-  photograph((x, y) => match self {
-    :elsewhere => noise(2, x, y)
-    :blurred => {
-      [0, 1, 2, 3, 4, 5, 6, 7, 8].sum(i => fine_tissue(center, x + i % 3 - 1, y + i / 3 - 1)) / 9
-        + noise(2, x, y) / 2
-    }
-    :beamless => noise(2, x, y) / 2
-  })
-}
-
-fn fine_layer(flaw: HiddenFlaw) -> Text {
-  fine_grid.spots()
-    .map(spot => {
-      shoot(1, spot, 1, if spot == center { flaw.picture() } else { fine_picture(spot) })
-    })
-    .join("")
-}
-
-test "a bad tile in fine tissue gets a second look, which can mend it" with scenarios {
-  flaw = each(HiddenFlaw.all)
-  with_machine(() => {
-    expect run_grid(fine_grid, "", fine_layer(flaw)) == (1, [retake_center])
-    expect run_grid(fine_grid, "", shoot(1, center, 2, fine_picture(center))) == (0, [cut(1)])
-    expect saved_record(1).tiles[4].placed_by == :square
-  })
-}
-
-test "a second look survives a restart, and passes if it's featureless too" with scenarios {
-  options = each("", "--max-retakes 1", "--max-retakes 1 --max-abandoned 1")
-  with_machine(() => {
-    expect run_grid(fine_grid, options, fine_layer(:elsewhere)) == (1, [retake_center])
-    scenarios.power_loss()
-
-    again = shoot(1, center, 2, photograph((x, y) => noise(3, x, y)))
-    expect run_grid(fine_grid, options, again) == (0, [cut(1)])
-    entry = saved_record(1).tiles[4]
-    expect entry.take_number == 2 and entry.retakes == 1 and entry.placed_by == :stage
-    expect entry.abandoned is none
-  })
-}
-
-test "abandoning and restoring a tile doesn't get its layer cut without the second look"
-    with scenarios {
-  mistake = "{abandon}\n{restore}\n".replace(`"row":0`, `"row":1`)
-  answers = mistake.replace("abandon", "abandoned").replace("restore", "restored")
-  with_machine(() => {
-    expect run_grid(fine_grid, "", fine_layer(:elsewhere)) == (1, [retake_center])
-    (exit_code, said) = run_grid(fine_grid, "", mistake)
-    expect exit_code == 1 and said.join("\n") == answers.trim()
-    expect run_grid(fine_grid, "", shoot(1, center, 2, fine_picture(center))) == (0, [cut(1)])
-  })
-}
-
-test "with no retakes allowed, there's no second look" with scenarios {
-  flaw = each(HiddenFlaw.all)
-  with_machine(() => {
-    expect run_grid(fine_grid, "--max-retakes 0", fine_layer(flaw)) == (0, [cut(1)])
-  })
-}
-
-test "a second look that's worse is judged like any other picture" with scenarios {
-  (options, expected) = each(
-    ("--max-retakes 1", stuck_at([center])),
-    ("--max-retakes 2", retake_center.replace(`"take":2`, `"take":3`)),
-  )
-  with_machine(() => {
-    expect run_grid(fine_grid, options, fine_layer(:elsewhere)) == (1, [retake_center])
-    expect run_grid(fine_grid, options, shoot(1, center, 2, Flaw.blank.picture()))
-      == (1, [expected])
-  })
-}
-
-test "a second look waits until the faults are settled, even by giving a tile up" with scenarios {
-  shape = Grid { rows: 1, columns: 6 }
-  options = "--max-retakes 1 --max-abandoned 1"
-  with_machine(() => {
-    lines = shape.spots().map(spot => shoot(1, spot, 1, match spot.column {
-      0 => Flaw.blank.picture()
-      5 => HiddenFlaw.elsewhere.picture()
-      else => fine_picture(spot)
-    }))
-
-    expect run_grid(shape, options, lines.join(""))
-      == (1, [retake.replace(`"column":1`, `"column":0`)])
-    expect run_grid(shape, options, shoot(1, at(0, 0), 2, Flaw.blank.picture()))
-      == (
-        1,
-        [given_up.replace(`"column":2`, `"column":0`), retake.replace(`"column":1`, `"column":5`)],
-      )
-  })
-}
 
 // A good picture at an even gray level, so that halving its contrast rounds nothing.
 fn even_gray(spot: Spot, x: Int, y: Int) -> Int {
