@@ -599,28 +599,6 @@ test "three layers fade, are accepted and get stuck, over seven runs" with scena
   })
 }
 
-test "a flat layer is stuck, though the allowance covers it" with scenarios {
-  with_machine(() => {
-    expect run_small(
-      "--max-retakes 0 --max-abandoned 4",
-      [("0-0-1", "flat"), ("0-1-1", "flat"), ("1-0-1", "flat"), ("1-1-1", "flat")],
-      [
-        tile_line(1, at(0, 0)),
-        tile_line(1, at(0, 1)),
-        tile_line(1, at(1, 0)),
-        tile_line(1, at(1, 1)),
-      ],
-    )
-      == (
-        1,
-        [
-          waiting_for_four(1),
-          `{"type":"stuck","layer":1,"tiles":[{"row":0,"column":0},{"row":0,"column":1},{"row":1,"column":0},{"row":1,"column":1}]}`,
-        ],
-      )
-  })
-}
-
 const grainy: List<(Str, Str)> = [
   ("0-0-1", "grainy-0-0"),
   ("0-1-1", "grainy-0-1"),
@@ -828,32 +806,6 @@ fn run_four(options: Str, number: Int, name: Str) -> (Int, List<Text>) {
     files.map(((file, source)) => (file[..], source[..])),
     places.map(spot => tile_line(number, spot)),
   )
-}
-
-test "a layer that shows only the detector's pattern is retaken whole, or else stuck"
-    with scenarios {
-  places = Grid { rows: 2, columns: 2 }.spots()
-  retakes = places.map(spot => {
-    retake.replace(`"row":0,"column":1`, "\"row\":{spot.row},\"column\":{spot.column}")
-  })
-
-  max_retakes = each(2, 0)
-  expected: List<Text> = if max_retakes > 0 { retakes } else { [stuck_at(places)] }
-  with_machine(() => {
-    expect run_four("--max-retakes {max_retakes}", 1, "dark")
-      == (1, [waiting_for_four(1)] + expected)
-  })
-}
-
-test "tissue under the detector's pattern is placed where it really is" with scenarios {
-  with_machine(() => {
-    expect run_four("--min-detail 50", 1, "patterned") == (0, [waiting_for_four(1), cut(1)])
-    expect_whole_first_layer()
-    for tile in saved_record(1).tiles {
-      expect (tile.x - F64(20 * tile.column)).abs() < 0.1
-      expect (tile.y - F64(20 * tile.row)).abs() < 0.1
-    }
-  })
 }
 
 const dropped_option = refusal(

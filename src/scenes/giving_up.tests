@@ -2,8 +2,9 @@
 import server/scenarios
 import ../fixtures { at, photograph }
 import ../main { with_machine }
-import ../messages { abandon, abandoned, cut, given_up, stuck, tile }
+import ../messages { abandon, abandoned, cut, given_up, stuck, tile, waiting }
 import ./rig { Rig, exchange, said_so_far, saved_record, sized, start_worker }
+import ./samples { corners, shoot_sample, square }
 import ./shots {
   Flaw, expect_true_positions, good_picture, middle, shoot, shoot_flawed, shoot_well, spots,
 }
@@ -82,6 +83,13 @@ test "nor does it give up all that an operator has left" with scenarios {
     input = [abandon(1, gap)] + shoot_drawing([".."])
     expect sized(1, 3).run("--max-retakes 0 --max-abandoned 3", input).replies()
       == (1, [abandoned(1, gap), stuck(1, [at(0, 0), at(0, 1)])])
+  })
+}
+
+test "a flat layer is stuck, though the allowance covers it" with scenarios {
+  with_machine(() => {
+    ended = square.run("--max-retakes 0 --max-abandoned 4", shoot_sample(:flat, 1, corners))
+    expect ended.transcript() == (1, [waiting(1, corners), stuck(1, corners)])
   })
 }
 

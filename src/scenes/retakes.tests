@@ -2,9 +2,10 @@
 import server/scenarios
 import ../fixtures { at, noise, photograph, tissue }
 import ../main { with_machine }
-import ../messages { cut, retake }
+import ../messages { cut, retake, stuck, waiting }
 import ../record { SeamOutcome }
-import ./rig { exchange, record_text, saved_record, start_worker }
+import ./rig { exchange, expect_whole_square, record_text, saved_record, start_worker }
+import ./samples { corners, shoot_sample, square }
 import ./shots {
   Flaw, expect_true_positions, fine_picture, middle, others, shoot, shoot_around, shoot_flawed,
   shoot_well, spots, true_position,
@@ -91,5 +92,32 @@ test "a bad tile in very fine tissue is retaken, and not its neighbors" with sce
     })
 
     expect exchange(start_worker(), lines) == [retake(1, middle)]
+  })
+}
+
+test "a layer that shows only the detector's pattern is retaken whole, or else stuck"
+    with scenarios {
+  max_retakes = each(2, 0)
+  expected: List<Text> = if max_retakes > 0 {
+    corners.map(spot => retake(1, spot))
+  } else {
+    [stuck(1, corners)]
+  }
+
+  with_machine(() => {
+    expect square.run("--max-retakes {max_retakes}", shoot_sample(:dark, 1, corners)).transcript()
+      == (1, [waiting(1, corners)] + expected)
+  })
+}
+
+test "tissue under the detector's pattern is placed where it really is" with scenarios {
+  with_machine(() => {
+    expect square.run("--min-detail 50", shoot_sample(:patterned, 1, corners)).transcript()
+      == (0, [waiting(1, corners), cut(1)])
+    expect_whole_square()
+    for tile in saved_record(1).tiles {
+      expect (tile.x - F64(20 * tile.column)).abs() < 0.1
+      expect (tile.y - F64(20 * tile.row)).abs() < 0.1
+    }
   })
 }

@@ -67,3 +67,10 @@ pub fn saved_record(number: Int) -> Record {
     panic("layer {number} has no record: {e}")
   }
 }
+
+// The first layer's record has four tiles and no gap, and all four seams matched.
+pub fn expect_whole_square() {
+  Record { tiles, seams, .. } = saved_record(1)
+  expect tiles.size == 4 and tiles.all(tile => tile.abandoned is none)
+  expect seams.size == 4 and seams.all(seam => seam.outcome is :matched)
+}
