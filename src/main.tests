@@ -31,10 +31,6 @@ fn shoot(number: Int, spot: Spot, take_number: Int, picture: [u8]) -> Text {
   tile_line(number, spot, take_number)
 }
 
-fn shoot_well(number: Int, places: [Spot], take_number: Int = 1) -> Text {
-  places.map(spot => shoot(number, spot, take_number, good_picture(number, spot))).join("")
-}
-
 // Sends the lines, and returns all that the worker says in response.
 fn exchange(process: HostProcess, lines: Str, patience: Duration = 1m) -> Text {
   before = process.stdout().size
@@ -54,16 +50,6 @@ fn cut(number: Int) -> Text { "\{\"type\":\"cut\",\"layer\":{number}}" }
 fn saved_record(number: Int) -> Record {
   json.decode<Record>(read_file("out/layer-{number.zero_pad(6)}.json") else "") catch e {
     panic("layer {number} has no record: {e}")
-  }
-}
-
-fn expect_true_positions(number: Int) {
-  tiles = saved_record(number).tiles
-  expect tiles.size == spots.size
-  for tile in tiles {
-    (x, y) = true_position(at(tile.row, tile.column))
-    expect (tile.x - F64(x)).abs() < 0.2 and (tile.y - F64(y)).abs() < 0.2
-    expect tile.placed_by == :square
   }
 }
 
@@ -108,7 +94,6 @@ test "only one worker at a time uses an output folder" with scenarios {
 
 const middle = Spot { row: 0, column: 1 }
 const others: List<Spot> = spots.filter(spot => spot != middle)
-const retake = `{"type":"retake","layer":1,"row":0,"column":1,"take":2}`
 const abandon = `{"type":"abandon","layer":1,"row":0,"column":1,"reason":"debris"}`
 
 type Flaw = blank | elsewhere | drifting | truncated
@@ -123,46 +108,6 @@ fn Flaw.picture(self) -> List<u8> {
     :drifting => photograph((x, y) => tissue(1, left + x + (if y >= 40 { 4 } else { 0 }), top + y))
     :truncated => copy good_picture(1, middle)[..1000]
   }
-}
-
-const restore = `{"type":"restore","layer":1,"row":0,"column":1}`
-const restored = restore.replace("restore", "restored")
-
-test "the record shows no trace of a gap that was taken back" with scenarios {
-  with_machine(() => {
-    _ = run_command(command.replace("--out out", "--out plain"), input: shoot_well(1, spots))
-
-    // Each line has been dealt with before the next is sent.
-    process = start_worker()
-    for lines in [shoot_well(1, spots[..5]), "{abandon}\n", "{restore}\n"] {
-      _ = exchange(process, lines)
-    }
-
-    expect exchange(process, shoot_well(1, spots[5..])) == cut(1)
-    expect read_file("out/layer-000001.json") == read_file("plain/layer-000001.json")
-  })
-}
-
-test "whatever fails, a restore that was answered still holds" with scenarios {
-  with_machine(() => {
-    _ = run_command(command, input: shoot_well(1, [middle]) + "{abandon}\n")
-    was_answered =
-      simulate(() => run_command(command, input: "{restore}\n").stdout.contains(restored))
-    scenarios.power_loss()
-    expect exchange(start_worker(), shoot_well(1, others)) == cut(1)
-    if was_answered { expect_true_positions(1) }
-  })
-}
-
-test "a restored tile whose file has gone is retaken" with scenarios {
-  with_machine(() => {
-    process = start_worker()
-    _ = exchange(process, shoot_well(1, spots[..5]))
-    _ = exchange(process, "{abandon}\n")
-    scenarios.remove_file("in/0-1-1.pgm")
-    expect exchange(process, "{restore}\n") == restored
-    expect exchange(process, shoot_well(1, spots[5..])) == retake
-  })
 }
 
 // Runs the worker to the end of its input. Returns its exit code, and what it said after `waiting`.
@@ -596,204 +541,6 @@ test "three layers fade, are accepted and get stuck, over seven runs" with scena
         tile_line(4, at(1, 1)),
       ],
     ) == (2, [])
-  })
-}
-
-const grainy: List<(Str, Str)> = [
-  ("0-0-1", "grainy-0-0"),
-  ("0-1-1", "grainy-0-1"),
-  ("1-0-1", "grainy-1-0"),
-  ("1-1-1", "grainy-1-1"),
-]
-
-const grainy_but_first: List<(Str, Str)> = [
-  ("0-0-1", "blank-0-0"),
-  ("0-1-1", "grainy-0-1"),
-  ("1-0-1", "grainy-1-0"),
-  ("1-1-1", "grainy-1-1"),
-]
-
-fn expect_whole_first_layer() {
-  Record { tiles, seams, .. } = saved_record(1)
-  expect tiles.size == 4 and tiles.all(tile => tile.abandoned is none)
-  expect seams.size == 4 and seams.all(seam => seam.outcome is :matched)
-}
-
-test "restored tiles are checked for fading, even after a mistyped start" with scenarios {
-  with_machine(() => {
-    expect run_small("--min-detail 50", grainy, [
-      tile_line(1, at(0, 0)),
-      tile_line(1, at(0, 1)),
-      `{"type":"abandon","layer":1,"row":0,"column":0,"reason":"wrong tile"}`,
-      `{"type":"restore","layer":1,"row":0,"column":0}`,
-      tile_line(1, at(1, 0)),
-      tile_line(1, at(1, 1)),
-    ])
-      == (
-        0,
-        [
-          waiting_for_four(1),
-          `{"type":"abandoned","layer":1,"row":0,"column":0,"reason":"wrong tile"}`,
-          `{"type":"restored","layer":1,"row":0,"column":0}`,
-          cut(1),
-        ],
-      )
-    expect_whole_first_layer()
-
-    // This start records nothing.
-    expect run_small("--min-detail 50", [], [], rows: 3)
-      == (
-        0,
-        [
-          waiting_for_four(2)
-            .replace("]", `,{"row":2,"column":0,"take":1},{"row":2,"column":1,"take":1}]`),
-        ],
-      )
-
-    // Two tiles have faded, and one of them keeps its acceptance.
-    expect run_small(
-      "--min-detail 50",
-      [
-        ("0-0-1", "grainy-0-0"),
-        ("0-1-1", "blurred-0-1"),
-        ("1-0-1", "blurred-1-0"),
-        ("1-1-1", "grainy-1-1"),
-      ],
-      [
-        tile_line(2, at(0, 1)),
-        `{"type":"accept","layer":2,"row":0,"column":1,"take":1,"reason":"blood vessel"}`,
-        `{"type":"abandon","layer":2,"row":0,"column":1,"reason":"wrong tile"}`,
-        `{"type":"restore","layer":2,"row":0,"column":1}`,
-        tile_line(2, at(1, 0)),
-        `{"type":"abandon","layer":2,"row":1,"column":0,"reason":"wrong tile"}`,
-        `{"type":"restore","layer":2,"row":1,"column":0}`,
-        tile_line(2, at(0, 0)),
-        tile_line(2, at(1, 1)),
-      ],
-    )
-      == (
-        1,
-        [
-          waiting_for_four(2),
-          `{"type":"accepted","layer":2,"row":0,"column":1,"take":1,"reason":"blood vessel"}`,
-          `{"type":"abandoned","layer":2,"row":0,"column":1,"reason":"wrong tile"}`,
-          `{"type":"restored","layer":2,"row":0,"column":1}`,
-          `{"type":"abandoned","layer":2,"row":1,"column":0,"reason":"wrong tile"}`,
-          `{"type":"restored","layer":2,"row":1,"column":0}`,
-          `{"type":"retake","layer":2,"row":1,"column":0,"take":2,"reason":"faded"}`,
-        ],
-      )
-  })
-}
-
-test "only a gap can be restored, even one from an earlier run" with scenarios {
-  with_machine(() => {
-    expect run_small("", grainy, [
-      `{"type":"restore","layer":1,"row":1,"column":1}`,
-      `{"type":"abandon","layer":1,"row":1,"column":1,"reason":"wrong tile"}`,
-      `{"type":"restore","layer":1,"row":1,"column":1}`,
-      `{"type":"restore","layer":1,"row":1,"column":1}`,
-      `{"type":"restore","layer":1,"row":2,"column":0}`,
-      `{"type":"restore","layer":2,"row":1,"column":1}`,
-      `{"type":"ask","layer":1}`,
-    ])
-      == (
-        1,
-        [
-          waiting_for_four(1),
-          `{"type":"refused","line":1,"reason":"that tile isn't abandoned"}`,
-          `{"type":"abandoned","layer":1,"row":1,"column":1,"reason":"wrong tile"}`,
-          `{"type":"restored","layer":1,"row":1,"column":1}`,
-          `{"type":"refused","line":4,"reason":"that tile isn't abandoned"}`,
-          `{"type":"refused","line":5,"reason":"there's no such tile in the grid"}`,
-          `{"type":"refused","line":6,"reason":"the current layer is 1"}`,
-          waiting_for_four(1),
-        ],
-      )
-
-    expect run_small(
-      "",
-      [],
-      [
-        tile_line(1, at(0, 0)),
-        `{"type":"restore","layer":1,"row":0,"column":0}`,
-        tile_line(1, at(0, 1)),
-        tile_line(1, at(1, 0)),
-        `{"type":"abandon","layer":1,"row":0,"column":1,"reason":"wrong tile"}`,
-      ],
-    )
-      == (
-        1,
-        [
-          waiting_for_four(1),
-          `{"type":"refused","line":2,"reason":"that tile isn't abandoned"}`,
-          `{"type":"abandoned","layer":1,"row":0,"column":1,"reason":"wrong tile"}`,
-        ],
-      )
-
-    expect run_small(
-      "",
-      [],
-      [`{"type":"restore","layer":1,"row":0,"column":1}`, tile_line(1, at(1, 1))],
-    )
-      == (
-        0,
-        [
-          `{"type":"waiting","layer":1,"tiles":[{"row":1,"column":1,"take":1}]}`,
-          `{"type":"restored","layer":1,"row":0,"column":1}`,
-          cut(1),
-        ],
-      )
-    expect_whole_first_layer()
-  })
-}
-
-test "a bad tile that's restored is stuck" with scenarios {
-  with_machine(() => {
-    expect run_small("--max-retakes 0", grainy_but_first, [
-      tile_line(1, at(0, 0)),
-      `{"type":"abandon","layer":1,"row":0,"column":0,"reason":"wrong tile"}`,
-      `{"type":"restore","layer":1,"row":0,"column":0}`,
-      tile_line(1, at(0, 1)),
-      tile_line(1, at(1, 0)),
-      tile_line(1, at(1, 1)),
-    ])
-      == (
-        1,
-        [
-          waiting_for_four(1),
-          `{"type":"abandoned","layer":1,"row":0,"column":0,"reason":"wrong tile"}`,
-          `{"type":"restored","layer":1,"row":0,"column":0}`,
-          `{"type":"stuck","layer":1,"tiles":[{"row":0,"column":0}]}`,
-        ],
-      )
-  })
-}
-
-test "restored tiles leave the allowance free for the worker" with scenarios {
-  with_machine(() => {
-    expect run_small("--max-retakes 0 --max-abandoned 1", grainy_but_first, [
-      tile_line(1, at(1, 1)),
-      `{"type":"abandon","layer":1,"row":1,"column":1,"reason":"wrong tile"}`,
-      `{"type":"restore","layer":1,"row":1,"column":1}`,
-      tile_line(1, at(0, 0)),
-      `{"type":"abandon","layer":1,"row":0,"column":0,"reason":"wrong tile"}`,
-      `{"type":"restore","layer":1,"row":0,"column":0}`,
-      tile_line(1, at(0, 1)),
-      tile_line(1, at(1, 0)),
-    ])
-      == (
-        0,
-        [
-          waiting_for_four(1),
-          `{"type":"abandoned","layer":1,"row":1,"column":1,"reason":"wrong tile"}`,
-          `{"type":"restored","layer":1,"row":1,"column":1}`,
-          `{"type":"abandoned","layer":1,"row":0,"column":0,"reason":"wrong tile"}`,
-          `{"type":"restored","layer":1,"row":0,"column":0}`,
-          `{"type":"abandoned","layer":1,"row":0,"column":0,"reason":"it was still suspect after its last retake"}`,
-          cut(1),
-        ],
-      )
   })
 }
 
