@@ -5,7 +5,6 @@ import server/scenarios {
 }
 import ./fixtures { at, noise, photograph, shot_of, tile_line, tissue }
 import ./grid { Spot }
-import ./protocol { Abandonment, Message, Question, Request, Restoration, Stuck }
 import ./record { Record, SeamOutcome }
 
 const command = "--tiles in --out out --rows 2 --columns 3 --width 72 --height 64 --overlap 24"
@@ -18,11 +17,6 @@ pub fn with_machine(scene: fn()) {
 // The stage is off by up to two pixels, and is right on average.
 fn true_position(spot: Spot) -> (Int, Int) {
   (48 * spot.column + 4 * spot.row - 2, 40 * spot.row + spot.column - 1)
-}
-
-fn good_picture(number: Int, spot: Spot) -> List<u8> {
-  (left, top) = true_position(spot)
-  photograph((x, y) => tissue(number, left + x, top + y))
 }
 
 // Saves a picture, and returns the line that announces it.
@@ -96,28 +90,12 @@ const middle = Spot { row: 0, column: 1 }
 const others: List<Spot> = spots.filter(spot => spot != middle)
 const abandon = `{"type":"abandon","layer":1,"row":0,"column":1,"reason":"debris"}`
 
-type Flaw = blank | elsewhere | drifting | truncated
-
-// Returns a bad picture of the middle tile.
-fn Flaw.picture(self) -> List<u8> {
-  (left, top) = true_position(middle)
-  match self {
-    :blank => photograph((_, _) => 90)
-    :elsewhere => good_picture(99, middle)
-    // The specimen moved while the bottom of the tile was scanned.
-    :drifting => photograph((x, y) => tissue(1, left + x + (if y >= 40 { 4 } else { 0 }), top + y))
-    :truncated => copy good_picture(1, middle)[..1000]
-  }
-}
-
 // Runs the worker to the end of its input. Returns its exit code, and what it said after `waiting`.
 fn run_grid(shape: Grid, options: Str, input: Str) -> (Int, List<Text>) {
   sized = command.replace("--rows 2 --columns 3", "--rows {shape.rows} --columns {shape.columns}")
   ended = run_command("{sized} {options}".trim(), input: input)
   (ended.exit_code, ended.stdout.lines()[1..].map(line => "{line}"))
 }
-
-fn stuck_at(tiles: [Spot]) -> Text { json.encode(Message.stuck(Stuck { layer: 1, tiles })) }
 
 // A good picture at an even gray level, so that halving its contrast rounds nothing.
 fn even_gray(spot: Spot, x: Int, y: Int) -> Int {
@@ -145,29 +123,6 @@ fn in_layer(number: Int, line: Str) -> Text { line.replace(`"layer":1`, "\"layer
 
 fn details_kept(number: Int) -> List<Int?> {
   saved_record(number).tiles.map(tile => tile.detail_kept)
-}
-
-test "at --min-detail 0, each record after the first says how much detail was kept" with scenarios {
-  with_machine(() => {
-    process = start_worker("--min-detail 0")
-    expect exchange(process, shoot_as(:sharp, 1, spots)) == cut(1)
-    expect exchange(process, dim_middle(2)) == cut(2)
-    expect exchange(process, shoot_as(:dim, 3, spots)) == cut(3)
-    expect details_kept(1).all(kept => kept is none)
-    expect details_kept(2) == [100, 25, 100, 100, 100, 100]
-
-    // The dim tile had under half of its layer's median detail, so none of its patches is watched.
-    expect details_kept(3) == [25, none, 25, 25, 25, 25]
-  })
-}
-
-test "without the option, no tile is compared" with scenarios {
-  with_machine(() => {
-    process = start_worker()
-    expect exchange(process, shoot_as(:sharp, 1, spots)) == cut(1)
-    expect exchange(process, dim_middle(2)) == cut(2)
-    expect details_kept(2).all(kept => kept is none)
-  })
 }
 
 test "a picture that was replaced or abandoned doesn't become a reference" with scenarios {
@@ -229,33 +184,12 @@ fn faded_retake(spot: Spot, take_number: Int = 2) -> Text {
 }
 
 const stuck_faded = `{"type":"stuck","layer":2,"tiles":[{"row":0,"column":1}],"reason":"faded"}`
-const ask_second = `{"type":"ask","layer":2}` + "\n"
 
 // Returns a worker that has cut a sharp first layer.
 fn worker_at_second_layer(options: Str) -> HostProcess {
   process = start_worker(options)
   expect exchange(process, shoot_as(:sharp, 1, spots)) == cut(1)
   process
-}
-
-test "a tile is faded only below --min-detail" with scenarios {
-  (percent, expected) = each((25, cut(2)), (26, faded_retake(middle)), (100, faded_retake(middle)))
-  with_machine(() => {
-    expect exchange(worker_at_second_layer("--min-detail {percent}"), dim_middle(2)) == expected
-  })
-}
-
-test "a whole layer out of focus is retaken, row by row" with scenarios {
-  with_machine(() => {
-    process = worker_at_second_layer("--min-detail 50")
-    blurred = spots.reversed().map(spot => shoot(2, spot, 1, photograph((x, y) => {
-      [0, 1, 2, 3, 4, 5, 6, 7, 8].sum(i => even_gray(spot, x + i % 3 - 1, y + i / 3 - 1)) / 9
-    })))
-
-    expect exchange(process, blurred.join("")) == spots.map(spot => faded_retake(spot)).join("\n")
-    expect exchange(process, shoot_as(:sharp, 2, spots, 2)) == cut(2)
-    expect saved_record(2).tiles.all(tile => tile.retakes == 1 and tile.detail_kept == 100)
-  })
 }
 
 test "a start with a mistyped --rows doesn't switch off the check for fading" with scenarios {
@@ -269,68 +203,6 @@ test "a start with a mistyped --rows doesn't switch off the check for fading" wi
     scenarios.power_loss()
     expect run_grid(shape, "--min-detail 50", shoot_as(:dim, 2, spots))
       == (1, spots.map(spot => faded_retake(spot)))
-  })
-}
-
-test "a tile with a black middle is retaken, even in a grid of one" with scenarios {
-  (shape, corner) = (Grid { rows: 1, columns: 1 }, at(0, 0))
-  holed =
-    photograph((x, y) => if 18 <= x < 54 and 16 <= y < 48 { 0 } else { even_gray(corner, x, y) })
-  with_machine(() => {
-    expect run_grid(shape, "--min-detail 1", shoot_as(:sharp, 1, [corner])) == (0, [cut(1)])
-    expect run_grid(shape, "--min-detail 1", shoot(2, corner, 1, holed))
-      == (1, [faded_retake(corner)])
-  })
-}
-
-test "faded tiles come first, and other faults wait for a later round" with scenarios {
-  (corner, rest) = (others[0], others[1..])
-  with_machine(() => {
-    process = worker_at_second_layer("--min-detail 50")
-    broken = shoot(2, corner, 1, Flaw.truncated.picture())
-    expect exchange(process, broken + shoot_as(:dim, 2, [middle]) + shoot_as(:sharp, 2, rest))
-      == faded_retake(middle)
-    expect exchange(process, shoot_as(:sharp, 2, [middle], 2))
-      == `{"type":"retake","layer":2,"row":0,"column":0,"take":2}`
-  })
-}
-
-test "faded tiles are stuck only when none has a retake left, and aren't given up" with scenarios {
-  corner = at(1, 0)
-  with_machine(() => {
-    process = worker_at_second_layer("--min-detail 50 --max-retakes 1 --max-abandoned 5")
-    expect exchange(process, dim_middle(2)) == faded_retake(middle)
-    expect exchange(process, shoot_as(:dim, 2, [corner, middle], 2)) == faded_retake(corner, 3)
-
-    both = stuck_faded.replace("}]", `},{"row":1,"column":0}]`)
-    expect exchange(process, shoot_as(:dim, 2, [corner], 3)) == both
-    expect exchange(process, ask_second) == both
-
-    gap = in_layer(2, abandon)
-    expect exchange(process, shoot_as(:sharp, 2, [corner], 4)) == stuck_faded
-    expect exchange(process, "{gap}\n") == "{gap.replace("abandon", "abandoned")}\n{cut(2)}"
-  })
-}
-
-test "a faded tile whose next file is unusable is stuck for that, and not for fading"
-    with scenarios {
-  with_machine(() => {
-    process = worker_at_second_layer("--min-detail 50 --max-retakes 0")
-    expect exchange(process, dim_middle(2)) == stuck_faded
-    plain = in_layer(2, stuck_at([middle]))
-    expect exchange(process, shoot(2, middle, 2, Flaw.truncated.picture())) == plain
-    expect exchange(process, ask_second) == plain
-  })
-}
-
-test "a restart in the middle of a layer judges it by the new --min-detail" with scenarios {
-  (option, expected) =
-    each(("--min-detail 26", stuck_faded), ("--min-detail 25", cut(2)), ("--min-detail 0", cut(2)))
-  with_machine(() => {
-    expect exchange(worker_at_second_layer("--max-retakes 0 --min-detail 50"), dim_middle(2))
-      == stuck_faded
-    scenarios.power_loss()
-    expect start_worker("--max-retakes 0 {option}").stdout().lines()[1..] == [expected]
   })
 }
 
@@ -541,54 +413,5 @@ test "three layers fade, are accepted and get stuck, over seven runs" with scena
         tile_line(4, at(1, 1)),
       ],
     ) == (2, [])
-  })
-}
-
-// Runs a whole layer of the four pictures that have this name.
-fn run_four(options: Str, number: Int, name: Str) -> (Int, List<Text>) {
-  places = Grid { rows: 2, columns: 2 }.spots()
-  files = places.map(spot => ("{spot.row}-{spot.column}-1", "{name}-{spot.row}-{spot.column}"))
-  run_small(
-    options,
-    files.map(((file, source)) => (file[..], source[..])),
-    places.map(spot => tile_line(number, spot)),
-  )
-}
-
-const dropped_option = refusal(
-  "can't use out: --min-detail can be dropped only between layers, "
-    + "but --min-detail 0 lets the faded tiles pass"
-)
-
-test "a restart that forgets --min-detail is refused, and changes nothing" with scenarios {
-  with_machine(() => {
-    expect exchange(worker_at_second_layer("--max-retakes 0 --min-detail 50"), dim_middle(2))
-      == stuck_faded
-    scenarios.power_loss()
-
-    journal_before = read_file("out/journal.jsonl")
-    for _ in 0..2 {
-      expect run_command("{command} --max-retakes 0", input: ask_second) == dropped_option
-      expect read_file("out/journal.jsonl") == journal_before
-    }
-
-    expect read_file("out/layer-000002.json") is none
-  })
-}
-
-test "--min-detail 0 lets a faded layer pass, and the option can be dropped after it"
-    with scenarios {
-  with_machine(() => {
-    expect run_four("--min-detail 50", 1, "patterned") == (0, [waiting_for_four(1), cut(1)])
-
-    all_faded = Stuck { layer: 2, tiles: Grid { rows: 2, columns: 2 }.spots(), reason: :faded }
-    expect run_four("--min-detail 50 --max-retakes 0", 2, "dim")
-      == (1, [waiting_for_four(2), json.encode(Message.stuck(all_faded))])
-    expect run_small("--min-detail 0 --max-retakes 0", [], [])
-      == (0, [`{"type":"waiting","layer":2,"tiles":[]}`, cut(2)])
-
-    // This layer is finished without the option, so the next has no references to fade from.
-    expect run_four("", 3, "clear") == (0, [waiting_for_four(3), cut(3)])
-    expect run_four("--min-detail 50", 4, "dimmer") == (0, [waiting_for_four(4), cut(4)])
   })
 }

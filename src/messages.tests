@@ -63,6 +63,12 @@ pub fn stuck(number: Int, spots: [Spot], reason: Str? = none) -> Text {
   line_of("stuck", "\"layer\":{number},\"tiles\":[{tiles}]" + text_member("reason", reason))
 }
 
+pub fn faded_retake(number: Int, spot: Spot, take_number: Int = 2) -> Text {
+  retake(number, spot, take_number, "faded")
+}
+
+pub fn faded_stuck(number: Int, spots: [Spot]) -> Text { stuck(number, spots, "faded") }
+
 pub fn abandoned(number: Int, spot: Spot, reason: Str = "debris") -> Text {
   about("abandoned", number, spot.row, spot.column, reason: reason)
 }

@@ -4,8 +4,8 @@ import ../fixtures { at }
 import ../grid { Spot }
 import ../main { with_machine }
 import ../messages {
-  abandon, abandoned, accept, accepted, ask, cut, given_up, refused, restore, restored, retake,
-  stuck, waiting,
+  abandon, abandoned, accept, accepted, ask, cut, faded_retake, given_up, refused, restore,
+  restored, retake, stuck, waiting,
 }
 import ./rig { Rig, exchange, expect_whole_square, record_text, start_worker, usual }
 import ./samples { corners, shoot_sample, small, square }
@@ -129,6 +129,6 @@ test "restored tiles are checked for fading, even after a mistyped start" with s
     input += shoot_sample(:grainy, 2, [at(0, 0), at(1, 1)])
     answers = [accepted(2, excused)] + answers_to_mistake(2, excused) + answers_to_mistake(2, faded)
     expect square.run(checking, input).transcript()
-      == (1, [waiting(2, corners)] + answers + [retake(2, faded, 2, "faded")])
+      == (1, [waiting(2, corners)] + answers + [faded_retake(2, faded)])
   })
 }

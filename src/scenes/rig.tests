@@ -68,6 +68,10 @@ pub fn saved_record(number: Int) -> Record {
   }
 }
 
+pub fn details_kept(number: Int) -> List<Int?> {
+  saved_record(number).tiles.map(tile => tile.detail_kept)
+}
+
 // The first layer's record has four tiles and no gap, and all four seams matched.
 pub fn expect_whole_square() {
   Record { tiles, seams, .. } = saved_record(1)

@@ -1,10 +1,10 @@
 // Plays the microscope's camera. Each `shoot` function saves pictures in the tiles folder, and
 // returns the lines that announce them.
-import server/scenarios { write_file }
+import server/scenarios { HostProcess, write_file }
 import ../fixtures { at, noise, photograph, shot_of, tissue }
 import ../grid { Spot }
-import ../messages { tile }
-import ./rig { saved_record, usual }
+import ../messages { cut, tile }
+import ./rig { exchange, saved_record, start_worker, usual }
 
 // The usual rig's tiles. Where one goes wrong, it's mostly `middle`.
 pub const spots: List<Spot> = usual.grid.spots()
@@ -69,3 +69,36 @@ pub fn fine_tissue(spot: Spot, x: Int, y: Int) -> Int {
 }
 
 pub fn fine_picture(spot: Spot) -> List<u8> { photograph((x, y) => fine_tissue(spot, x, y)) }
+
+// Good tissue that's the same in every layer. Its gray levels are even, so that halving them rounds
+// nothing.
+pub fn even_gray(spot: Spot, x: Int, y: Int) -> Int {
+  (left, top) = true_position(spot)
+  tissue(1, left + x, top + y) / 2 * 2
+}
+
+// With half of the contrast, a picture keeps exactly a quarter of its detail, and still matches.
+pub type Contrast = full | half
+
+pub fn shoot_at(
+  contrast: Contrast,
+  number: Int,
+  places: [Spot],
+  take_number: Int = 1,
+) -> List<Text> {
+  divisor = if contrast is :half { 2 } else { 1 }
+  places.flat_map(spot => {
+    shoot(number, spot, take_number, photograph((x, y) => even_gray(spot, x, y) / divisor))
+  })
+}
+
+pub fn shoot_faint_middle(number: Int) -> List<Text> {
+  shoot_at(:half, number, [middle]) + shoot_at(:full, number, others)
+}
+
+// Returns a worker that has cut a first layer of full contrast.
+pub fn worker_at_second_layer(options: Str) -> HostProcess {
+  process = start_worker(options)
+  expect exchange(process, shoot_at(:full, 1, spots)) == [cut(1)]
+  process
+}
