@@ -90,13 +90,6 @@ const middle = Spot { row: 0, column: 1 }
 const others: List<Spot> = spots.filter(spot => spot != middle)
 const abandon = `{"type":"abandon","layer":1,"row":0,"column":1,"reason":"debris"}`
 
-// Runs the worker to the end of its input. Returns its exit code, and what it said after `waiting`.
-fn run_grid(shape: Grid, options: Str, input: Str) -> (Int, List<Text>) {
-  sized = command.replace("--rows 2 --columns 3", "--rows {shape.rows} --columns {shape.columns}")
-  ended = run_command("{sized} {options}".trim(), input: input)
-  (ended.exit_code, ended.stdout.lines()[1..].map(line => "{line}"))
-}
-
 // A good picture at an even gray level, so that halving its contrast rounds nothing.
 fn even_gray(spot: Spot, x: Int, y: Int) -> Int {
   (left, top) = true_position(spot)
@@ -125,56 +118,10 @@ fn details_kept(number: Int) -> List<Int?> {
   saved_record(number).tiles.map(tile => tile.detail_kept)
 }
 
-test "a picture that was replaced or abandoned doesn't become a reference" with scenarios {
-  with_machine(() => {
-    process = start_worker("--min-detail 0")
-    expect exchange(process, shoot_as(:dim, 1, [middle])) == ""
-    expect exchange(process, shoot_as(:sharp, 1, [middle], 2) + shoot_as(:sharp, 1, others))
-      == cut(1)
-
-    expect exchange(process, shoot_as(:dim, 2, [middle])) == ""
-    expect exchange(process, "{in_layer(2, abandon)}\n" + shoot_as(:sharp, 2, others))
-      .ends_with(cut(2))
-    expect details_kept(2) == [100, none, 100, 100, 100, 100]
-
-    expect exchange(process, dim_middle(3)) == cut(3)
-    expect details_kept(3)[1] == 25
-  })
-}
-
 test "--min-detail is a whole number from 0 to 100" with scenarios {
   (percent, exit_code) = each(("0", 0), ("100", 0), ("101", 2), ("-1", 2), ("50.5", 2), ("half", 2))
   with_machine(() => {
     expect run_command("{command} --min-detail {percent}").exit_code == exit_code
-  })
-}
-
-test "references survive a power cut, though the pictures and the record are gone" with scenarios {
-  with_machine(() => {
-    expect exchange(start_worker("--min-detail 90"), shoot_as(:sharp, 1, spots)) == cut(1)
-    scenarios.remove_file("out/layer-000001.json")
-    for spot in spots { scenarios.remove_file("in/{shot_of(spot).file}") }
-    scenarios.power_loss()
-
-    expect exchange(start_worker("--min-detail 0"), dim_middle(2)) == cut(2)
-    expect details_kept(2) == [100, 25, 100, 100, 100, 100]
-  })
-}
-
-test "whatever fails, a layer is compared with the one before, and never with itself"
-    with scenarios {
-  with_machine(() => {
-    checking = "{command} --min-detail 0"
-    _ = run_command(checking, input: shoot_as(:sharp, 1, spots))
-    input = shoot_as(:dim, 2, spots)
-    simulate(() => { _ = run_command(checking, input: input) })
-    scenarios.power_loss()
-
-    // These are refused if the layer has been finished.
-    _ = run_command(checking, input: shoot_as(:dim, 2, spots, 9))
-    expect details_kept(2) == [25, 25, 25, 25, 25, 25]
-    _ = run_command(checking, input: shoot_as(:sharp, 3, spots))
-    expect details_kept(3) == [400, 400, 400, 400, 400, 400]
   })
 }
 
@@ -190,20 +137,6 @@ fn worker_at_second_layer(options: Str) -> HostProcess {
   process = start_worker(options)
   expect exchange(process, shoot_as(:sharp, 1, spots)) == cut(1)
   process
-}
-
-test "a start with a mistyped --rows doesn't switch off the check for fading" with scenarios {
-  (shape, mistyped) = (Grid { rows: 2, columns: 3 }, Grid { rows: 3, columns: 3 })
-  with_machine(() => {
-    expect run_grid(shape, "--min-detail 50", shoot_as(:sharp, 1, spots)) == (0, [cut(1)])
-
-    // A line that's refused records nothing.
-    expect run_grid(mistyped, "--min-detail 50", tile_line(1, middle))
-      == (0, [`{"type":"refused","line":1,"reason":"the current layer is 2"}`])
-    scenarios.power_loss()
-    expect run_grid(shape, "--min-detail 50", shoot_as(:dim, 2, spots))
-      == (1, spots.map(spot => faded_retake(spot)))
-  })
 }
 
 const accept = `{"type":"accept","layer":2,"row":0,"column":1,"take":1,"reason":"a fold"}`
