@@ -57,12 +57,6 @@ pub fn photograph(gray: fn(Int, Int) -> Int, white: Int = 255) -> List<u8> {
   file
 }
 
-pub fn tile_line(number: Int, spot: Spot, take_number: Take = 1) -> Text {
-  place = "\"layer\":{number},\"row\":{spot.row},\"column\":{spot.column}"
-  file = shot_of(spot, take_number).file
-  "\{\"type\":\"tile\",{place},\"take\":{take_number},\"file\":\"{file}\"}\n"
-}
-
 // Returns a picture whose first patches are clear and have these details. The rest are flat.
 pub fn with_details(amounts: [Int]) -> Patches {
   var picture = [Patch { amount: 0, scale: 1, is_clear: false }; 16]
