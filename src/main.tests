@@ -1,6 +1,7 @@
 // The command line. The other tests of the whole worker are in scenes/, by the rules that they
 // check.
 import server/scenarios { run_command }
+import ./grid { Grid }
 import ./scenes/rig { Rig, refusal, sized, start_worker, usual }
 
 // Installs the real main on a simulated machine that has a tiles folder.
@@ -17,6 +18,14 @@ test "options that can't work are refused" with scenarios {
     expect Rig { tiles: "typo" }.run() == refusal("--tiles must be a folder")
     expect usual.run("--min-contrast 0").exit_code == 2
     expect run_command("--help").stdout.contains("usage")
+  })
+}
+
+test "an overlap of more than half a tile is refused" with scenarios {
+  frame = "--width 40 --height 40 --overlap 21 --max-shift 2"
+  with_machine(() => {
+    expect Rig { grid: Grid { rows: 1, columns: 2 }, frame }.run()
+      == refusal("--overlap must be at most half of a tile, and at least 12 for a shift of 2")
   })
 }
 

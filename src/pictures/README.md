@@ -13,4 +13,7 @@ and overlaps its neighbors by 20. `NAME-ROW-COLUMN.pgm` is for one place in the 
 | `dimmer` | `clear` with a third of its contrast. | About 11% of `clear` |
 | `patterned` | `clear` under a detector's pattern of rows and columns. | |
 | `dark` | That pattern and noise, with no tissue. | |
+| `wide` | A fourth piece of good tissue, for a grid of 3 by 3. | |
+| `sheared` | `wide`, drifting sideways by 4 pixels from top to bottom. Its seams match, and its squares don't. | |
+| `deeper` | Good tissue from the layer below `wide`. | |
 | `blank`, `flat` | One gray level. For `blank` that's the tissue's mean, and `flat` is darker. | |

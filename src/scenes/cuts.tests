@@ -1,8 +1,10 @@
 // When a cut is sent, and what's on the disk by then.
 import server/scenarios
+import ../fixtures { at }
 import ../main { with_machine }
 import ../messages { abandon, abandoned, ask, cut, refused, retake, waiting }
 import ./rig { exchange, said_so_far, saved_record, start_worker, usual }
+import ./samples { shoot_sample, small }
 import ./shots { expect_true_positions, middle, others, shoot_flawed, shoot_well, spots }
 
 test "layer after layer is placed, recorded and cut" with scenarios {
@@ -49,6 +51,34 @@ test "a cut is repeated only on request, and only until the next layer begins" w
     expect exchange(process, [ask(3)]) == [refused(3, "the current layer is 2")]
     expect exchange(process, shoot_well(2, [middle]) + [ask(1)])
       == [refused(5, "the current layer is 2")]
+  })
+}
+
+test "a failed square is mended and its cut repeated, over three runs" with scenarios {
+  (nine, center, tolerance) = (small(3, 3), at(1, 1), "--tolerance 0.4")
+  places = nine.grid.spots()
+  with_machine(() => {
+    var input = places.flat_map(
+      spot => shoot_sample(if spot == center { :sheared } else { :wide }, 1, [spot])
+    )
+    expect nine.run(tolerance, input).transcript() == (1, [waiting(1, places), retake(1, center)])
+    expect nine.run(tolerance, shoot_sample(:wide, 1, [center], 2)).transcript()
+      == (0, [waiting(1, [center], 2), cut(1)])
+
+    input = [ask(1), ask(3)] + shoot_sample(:deeper, 2, places[..1]) + [ask(1), ask(2)]
+    ended = nine.run(tolerance, input)
+    expect ended.stderr.contains("layer 2")
+    expect ended.transcript()
+      == (
+        1,
+        [
+          waiting(2, places),
+          cut(1),
+          refused(2, "the current layer is 2"),
+          refused(4, "the current layer is 2"),
+          waiting(2, places[1..]),
+        ],
+      )
   })
 }
 

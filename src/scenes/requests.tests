@@ -1,10 +1,40 @@
-// Lines of input at their limits: the longest, and the highest takes.
+// Lines of input that are refused, and those at the limits: the longest, and the highest takes.
 import server/scenarios { write_file }
 import ../fixtures { at }
 import ../main { with_machine }
 import ../messages { abandon, abandoned, ask, cut, refused, retake, tile_in_file, waiting }
 import ./rig { Run, exchange, saved_record, sized, start_worker, usual }
+import ./samples { shoot_sample, small }
 import ./shots { Flaw, good_picture, middle, others, shoot_well }
+
+test "each bad line is refused by its number, with a reason" with scenarios {
+  (first, second) = (at(0, 0), at(0, 1))
+  with_machine(() => {
+    good = shoot_sample(:wide, 1, [first])
+    bad: List<Text> = [
+      "[]",
+      "",
+      tile_in_file(1, first, 0, "0-0-1.pgm"),
+      tile_in_file(1, first, 1_000_000_001, "0-0-1.pgm"),
+      tile_in_file(1, first, 1, "../a.pgm"),
+      abandon(1, second, " "),
+    ]
+    expect small(1, 2).run("", bad + good + good + [ask(1)]).transcript()
+      == (
+        1,
+        [
+          waiting(1, [first, second]),
+          refused(1, "must be an object"),
+          refused(3, `\"take\": must be 1 to 1000000000`),
+          refused(4, `\"take\": must be 1 to 1000000000`),
+          refused(5, `\"file\": must be a path inside the tiles folder`),
+          refused(6, `\"reason\": can't be blank`),
+          refused(8, "that take, or a later one, has already arrived"),
+          waiting(1, [second]),
+        ],
+      )
+  })
+}
 
 test "a line of any length is one request, and counts as one line" with scenarios {
   length = each(4095, 4096, 4097, 8192, 8193)

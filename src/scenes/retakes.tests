@@ -5,7 +5,7 @@ import ../main { with_machine }
 import ../messages { cut, retake, stuck, waiting }
 import ../record { SeamOutcome }
 import ./rig { exchange, expect_whole_square, record_text, saved_record, start_worker }
-import ./samples { corners, shoot_sample, square }
+import ./samples { Sample, corners, shoot_sample, small, square }
 import ./shots {
   Flaw, expect_true_positions, fine_picture, middle, others, shoot, shoot_around, shoot_flawed,
   shoot_well, spots, true_position,
@@ -22,6 +22,19 @@ test "a bad tile is retaken before the cut, and only its new picture counts" wit
     expect exchange(process, shoot_well(1, [middle], 2)) == [cut(1)]
     expect_true_positions(1)
     expect saved_record(1).tiles[1].file == "0-1-2.pgm"
+  })
+}
+
+test "good pictures of 16 bits cost no retake" with scenarios {
+  column = small(2, 1)
+  with_machine(() => {
+    input = column.grid.spots().flat_map(spot => {
+      var picture = copy "P5\n# sixteen bits\n40 40\n65535\n".bytes
+      for gray in Sample.wide.picture(spot).last_items(40 * 40) { picture.extend([gray, 65]) }
+      shoot(1, spot, 1, picture)
+    })
+
+    expect column.run("", input).transcript() == (0, [waiting(1, column.grid.spots()), cut(1)])
   })
 }
 

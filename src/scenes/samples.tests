@@ -13,6 +13,9 @@ pub type Sample =
   | dimmer
   | patterned
   | dark
+  | wide
+  | sheared
+  | deeper
   | blank
   | flat
 

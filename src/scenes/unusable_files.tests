@@ -1,10 +1,36 @@
-// Tiles whose files are missing, too large or hung.
+// Tiles whose files are missing, cut short, too large or hung.
 import server/scenarios
 import ../fixtures { at }
 import ../main { with_machine }
-import ../messages { cut, retake }
+import ../messages { abandon, abandoned, ask, cut, restore, restored, retake, tile, waiting }
 import ./rig { exchange, start_worker }
-import ./shots { good_picture, middle, shoot_around, shoot_flawed, shoot_well, spots }
+import ./samples { Sample, shoot_sample, small }
+import ./shots { good_picture, middle, shoot, shoot_around, shoot_flawed, shoot_well, spots }
+
+test "a missing or truncated file costs a retake, which a restored tile still owes" with scenarios {
+  (row, truncated, missing) = (small(1, 4), at(0, 0), at(0, 3))
+  with_machine(() => {
+    var input = [tile(1, missing)] + shoot_sample(:wide, 1, [at(0, 2), at(0, 1)])
+    input += shoot(1, truncated, 1, Sample.wide.picture(truncated)[..900])
+    ended = row.run("", input)
+    expect ended.stderr.contains("0-0-1.pgm")
+    expect ended.transcript()
+      == (1, [waiting(1, row.grid.spots()), retake(1, truncated), retake(1, missing)])
+
+    input = [abandon(1, truncated, "typo"), ask(1), restore(1, truncated), ask(1)]
+    expect row.run("", input).transcript()
+      == (
+        1,
+        [
+          waiting(1, [truncated, missing], 2),
+          abandoned(1, truncated, "typo"),
+          waiting(1, [missing], 2),
+          restored(1, truncated),
+          waiting(1, [truncated, missing], 2),
+        ],
+      )
+  })
+}
 
 test "a neighbor whose file has gone is retaken too" with scenarios {
   with_machine(() => {
