@@ -20,6 +20,9 @@ pub data Setup { grid: Grid, frame: Frame, max_retakes: Size }
 // The settings that decide what part of the specimen each tile shows. References fit only one view.
 data View { grid: Grid, width: Length, height: Length, overlap: Length }
 
+// Code says which view the references are for with a `View?`. The header saves that in two fields,
+// because older journals have only `has_references`, and still have to open. Only `Journal.header`
+// writes the two, and only `Header.referenced_view` reads them.
 data Header {
   layer: LayerNumber,
   setup: Setup,
@@ -123,52 +126,68 @@ pub fn Journal.resume(self) -> (Layer, Permit?) {
     permit.layer + 1 == result.0.number and result.0.is_untouched()
   }
 
+  (header, changes) = @read()
+  current = @rebuild(header, changes)
+
+  // This drops a torn end, and makes sure that what was just read is really on the disk.
+  @begin(header.layer, changes, header.referenced_view())
+  is_between_layers = header.layer > 1 and changes.is_empty()
+  (current, if is_between_layers { Permit { layer: header.layer - 1 } } else { none })
+}
+
+// Reads the journal, and refuses one that doesn't belong with the records or with this run's setup.
+// A new folder reads as a first layer that hasn't begun.
+fn Journal.read(self) -> (Header, List<Change>) {
   saved = io.read(@path()) catch io.Error { reason: :missing, .. } {
     if io.list_names(@folder).any(name => name.starts_with("layer-")) { fail Problem.lost }
-    @begin(1, [], none)
-    return (@new_layer(1, Map()), none)
+    return (Header { layer: 1, setup: @setup }, [])
   }
 
   (header, changes) = parse(saved)
   if @last_recorded() > header.layer { fail Problem.outdated }
   if header.setup != @setup and not changes.is_empty() { fail Problem.other_setup }
+  (header, changes)
+}
 
-  // A run without the option, or with another view, doesn't use the references, but it keeps them
-  // for one that can. Once the layer has begun, its view is fixed, so no run goes back to another.
-  referenced = header.referenced_view()
-  expected: References = if referenced == @setup.view() and @min_detail is not none {
-    @read_references(header.layer)
-  } else {
-    Map()
+// What a start would do with its layer's references, if there are any.
+type ReferenceUse =
+  | compare  // check the tiles against them
+  | keep     // leave them for a run that can use them
+  | drop     // stop checking in the middle of the layer
+
+// Once the layer has begun, its view is fixed, so no run goes back to references for another.
+fn Journal.reference_use(self, header: Header, has_begun: Bool) -> ReferenceUse {
+  if not @setup.fits(header.referenced_view()) { return :keep }
+  if @min_detail is not none { return :compare }
+  if header.checks_detail and has_begun { :drop } else { :keep }
+}
+
+// Returns the layer as the journal left it, with its references if this run compares with them.
+fn Journal.rebuild(self, header: Header, changes: [Change]) -> Layer {
+  match @reference_use(header, has_begun: not changes.is_empty()) {
+    :compare => @replay(header.layer, changes, @read_references(header.layer))
+    :keep => @replay(header.layer, changes, Map())
+    :drop => {
+      // The replay goes first, so that a damaged journal is refused as damaged.
+      current = @replay(header.layer, changes, Map())
+      if @has_intact_references(header.layer) { fail Problem.dropped_option }
+      current
+    }
   }
-
-  current = @replay(header.layer, changes, expected)
-
-  is_dropping = header.checks_detail and @min_detail is none and not changes.is_empty()
-  if is_dropping and referenced == @setup.view() and @has_intact_references(header.layer) {
-    fail Problem.dropped_option
-  }
-
-  // This drops a torn end, and makes sure that what was just read is really on the disk.
-  @begin(header.layer, changes, referenced)
-  is_between_layers = header.layer > 1 and changes.is_empty()
-  (current, if is_between_layers { Permit { layer: header.layer - 1 } } else { none })
 }
 
 fn Setup.view(self) -> View {
   View { grid: @grid, width: @frame.width, height: @frame.height, overlap: @frame.overlap }
 }
 
+// True if there are references, and they're for this setup's view.
+fn Setup.fits(self, referenced: View?) -> Bool { referenced == @view() }
+
 spec fn View.is_that_of(self, setup: Setup) -> Bool {
   @grid == setup.grid
     and @width == setup.frame.width
     and @height == setup.frame.height
     and @overlap == setup.frame.overlap
-}
-
-// Returns the view that the layer's references are for, if it has any.
-fn Header.referenced_view(self) -> View? {
-  if @has_references { @setup.view() } else { @set_aside }
 }
 
 fn Journal.read_references(self, number: LayerNumber) -> References {
@@ -339,9 +358,9 @@ pub fn Journal.finish(self, cleared: Clearance, tolerance: F64) -> (Layer, Permi
   contents = json.encode(record.record_of(cleared, @setup.frame, tolerance))
   io.save(@record_path(number), "{contents}\n")
 
-  has_references = @min_detail is not none
-  expected: References = if has_references { @save_references(cleared) } else { Map() }
-  @begin(number + 1, [], if has_references { @setup.view() } else { none })
+  referenced: View? = if @min_detail is none { none } else { @setup.view() }
+  expected: References = if referenced is none { Map() } else { @save_references(cleared) }
+  @begin(number + 1, [], referenced)
   (@new_layer(number + 1, expected), Permit { layer: number })
 }
 
@@ -398,10 +417,15 @@ fn Journal.header(self, number: LayerNumber, carried: Size, referenced: View?) -
   claim result.referenced_view() == referenced
   claim result.checks_detail == (@min_detail is not none)
 
-  has_references = referenced == @setup.view()
+  has_references = @setup.fits(referenced)
   set_aside: View? = if has_references { none } else { referenced }
   checks_detail = @min_detail is not none
   Header { layer: number, setup: @setup, carried, has_references, set_aside, checks_detail }
+}
+
+// Returns the view that the layer's references are for, if it has any.
+fn Header.referenced_view(self) -> View? {
+  if @has_references { @setup.view() } else { @set_aside }
 }
 
 fn batch_line(number: LayerNumber, changes: [Change]) -> Text {

@@ -418,6 +418,11 @@ test "and on a journal that doesn't say whether the last start had it" {
   expect open_journal().resume().0.number == 2
 }
 
+test "a start that drops it on a damaged journal is told of the damage" {
+  checked_layer().add(2, [:restored(at(0, 1))])
+  expect open_journal().resume() fails Problem.damaged
+}
+
 test "whatever fails, it can't be dropped while the references are intact" {
   (journal, without) = (checked_layer(), open_journal())
   simulate(() => sim.with_crashes(() => {
