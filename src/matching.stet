@@ -41,6 +41,14 @@ const min_lines = 4.0
 // Below this, a core is mostly noise.
 const min_structure = 0.25
 
+// A core with less structure than this is blank, unless it has this many times the template's
+// contrast. Then it may be very fine tissue.
+const max_blank_structure = min_structure / 2.0
+const max_blank_contrast_ratio = 1.5
+
+// Only a core with this many times --min-contrast can put a seam at fault.
+const min_vivid_ratio = 2.0
+
 // Two pictures of one place differ in contrast by less than this factor.
 const max_contrast_ratio = 3.0
 
@@ -64,7 +72,14 @@ data Evidence {
   support: F64,           // the number of pixels that the peak's score rests on
 }
 
-type Verdict = matched | featureless | other_is_blank | different
+type Verdict =
+  | matched
+  | featureless  // the template is flat, or fits too many places, or on too few pixels
+  | too_far      // it fits, but beyond --max-shift
+  | no_fit
+
+// Why nothing fit.
+type Fault = other_is_blank | different
 
 pub fn measure(
   first: Strip,
@@ -107,8 +122,13 @@ pub fn measure(
       :matched(Offset { x, y, score: peak.score })
     }
     :featureless => :featureless
-    :other_is_blank => :mismatched(if is_first_chosen { Culprit.second } else { Culprit.first })
-    :different => :mismatched(:either)
+    :too_far => :mismatched(:either)
+    :no_fit => match fault_of(evidence, thresholds) {
+      some(:other_is_blank) =>
+        :mismatched(if is_first_chosen { Culprit.second } else { Culprit.first })
+      some(:different) => :mismatched(:either)
+      none => :featureless
+    }
   }
 }
 
@@ -138,6 +158,7 @@ pub fn scratch_bytes(frame: Frame) -> Int {
   fourier.scratch_bytes(depth, length) + 6 * 4 * depth * length
 }
 
+// Says whether the peak is a match.
 fn judge(evidence: Evidence, thresholds: Thresholds) -> Verdict {
   // A match is never flat, never as weak as noise, and never one of several equally good shifts.
   claim if result is :matched {
@@ -150,38 +171,35 @@ fn judge(evidence: Evidence, thresholds: Thresholds) -> Verdict {
       and evidence.peak.rival_score <= 0.8 * evidence.peak.score
   }
 
-  Evidence { template, other, peak, chance_score, covered_contrast, plain_score, support } =
-    evidence
+  Evidence { template, peak, chance_score, covered_contrast, plain_score, support, .. } = evidence
   if template.is_flat(thresholds) { return :featureless }
 
   is_strong = peak.score >= thresholds.min_score
     and peak.score >= chance_score
     and plain_score >= min(min_plain_score, thresholds.min_score)
-  if is_strong and covered_contrast >= thresholds.min_contrast {
-    // Stripes, a lone straight edge and a repeating pattern all fit in more than one place.
-    is_distinct = peak.rival_score <= max_rival_share * peak.score and not template.is_one_edge
-    is_supported = support >= min_support and template.support >= min_support
-    return if not (is_distinct and is_supported) {
-      :featureless
-    } else if peak.is_too_far {
-      :different
-    } else {
-      :matched
-    }
-  }
+    and covered_contrast >= thresholds.min_contrast
+  if not is_strong { return :no_fit }
 
-  // Nothing matched. That's only a fault if the template plainly had something to show, so that a
-  // faint or speckled overlap doesn't cost a retake.
-  if not template.is_vivid(thresholds) { return :featureless }
+  // Stripes, a lone straight edge and a repeating pattern all fit in more than one place.
+  is_distinct = peak.rival_score <= max_rival_share * peak.score and not template.is_one_edge
+  is_supported = support >= min_support and template.support >= min_support
+  if not (is_distinct and is_supported) { return :featureless }
+
+  if peak.is_too_far { :too_far } else { :matched }
+}
+
+// Says whose fault it is that nothing fit. It's nobody's unless the template plainly had something
+// to show, so that a faint or speckled overlap doesn't cost a retake.
+fn fault_of(evidence: Evidence, thresholds: Thresholds) -> Fault? {
+  Evidence { template, other, peak, .. } = evidence
+  if not template.is_vivid(thresholds) { return none }
   if other.is_flat(thresholds) { return :other_is_blank }
   if template.has_features(thresholds) and peak.score < template.least_score {
-    // A tile with no structure is blank, unless it's so much stronger that it may be fine tissue.
-    is_blank = other.structure < min_structure / 2.0 and other.contrast < 1.5 * template.contrast
-    return if is_blank { :other_is_blank } else { :different }
+    return if other.is_blank_beside(template) { :other_is_blank } else { :different }
   }
 
   // Very fine tissue can't be told from noise, except by how much fainter the other tile is.
-  if template.outshines(other, thresholds) { :different } else { :featureless }
+  if template.outshines(other, thresholds) { :different } else { none }
 }
 
 fn Texture.is_flat(self, thresholds: Thresholds) -> Bool {
@@ -189,11 +207,15 @@ fn Texture.is_flat(self, thresholds: Thresholds) -> Bool {
 }
 
 fn Texture.is_vivid(self, thresholds: Thresholds) -> Bool {
-  @contrast >= 2.0 * thresholds.min_contrast and @support >= min_support
+  @contrast >= min_vivid_ratio * thresholds.min_contrast and @support >= min_support
 }
 
 fn Texture.has_features(self, thresholds: Thresholds) -> Bool {
   @is_vivid(thresholds) and @structure >= min_structure
+}
+
+fn Texture.is_blank_beside(self, template: Texture) -> Bool {
+  @structure < max_blank_structure and @contrast < max_blank_contrast_ratio * template.contrast
 }
 
 fn Texture.outshines(self, other: Texture, thresholds: Thresholds) -> Bool {
