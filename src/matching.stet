@@ -1,10 +1,11 @@
 // Measures the offset across one seam.
 //
-// The *core* of a strip is the part that lies inside the other tile at every shift within reach.
-// The core with more detail is the *template*, and it's looked for in the whole of the other strip.
+// Each strip is *filtered*, to take out the detector's pattern and the lighting. Its *core* is the
+// part of that which lies inside the other tile at every shift within reach. The strip whose core
+// has more to show is the *template*, and its core is looked for in the whole of the other strip.
 //
-// The detector's pattern is taken out of each strip first. That takes some of the specimen too, and
-// not the same from both. So the template, and what it covers at each shift, are centered again.
+// Taking out the pattern takes some of the specimen too, and not the same from both. So the core,
+// and what it covers at each shift, are *centered* again.
 import math
 import ./fourier
 import ./grid { Direction }
@@ -19,7 +20,7 @@ pub data Thresholds {
 } where min_score > 0.0
 
 // Anything much wider than this is taken for lighting, and not for the specimen.
-const detail_radius = 8
+const lighting_radius = 8
 
 // A match has to stand clear of every shift that's this many pixels away, or more.
 const rival_distance = strips.margin
@@ -58,6 +59,15 @@ const max_contrast_ratio = 3.0
 // `support` is the number of pixels that its contrast rests on.
 data Texture { contrast: F64, structure: F64, least_score: F64, support: F64, is_one_edge: Bool }
 
+// A strip that's ready to be compared.
+data Prepared { filtered: Plane, core: Plane, centered_core: Plane, texture: Texture }
+
+// The strip that the template is looked for in.
+data Window { filtered: Plane, texture: Texture }
+
+const planes_per_strip = 3  // in a Prepared
+const bytes_per_value = 4   // in a Plane
+
 // The best shift. `across` is away from the template's tile, and `along` is down the seam.
 // `shift` is its index among the scores.
 data Peak { shift: Int, across: F64, along: F64, score: F64, rival_score: F64, is_too_far: Bool }
@@ -90,30 +100,16 @@ pub fn measure(
 ) -> Outcome {
   // Neither tile is flat at the shift that matched.
   claim if result is :matched(found) {
+    (one, another) = (prepare(first, frame), prepare(second, frame))
     found.score >= thresholds.min_score
-      and (has_contrast_at(found.score, detail_of(first), detail_of(second), frame, thresholds)
-        or has_contrast_at(found.score, detail_of(second), detail_of(first), frame, thresholds))
+      and (has_contrast_at(found.score, one, another, thresholds)
+        or has_contrast_at(found.score, another, one, thresholds))
   }
 
-  details = [detail_of(first), detail_of(second)]
-  cores = details.map(detail => core_of(detail, frame))
-  textures = [texture_of(cores[0], details[0], frame), texture_of(cores[1], details[1], frame)]
-  is_first_chosen =
-    textures[0].rank(textures[1], thresholds) >= textures[1].rank(textures[0], thresholds)
-  (chosen, other) = if is_first_chosen { (0, 1) } else { (1, 0) }
-
-  power = pattern.centered_power(details[other], cores[chosen].rows, cores[chosen].columns)
-  peak = find_peak(scores_of(cores[chosen], textures[chosen], details[other], power, thresholds))
-  (top, left) = (peak.shift / power.columns, peak.shift % power.columns)
-  evidence = Evidence {
-    template: textures[chosen],
-    other: textures[other],
-    peak,
-    chance_score: min_significance / F64(cores[chosen].values.size).sqrt(),
-    covered_contrast: F64(power.values[peak.shift]).sqrt(),
-    plain_score: score_at(crop(details[chosen], frame), details[other], top, left),
-    support: support_of(cores[chosen], details[other], top, left),
-  }
+  (is_first_chosen, template, other) =
+    choose_template(prepare(first, frame), prepare(second, frame), thresholds)
+  evidence = search(template, other, thresholds)
+  peak = evidence.peak
 
   match judge(evidence, thresholds) {
     :matched => {
@@ -136,26 +132,55 @@ pub fn measure(
 // with this score.
 spec fn has_contrast_at(
   score: F64,
-  one: Plane,
-  other: Plane,
-  frame: Frame,
+  one: Prepared,
+  other: Prepared,
   thresholds: Thresholds,
 ) -> Bool {
-  core = core_of(one, frame)
-  power = pattern.centered_power(other, core.rows, core.columns)
-  texture = texture_of(core, one, frame)
-  texture.contrast >= thresholds.min_contrast
-    and any shift, value in scores_of(core, texture, other, power, thresholds).values {
+  power = pattern.centered_power(other.filtered, one.core.rows, one.core.columns)
+  one.texture.contrast >= thresholds.min_contrast
+    and any shift, value in scores_of(one, other.filtered, power, thresholds).values {
       F64(value) == score
         and power.values.get(shift) is some(covered)
         and F64(covered).sqrt() >= thresholds.min_contrast
     }
 }
 
-// Returns the most memory that `measure` uses, apart from the strips themselves.
+// Returns the most memory that `measure` uses, apart from the strips themselves. It allows for a
+// correlation and for both Prepared strips, none of whose planes is larger than a strip.
 pub fn scratch_bytes(frame: Frame) -> Int {
   (depth, length) = (frame.strip_depth(), max(frame.width, frame.height))
-  fourier.scratch_bytes(depth, length) + 6 * 4 * depth * length
+  fourier.scratch_bytes(depth, length) + 2 * planes_per_strip * bytes_per_value * depth * length
+}
+
+// Returns whether the first strip is the template, then the template, and what's needed of the
+// other. Its cores are freed here, before the search takes the most memory.
+fn choose_template(
+  take first: Prepared,
+  take second: Prepared,
+  thresholds: Thresholds,
+) -> (Bool, Prepared, Window) {
+  if first.texture.rank(second.texture, thresholds)
+      >= second.texture.rank(first.texture, thresholds) {
+    (true, first, Window { filtered: take second.filtered, texture: second.texture })
+  } else {
+    (false, second, Window { filtered: take first.filtered, texture: first.texture })
+  }
+}
+
+// Looks for the template's core in the other strip.
+fn search(template: Prepared, other: Window, thresholds: Thresholds) -> Evidence {
+  power = pattern.centered_power(other.filtered, template.core.rows, template.core.columns)
+  peak = find_peak(scores_of(template, other.filtered, power, thresholds))
+  (top, left) = (peak.shift / power.columns, peak.shift % power.columns)
+  Evidence {
+    template: template.texture,
+    other: other.texture,
+    peak,
+    chance_score: min_significance / F64(template.core.values.size).sqrt(),
+    covered_contrast: F64(power.values[peak.shift]).sqrt(),
+    plain_score: score_at(template.core, other.filtered, top, left),
+    support: support_of(template.centered_core, other.filtered, top, left),
+  }
 }
 
 // Says whether the peak is a match.
@@ -228,32 +253,42 @@ fn Texture.rank(self, other: Texture, thresholds: Thresholds) -> (Bool, Bool, Bo
   (not @is_flat(thresholds), @outshines(other, thresholds), @has_features(thresholds), @structure)
 }
 
-fn detail_of(strip: Strip) -> Plane { pattern.remove_from(strip).high_pass(detail_radius) }
-
-fn core_of(detail: Plane, frame: Frame) -> Plane { pattern.centered(crop(detail, frame)) }
+fn prepare(strip: Strip, frame: Frame) -> Prepared {
+  filtered = pattern.remove_from(strip).high_pass(lighting_radius)
+  core = core_of(filtered, frame)
+  centered_core = pattern.centered(core)
+  texture = texture_of(filtered, core, centered_core)
+  Prepared { filtered, core, centered_core, texture }
+}
 
 // The rows are reversed, because going out of one tile is going into the other.
-fn crop(detail: Plane, frame: Frame) -> Plane {
+fn core_of(filtered: Plane, frame: Frame) -> Plane {
   reach = frame.reach()
-  rows = detail.rows - 2 * reach
+  rows = filtered.rows - 2 * reach
   Plane.build(
     rows,
-    detail.columns - 2 * reach,
-    (row, column) => detail.at(rows - 1 - row, column + reach),
+    filtered.columns - 2 * reach,
+    (row, column) => filtered.at(rows - 1 - row, column + reach),
   )
 }
 
-fn texture_of(core: Plane, detail: Plane, frame: Frame) -> Texture {
-  // Centering a thin core makes even coarse tissue look like noise, so its shape is taken without.
-  shape = crop(detail, frame)
-  power = core.power()
+fn texture_of(filtered: Plane, core: Plane, centered_core: Plane) -> Texture {
+  power = centered_core.power()
   Texture {
     contrast: power.sqrt(),
-    structure: share(shape.covariance(1, 1), shape.power()),
-    least_score: share(core.covariance(1, 0) + core.covariance(0, 1), 2.0 * power),
+    // Centering a thin core makes even coarse tissue look like noise, so this is taken without.
+    structure: share(core.covariance(1, 1), core.power()),
+    least_score: share(
+      centered_core.covariance(1, 0) + centered_core.covariance(0, 1),
+      2.0 * power,
+    ),
     // The whole strip counts too, since a spot just outside the core leaves a wide halo in it.
-    support: min(support_of(core, core, 0, 0), support_of(detail, detail, 0, 0)),
-    is_one_edge: lines_of(shape) < min(min_lines, F64(shape.rows) / 2.0),
+    support: min(
+      support_of(centered_core, centered_core, 0, 0),
+      support_of(filtered, filtered, 0, 0),
+    ),
+    // A thin core has few rows, so it's enough for the contrast to lie along half of them.
+    is_one_edge: lines_of(core) < min(min_lines, F64(core.rows) / 2.0),
   }
 }
 
@@ -273,11 +308,11 @@ fn lines_of(core: Plane) -> F64 {
 
 // Returns about how many pixels the correlation at one shift rests on. It's n if n pixels each add
 // the same amount, and the rest add nothing.
-simd fn support_of(template: Plane, window: Plane, top: Int, left: Int) -> F64 {
-  var sum = 0.0, squares = 0.0, products = List.filled(template.columns, F32(0))
-  for row in 0..template.rows {
-    covered = window.row(top + row)[left..left + template.columns]
-    values = template.row(row)
+simd fn support_of(core: Plane, window: Plane, top: Int, left: Int) -> F64 {
+  var sum = 0.0, squares = 0.0, products = List.filled(core.columns, F32(0))
+  for row in 0..core.rows {
+    covered = window.row(top + row)[left..left + core.columns]
+    values = core.row(row)
     for at in 0..products.size { products[at] = values[at] * covered[at] }
     sum += F64(math.sum(products))
     squares += F64(math.dot(products, products))
@@ -287,32 +322,26 @@ simd fn support_of(template: Plane, window: Plane, top: Int, left: Int) -> F64 {
 }
 
 // Returns the normalized correlation at one shift.
-fn score_at(template: Plane, window: Plane, top: Int, left: Int) -> F64 {
+fn score_at(core: Plane, window: Plane, top: Int, left: Int) -> F64 {
   var products = 0.0, squares = 0.0
-  for row in 0..template.rows {
-    covered = window.row(top + row)[left..left + template.columns]
-    products += F64(math.dot(template.row(row), covered))
+  for row in 0..core.rows {
+    covered = window.row(top + row)[left..left + core.columns]
+    products += F64(math.dot(core.row(row), covered))
     squares += F64(math.dot(covered, covered))
   }
 
-  share(products, (squares * template.power() * F64(template.values.size)).sqrt())
+  share(products, (squares * core.power() * F64(core.values.size)).sqrt())
 }
 
-// Returns the normalized correlation at each shift. `power` is the window's, under the template.
+// Returns the normalized correlation at each shift. `power` is the window's, under the core.
 // Below the least contrast a score fades, and mustn't drop to 0, or that would hide a match's
 // rivals.
-fn scores_of(
-  template: Plane,
-  texture: Texture,
-  window: Plane,
-  power: Plane,
-  thresholds: Thresholds,
-) -> Plane {
-  sums = fourier.correlate(template, window)
-  template_contrast = max(texture.contrast, thresholds.min_contrast)
+fn scores_of(template: Prepared, window: Plane, power: Plane, thresholds: Thresholds) -> Plane {
+  sums = fourier.correlate(template.centered_core, window)
+  template_contrast = max(template.texture.contrast, thresholds.min_contrast)
   values = List.filled_by(sums.values.size, shift => {
     contrast = max(F64(power.values[shift]).abs().sqrt(), thresholds.min_contrast)
-    covariance = F64(sums.values[shift]) / F64(template.values.size)
+    covariance = F64(sums.values[shift]) / F64(template.centered_core.values.size)
     F32(covariance / contrast / template_contrast)
   })
 

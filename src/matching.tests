@@ -64,7 +64,7 @@ test "every allowed shift is found, despite noise and a change of exposure" (
   expect is_near(outcome, F64(x), F64(y))
 }
 
-test "detail as fine as a pixel matches too" {
+test "tissue as fine as a pixel matches too" {
   expect is_near(outcome_of_scene(:right, 3, -2, (x, y) => noise(1, x, y + 9)), 3.0, -2.0)
 }
 
@@ -83,7 +83,7 @@ type Scene =
   | black     // nothing at all
   | gradient  // uneven lighting
   | vignette  // dark corners
-  | faint     // detail of a single gray level
+  | faint     // tissue of a single gray level
   | stripes   // knife marks
   | edge      // one straight edge
   | diagonal  // a slanting edge

@@ -43,7 +43,7 @@ pub simd fn Plane.subtract_from_rows(edit self, amounts: [F32]) {
   }
 }
 
-// Subtracts the local mean, which leaves the detail and removes brightness and uneven lighting.
+// Subtracts the local mean, which removes brightness and uneven lighting.
 pub fn Plane.high_pass(take self, radius: Size) -> Plane {
   background = @smoothed_down(radius).transposed().smoothed_down(radius).transposed()
   for at, edit value in @values { value -= background.values[at] }

@@ -1,4 +1,4 @@
-test "a gradient has no detail, even at the edges" {
+test "the filter leaves nothing of a gradient, even at the edges" {
   ramp = Plane.build(20, 30, (row, column) => F32(100 + 3 * row - 2 * column))
   expect ramp.high_pass(8).values.all(value => value.abs() < 0.001)
 }
