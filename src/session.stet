@@ -11,7 +11,7 @@ import ./patches { Patches }
 import ./protocol {
   Abandonment, Cause, Message, Reason, Refused, Request, Retake, Stuck, Waiting, Wanted,
 }
-import ./soundness { is_abandoned }
+import ./soundness { abandons_within, adds_gaps, gap_count, is_abandoned }
 import ./strips { Strip }
 
 pub type JobCount = Int where 1 <= it <= 256
@@ -328,7 +328,7 @@ pub fn Session.review(edit self) -> Bool {
     if not faded.is_empty() {
       spec judged = @layer
       @retake_faded(faded)
-      proof sparing_strands_no_tile(old @layer, judged, @layer, Set())
+      proof soundness.sparing_strands_no_tile(old @layer, judged, @layer, Set())
       break
     }
 
@@ -343,13 +343,13 @@ pub fn Session.review(edit self) -> Bool {
       prove soundness.is_owed_second_look(@layer, second_looks[0])
       spec judged = @layer
       @order_retakes(second_looks)
-      proof sparing_strands_no_tile(old @layer, judged, @layer, Set())
+      proof soundness.sparing_strands_no_tile(old @layer, judged, @layer, Set())
       break
     } else if @has_room_for_gaps(exhausted.size)
         and caution.can_give_up(@layer, suspects.exhausted) {
       spec judged = @layer
       @abandon_exhausted(exhausted)
-      proof sparing_strands_no_tile(old @layer, judged, @layer, suspects.exhausted)
+      proof soundness.sparing_strands_no_tile(old @layer, judged, @layer, suspects.exhausted)
     } else {
       @get_stuck(exhausted, none)
     }
@@ -378,46 +378,6 @@ spec fn Session.is_ready_to_judge(self) -> Bool { @has_no_work() and @layer.is_s
 
 spec fn Session.is_ready_to_cut(self) -> Bool {
   @has_no_work() and @stuck.is_empty() and soundness.is_sound(@layer, @policy.tolerance)
-}
-
-// The worker gives up only tiles that have had all their retakes, and never so many that the layer
-// has more gaps than the allowance. It accepts nothing by itself.
-spec fn abandons_within(was: Layer, now: Layer, allowance: Int) -> Bool {
-  now.grid == was.grid
-    and now.max_retakes == was.max_retakes
-    and gap_count(now) <= max(gap_count(was), allowance)
-    and every spot: Spot {
-      now.tile(spot).retakes >= was.tile(spot).retakes
-        and now.tile(spot).accepted == was.tile(spot).accepted
-        and if is_abandoned(now, spot) and not is_abandoned(was, spot) {
-          now.tile(spot).retakes >= now.max_retakes
-        }
-    }
-}
-
-// The layer's gaps are those that it had, and these spots.
-spec fn adds_gaps(was: Layer, now: Layer, spots: [Spot]) -> Bool {
-  only_forgets(was, now) and every spot: Spot {
-    is_abandoned(now, spot) == (is_abandoned(was, spot) or spots.has(spot))
-  }
-}
-
-// Giving up tiles that can be spared strands nothing, even if an earlier gap's neighbor had
-// matched only one of them.
-proof fn sparing_strands_no_tile(first: Layer, was: Layer, now: Layer, spots: Set<Spot>) {
-  require only_forgets(first, was), soundness.strands_no_tile(first, was)
-  require soundness.can_spare(was, spots)
-  require every spot: Spot {
-    is_abandoned(now, spot) == (is_abandoned(was, spot) or spots.has(spot))
-  }
-
-  claim soundness.strands_no_tile(first, now)
-}
-
-spec fn gap_count(current: Layer) -> Int { abandoned_among(current, current.grid.spots()) }
-
-spec fn abandoned_among(current: Layer, spots: [Spot]) -> Int {
-  spots.count(spot => is_abandoned(current, spot))
 }
 
 pub fn Session.permit_cut(edit self, permit: Permit, take next: Layer) {

@@ -2,7 +2,7 @@
 // definitions. They repeat the geometry and the arithmetic on purpose, so that a slip in the code
 // doesn't change them too.
 import ./grid { Direction, Grid, Index, Seam, Spot, Square }
-import ./layer { Layer, Outcome }
+import ./layer { Layer, Outcome, only_forgets }
 import ./patches { Patches }
 import ./references { Reference }
 
@@ -146,6 +146,36 @@ pub spec fn has_match(current: Layer, spot: Spot) -> Bool {
   any partner: Spot { are_matched(current, spot, partner) }
 }
 
+// The rest of this file is about gaps, and which of them the worker may make.
+
+pub spec fn gap_count(current: Layer) -> Int { abandoned_among(current, current.grid.spots()) }
+
+spec fn abandoned_among(current: Layer, spots: [Spot]) -> Int {
+  spots.count(spot => is_abandoned(current, spot))
+}
+
+// The worker gives up only tiles that have had all their retakes, and never so many that the layer
+// has more gaps than the allowance. It accepts nothing by itself.
+pub spec fn abandons_within(was: Layer, now: Layer, allowance: Int) -> Bool {
+  now.grid == was.grid
+    and now.max_retakes == was.max_retakes
+    and gap_count(now) <= max(gap_count(was), allowance)
+    and every spot: Spot {
+      now.tile(spot).retakes >= was.tile(spot).retakes
+        and now.tile(spot).accepted == was.tile(spot).accepted
+        and if is_abandoned(now, spot) and not is_abandoned(was, spot) {
+          now.tile(spot).retakes >= now.max_retakes
+        }
+    }
+}
+
+// The layer's gaps are those that it had, and these spots.
+pub spec fn adds_gaps(was: Layer, now: Layer, spots: [Spot]) -> Bool {
+  only_forgets(was, now) and every spot: Spot {
+    is_abandoned(now, spot) == (is_abandoned(was, spot) or spots.has(spot))
+  }
+}
+
 // These tiles were read, and without them each neighbor that's left would match another that's
 // left.
 pub spec fn can_spare(current: Layer, spots: Set<Spot>) -> Bool {
@@ -184,4 +214,16 @@ pub spec fn loses_no_unread_tile(was: Layer, now: Layer) -> Bool {
   every gap: Spot {
     if is_abandoned(now, gap) and not is_abandoned(was, gap) { was.tile(gap).status is :readable }
   }
+}
+
+// Giving up tiles that can be spared strands nothing, even if an earlier gap's neighbor had
+// matched only one of them.
+pub proof fn sparing_strands_no_tile(first: Layer, was: Layer, now: Layer, spots: Set<Spot>) {
+  require only_forgets(first, was), strands_no_tile(first, was)
+  require can_spare(was, spots)
+  require every spot: Spot {
+    is_abandoned(now, spot) == (is_abandoned(was, spot) or spots.has(spot))
+  }
+
+  claim strands_no_tile(first, now)
 }
