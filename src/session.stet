@@ -44,8 +44,7 @@ pub type Session {
   last_permit: Permit?,
   is_loading: Bool = false,
   running_comparisons: Size = 0,
-  stuck: List<Spot> = [],
-  stuck_reason: Cause? = none,
+  stuck: Stuck? = none,  // what the operator was told, until the layer next changes
   lines_read: Int = 0,
   pub readonly output: Output = Output {},
 }
@@ -216,7 +215,7 @@ fn Session.handle_request(edit self, request: Request) {
       }
 
       @expect_layer(question.layer)
-      if @stuck.is_empty() { @send_waiting() } else { @send_stuck() }
+      if @stuck is some(report) { @send(:stuck(report)) } else { @send_waiting() }
     }
   }
 }
@@ -312,10 +311,10 @@ pub fn Session.review(edit self) -> Bool {
   spec is_faultless =
     soundness.has_no_fault(old @layer, (old @policy).tolerance) and not has_faded_tile
   claim if is_faultless {
-    adds_gaps(old @layer, @layer, []) and @stuck.size <= (old @stuck).size
+    adds_gaps(old @layer, @layer, []) and (@stuck is none or @stuck == old @stuck)
   }
 
-  while @stuck.is_empty() and @is_idle() and @layer.is_settled() {
+  while @stuck is none and @is_idle() and @layer.is_settled() {
     invariant if is_faultless or has_faded_tile or not (old self).is_ready_to_judge() {
       identical(self, old self)
     }
@@ -369,15 +368,15 @@ fn Session.retake_faded(edit self, faded: [Spot]) {
 }
 
 fn Session.get_stuck(edit self, spots: [Spot], reason: Cause?) {
-  @stuck = copy spots
-  @stuck_reason = reason
-  @send_stuck()
+  report = Stuck { layer: @layer.number, tiles: copy spots, reason }
+  @stuck = report
+  @send(:stuck(report))
 }
 
 spec fn Session.is_ready_to_judge(self) -> Bool { @has_no_work() and @layer.is_settled() }
 
 spec fn Session.is_ready_to_cut(self) -> Bool {
-  @has_no_work() and @stuck.is_empty() and soundness.is_sound(@layer, @policy.tolerance)
+  @has_no_work() and @stuck is none and soundness.is_sound(@layer, @policy.tolerance)
 }
 
 pub fn Session.permit_cut(edit self, permit: Permit, take next: Layer) {
@@ -399,10 +398,10 @@ pub fn Session.permit_cut(edit self, permit: Permit, take next: Layer) {
 fn Session.order_retakes(edit self, spots: [Spot], reason: Cause? = none) {
   proved require every spot in spots { not is_abandoned(@layer, spot) }
   claim @cuts_sent() == (old self).cuts_sent() and abandons_within(old @layer, @layer, 0)
-  claim adds_gaps(old @layer, @layer, []) and @stuck.size <= (old @stuck).size
+  claim adds_gaps(old @layer, @layer, []) and (@stuck is none or @stuck == old @stuck)
 
   for spot in spots {
-    invariant adds_gaps(old @layer, @layer, []) and @stuck.size <= (old @stuck).size
+    invariant adds_gaps(old @layer, @layer, []) and (@stuck is none or @stuck == old @stuck)
 
     @order_retake(spot, reason)
   }
@@ -467,7 +466,7 @@ fn Session.change(edit self, change: Change) {
 
   @layer.apply(change)
   @output.changes.push(change)
-  @stuck.clear()
+  @stuck = none
 }
 
 // However large the allowance is, it doesn't ask for a layer with no tile.
@@ -498,10 +497,6 @@ fn Session.wanted(self, spot: Spot) -> Wanted {
 fn Session.send_waiting(edit self) {
   tiles = @layer.awaited().map(spot => @wanted(spot))
   @send(:waiting(Waiting { layer: @layer.number, tiles }))
-}
-
-fn Session.send_stuck(edit self) {
-  @send(:stuck(Stuck { layer: @layer.number, tiles: @stuck, reason: @stuck_reason }))
 }
 
 fn Session.send_cut(edit self, permit: Permit) {
