@@ -51,6 +51,10 @@ pub fn Grid.spots(self) -> List<Spot> {
   spots
 }
 
+pub fn in_grid_order(spots: Set<Spot>) -> List<Spot> {
+  spots.keys().sorted_by(spot => (spot.row, spot.column))
+}
+
 pub spec fn Grid.has_seam(self, seam: Seam) -> Bool {
   match seam.direction {
     :right => seam.first.row < @rows and seam.first.column + 1 < @columns

@@ -142,6 +142,12 @@ pub fn Layer.awaited(self) -> List<Spot> {
   @grid.spots().filter(spot => @tile(spot).status is :missing | :retake_pending)
 }
 
+pub fn Layer.abandoned_count(self) -> Int {
+  claim result == soundness.gap_count(self)
+
+  @grid.spots().count(spot => @tile(spot).status is :abandoned(_))
+}
+
 // True once nothing is left to arrive, read or measure, so that the layer can be judged.
 pub fn Layer.is_settled(self) -> Bool {
   claim result

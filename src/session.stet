@@ -2,15 +2,14 @@
 // ports, so the order of events is all that it depends on.
 import json
 import ./backlog { Backlog, Capacity, Comparison }
-import ./blame
-import ./caution
-import ./grid { Seam, Spot }
+import ./grid { Seam, Spot, in_grid_order }
 import ./journal { Permit }
 import ./layer { Change, Excuse, Gap, Layer, Measurement, Shot, Take, only_forgets }
 import ./patches { Patches }
 import ./protocol {
   Abandonment, Cause, Message, Reason, Refused, Request, Retake, Stuck, Waiting, Wanted,
 }
+import ./rulings
 import ./soundness { abandons_within, adds_gaps, gap_count, is_abandoned }
 import ./strips { Strip }
 
@@ -323,48 +322,22 @@ pub fn Session.review(edit self) -> Bool {
     invariant only_forgets(old @layer, @layer) and soundness.strands_no_tile(old @layer, @layer)
     invariant soundness.loses_no_unread_tile(old @layer, @layer)
 
-    faded = @layer.faded()
-    if not faded.is_empty() {
-      spec judged = @layer
-      @retake_faded(faded)
-      proof soundness.sparing_strands_no_tile(old @layer, judged, @layer, Set())
-      break
+    spec judged = @layer
+    ruling = rulings.rule_on(@layer, @policy.tolerance, @policy.max_abandoned)
+    match ruling {
+      :sound => return true
+      :retake(spots, reason) => @order_retakes(spots, reason)
+      :stuck(spots, reason) => @get_stuck(spots, reason)
+      :give_up(spots) => @abandon_exhausted(in_grid_order(spots))
     }
 
-    suspects = blame.find_suspects(@layer, @policy.tolerance)
-    exhausted = in_grid_order(suspects.exhausted)
-    if not suspects.to_retake.is_empty() {
-      @order_retakes(in_grid_order(suspects.to_retake))
-    } else if exhausted.is_empty() {
-      second_looks = caution.second_looks(@layer)
-      if second_looks.is_empty() { return true }
+    proof soundness.sparing_strands_no_tile(old @layer, judged, @layer, ruling.new_gaps())
 
-      prove soundness.is_owed_second_look(@layer, second_looks[0])
-      spec judged = @layer
-      @order_retakes(second_looks)
-      proof soundness.sparing_strands_no_tile(old @layer, judged, @layer, Set())
-      break
-    } else if @has_room_for_gaps(exhausted.size)
-        and caution.can_give_up(@layer, suspects.exhausted) {
-      spec judged = @layer
-      @abandon_exhausted(exhausted)
-      proof soundness.sparing_strands_no_tile(old @layer, judged, @layer, suspects.exhausted)
-    } else {
-      @get_stuck(exhausted, none)
-    }
+    // Only new gaps leave something to judge at once. The rest wait for an answer.
+    if ruling is not :give_up(_) { break }
   }
 
   false
-}
-
-// The tissue may really have changed, so only an operator can settle what retakes don't.
-fn Session.retake_faded(edit self, faded: [Spot]) {
-  proved require every spot in faded { not is_abandoned(@layer, spot) }
-  claim @cuts_sent() == (old self).cuts_sent() and abandons_within(old @layer, @layer, 0)
-  claim adds_gaps(old @layer, @layer, [])
-
-  to_retake = faded.filter(spot => @layer.has_retakes_left(spot))
-  if to_retake.is_empty() { @get_stuck(faded, :faded) } else { @order_retakes(to_retake, :faded) }
 }
 
 fn Session.get_stuck(edit self, spots: [Spot], reason: Cause?) {
@@ -395,7 +368,7 @@ pub fn Session.permit_cut(edit self, permit: Permit, take next: Layer) {
   @send_cut(permit)
 }
 
-fn Session.order_retakes(edit self, spots: [Spot], reason: Cause? = none) {
+fn Session.order_retakes(edit self, spots: [Spot], reason: Cause?) {
   proved require every spot in spots { not is_abandoned(@layer, spot) }
   claim @cuts_sent() == (old self).cuts_sent() and abandons_within(old @layer, @layer, 0)
   claim adds_gaps(old @layer, @layer, []) and (@stuck is none or @stuck == old @stuck)
@@ -469,18 +442,6 @@ fn Session.change(edit self, change: Change) {
   @stuck = none
 }
 
-// However large the allowance is, it doesn't ask for a layer with no tile.
-fn Session.has_room_for_gaps(self, count: Size) -> Bool {
-  gaps = @abandoned_count() + count
-  gaps <= @policy.max_abandoned and gaps < @layer.grid.tile_count()
-}
-
-fn Session.abandoned_count(self) -> Int {
-  claim result == gap_count(@layer)
-
-  @layer.grid.spots().count(spot => @layer.tile(spot).status is :abandoned(_))
-}
-
 fn Session.wanted(self, spot: Spot) -> Wanted {
   // The worker never asks for a take that it would refuse.
   claim result.row == spot.row and result.column == spot.column
@@ -515,8 +476,4 @@ fn Session.send(edit self, take message: Message) {
   }
 
   @output.messages.push(message)
-}
-
-fn in_grid_order(spots: Set<Spot>) -> List<Spot> {
-  spots.keys().sorted_by(spot => (spot.row, spot.column))
 }

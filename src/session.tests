@@ -203,7 +203,7 @@ test "if the exhausted tiles don't all fit in the allowance, none is abandoned" 
 
   expect session.output.messages.last()
     == Message.stuck(Stuck { layer: 1, tiles: [at(0, 0), at(0, 1)] })
-  expect session.abandoned_count() == 0
+  expect session.layer.abandoned_count() == 0
 }
 
 type Picture = good | black | misplaced
@@ -237,7 +237,7 @@ test "whichever tiles are bad, each is recorded as a gap, or else the layer is s
     pictures = List.filled_by(6, place => kinds[number / kinds.size.pow(place) % kinds.size])
     var session = session_with(shape, pictures)
     if session.review() {
-      expect session.abandoned_count() < pictures.size
+      expect session.layer.abandoned_count() < pictures.size
       for place, spot in shape.spots() {
         expect pictures[place] is :good or session.layer.tile(spot).status is :abandoned(_)
       }
@@ -383,7 +383,7 @@ test "however gaps, restores, takes and jobs interleave, every seam is measured"
     running.append(session.start_jobs())
   }
 
-  expect session.review() and session.abandoned_count() == 0
+  expect session.review() and session.layer.abandoned_count() == 0
   for seam in session.layer.grid.seams() {
     expect session.layer.outcome(seam)
       == offset_by(F64(takes[seam.second()] - takes[seam.first]), 0.0)
