@@ -17,7 +17,7 @@ pub fn offset_by(x: F64, y: F64) -> Outcome { :matched(Offset { x, y, score: 0.9
 
 // Delivers and reads the tile's next picture.
 pub fn deliver(edit current: Layer, spot: Spot) {
-  shot = shot_of(spot, (current.tile(spot).shot?.take_number else 0) + 1)
+  shot = shot_of(spot, current.tile(spot).latest_take() + 1)
   current.apply(:arrived(shot))
   _ = current.mark_readable(shot)
 }

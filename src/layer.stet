@@ -9,7 +9,7 @@ import ./soundness
 pub type LayerNumber = Int where it >= 1
 
 // The microscope numbers its pictures of each tile from 1. A higher take replaces a lower one.
-pub type Take = Int where it >= 1, "must be 1 to 1000000000"
+pub type Take = Int where it >= 1
 
 // Above this, a take has to be just one more than the tile's latest, as a retake's is.
 const max_take = 1_000_000_000
@@ -26,6 +26,9 @@ pub data Tile {
   accepted: Text? = none,     // an operator's reason why this shot may be faded
   owes_retake: Bool = false,  // one was ordered and hasn't arrived, even if the tile was abandoned
 }
+
+// Returns 0 if no picture has arrived.
+pub fn Tile.latest_take(self) -> Int { @shot?.take_number else 0 }
 
 // How far a seam's second tile is from where the stage should have put it, in pixels, and how well
 // the two overlaps correlate there.
@@ -50,10 +53,12 @@ pub data Gap { spot: Spot, reason: Text }
 pub data Excuse { spot: Spot, take_number: Int, reason: Text }
 pub Change is Json
 
+// A take that's too high gets the same reply as one that's too low, which `protocol.AnnouncedTake`
+// refuses. It has to be refused here, because the limit depends on the tile's latest take.
 pub table Refusal | message: Str {
   outside_grid    | "there's no such tile in the grid"
   old_take        | "that take, or a later one, has already arrived"
-  take_too_high   | "\"take\": must be 1 to 1000000000"
+  take_too_high   | "\"take\": must be 1 to {max_take}"
   no_retakes_left | "the tile has no retakes left"
   not_current     | "that isn't the tile's current picture"
   not_abandoned   | "that tile isn't abandoned"
@@ -231,7 +236,7 @@ pub fn Layer.apply(edit self, change: Change) {
   var tile = @tile(spot)
   match change {
     :arrived(shot) => {
-      latest = tile.shot?.take_number else 0
+      latest = tile.latest_take()
       if shot.take_number <= latest { fail Refusal.old_take }
       if shot.take_number > max(max_take, latest + 1) { fail Refusal.take_too_high }
       tile.status = :unread

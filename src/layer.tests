@@ -79,7 +79,7 @@ test "restoring keeps the tile's picture, retakes and acceptance, and changes no
   current.apply(:retake_ordered(spot))
   deliver(edit current, spot)
   for accepted in [spot, at(0, 1)] {
-    take_number = current.tile(accepted).shot?.take_number else 0
+    take_number = current.tile(accepted).latest_take()
     current.apply(:accepted(Excuse { spot: accepted, take_number, reason: "a fold" }))
   }
 

@@ -2,7 +2,7 @@
 import json { Json }
 import ./grid { Index, Spot }
 import ./journal { Permit }
-import ./layer { LayerNumber, Take }
+import ./layer { LayerNumber }
 
 pub type Request =
   | tile(Arrival)
@@ -27,6 +27,10 @@ pub type Message =
 
 pub Message is Json { tag = :member("type") }
 
+// Controllers get one reply for a take that's out of range either way, and only the layer can tell
+// that one is too high. So this message has to stay the same as `layer.Refusal.take_too_high`.
+pub type AnnouncedTake = Int where it >= 1, "must be 1 to 1000000000"
+
 pub type FileName = Text where is_below_folder(it), "must be a path inside the tiles folder"
 pub type Reason = Text where not it.is_blank(), "can't be blank"
 
@@ -34,7 +38,7 @@ pub data Arrival {
   layer: LayerNumber,
   row: Index,
   column: Index,
-  take_number: Take,
+  take_number: AnnouncedTake,
   file: FileName,
 }
 

@@ -451,8 +451,7 @@ fn Session.wanted(self, spot: Spot) -> Wanted {
     }
   }
 
-  last_take = @layer.tile(spot).shot?.take_number else 0
-  Wanted { row: spot.row, column: spot.column, take_number: last_take + 1 }
+  Wanted { row: spot.row, column: spot.column, take_number: @layer.tile(spot).latest_take() + 1 }
 }
 
 fn Session.send_waiting(edit self) {
