@@ -5,27 +5,27 @@
 
 The peak depends on the machine, so the gate doesn't run this.
 """
-import json
 import os
 import random
-import re
 import subprocess
 import sys
 import tempfile
 import time
 
+sys.dont_write_bytecode = True
+sys.path.insert(0, os.path.join(os.path.dirname(os.path.abspath(__file__)), "..", "test"))
+from harness import Rig, cut, line, tile
+
+PROGRAM = sys.argv[1]
 SIDE = 8
-CHECKED = ["--min-detail", "50"]
 
 
-def start(folder, options):
+def start(rig, options):
     """Starts a worker with the least memory that it accepts, and returns that too, in kilobytes."""
-    command = [sys.argv[1], "--tiles", folder, "--out", f"{folder}/out", *options, "--memory"]
-    refusal = subprocess.run([*command, "1"], capture_output=True, text=True).stderr
-    budget = int(re.search(r"at least (\d+)K", refusal)[1])
-    with open(f"{folder}/said", "w") as said:
-        return budget, subprocess.Popen([*command, f"{budget}K"], text=True, stdin=subprocess.PIPE,
-                                        stdout=said, stderr=subprocess.DEVNULL)
+    budget = rig.least_memory(options)
+    with open(f"{rig.folder}/said", "w") as said:
+        return budget, subprocess.Popen(rig.command(f"{options} --memory {budget}K"), text=True,
+                                        stdin=subprocess.PIPE, stdout=said, stderr=subprocess.DEVNULL)
 
 
 def announce(worker, layer, side):
@@ -33,8 +33,7 @@ def announce(worker, layer, side):
     for color in range(2):
         for row in range(side):
             for column in range((row + color) % 2, side, 2):
-                print(json.dumps({"type": "tile", "layer": layer, "row": row, "column": column,
-                                  "take": 1, "file": "a.pgm"}), file=worker.stdin)
+                worker.stdin.write(line(tile(layer, (row, column), 1, "a.pgm")))
     worker.stdin.flush()
 
 
@@ -53,9 +52,8 @@ def measure_tiles(size, overlap, jobs, more_options):
             for _ in range(size):
                 picture.write(random.randbytes(2 * size))
 
-        budget, worker = start(folder, [
-            *f"--rows {SIDE} --columns {SIDE} --width {size} --height {size}".split(),
-            *f"--overlap {overlap} --jobs {jobs}".split(), *more_options])
+        rig = Rig(folder, SIDE, SIDE, size, overlap, program=PROGRAM)
+        budget, worker = start(rig, f"--jobs {jobs} {more_options}")
         announce(worker, 1, SIDE)
         return budget, peak_of(worker, 1)
 
@@ -63,18 +61,11 @@ def measure_tiles(size, overlap, jobs, more_options):
 def measure_grid(side, more_options):
     """Returns the budget and the peak, for four sound layers with a restart after the second."""
     with tempfile.TemporaryDirectory() as folder:
-        # The picture repeats every 21 pixels, so it matches itself across every seam.
-        rng = random.Random(1)
-        grains = [[rng.randbytes(2) for _ in range(7)] for _ in range(7)]
-        with open(f"{folder}/a.pgm", "wb") as picture:
-            picture.write(b"P5 41 41 65535\n" + b"".join(
-                grains[y // 3 % 7][x // 3 % 7] for y in range(41) for x in range(41)))
-
+        rig = Rig(folder, side, side, size=41, overlap=20, program=PROGRAM)
+        rig.save_repeating("a.pgm")
         peaks = []
         for layers in [(1, 2), (3, 4)]:
-            budget, worker = start(folder, [
-                *f"--rows {side} --columns {side} --width 41 --height 41".split(),
-                *"--overlap 20 --max-shift 2".split(), *more_options])
+            budget, worker = start(rig, f"--max-shift 2 {more_options}")
             for layer in layers:
                 announce(worker, layer, side)
                 wait_for_cut(folder, layer)
@@ -86,7 +77,7 @@ def wait_for_cut(folder, layer):
     for _ in range(600):
         with open(f"{folder}/said", "rb") as said:
             said.seek(max(os.path.getsize(said.name) - 99, 0))
-            if said.read().endswith(b'{"type":"cut","layer":%d}\n' % layer):
+            if said.read().endswith(line(cut(layer)).encode()):
                 return
         time.sleep(0.5)
     sys.exit(f"layer {layer} wasn't cut")
@@ -98,8 +89,8 @@ def is_over(name, budget, peak):
 
 
 excesses = 0
-for more_options in [CHECKED, []]:
-    print(" ".join(more_options) or "no --min-detail")
+for more_options in ["--min-detail 50", ""]:
+    print(more_options or "no --min-detail")
     for side in [100, 300]:
         excesses += is_over(f"{side} by {side} tiles", *measure_grid(side, more_options))
     for size, overlap in [(1024, 64), (2048, 64), (4096, 50), (4096, 100), (4096, 400), (8192, 64)]:

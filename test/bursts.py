@@ -1,28 +1,23 @@
 #!/usr/bin/env python3
 """Sends the built program bursts of requests, and checks its replies and its peak memory."""
 import itertools
-import json
 import os
 import subprocess
 import sys
 import tempfile
 import time
 
+sys.dont_write_bytecode = True
+from harness import Rig, about, line, tile
+
 KILOBYTE = 1024 if sys.platform == "darwin" else 1  # in the units of ru_maxrss
 ASK = {"type": "ask", "layer": 1}
-
-
-def line(message):
-    return json.dumps(message, separators=(",", ":")) + "\n"
+CORNER = (0, 0)
 
 
 def waiting(side):
     return line({"type": "waiting", "layer": 1, "tiles": [
         {"row": row, "column": column, "take": 1} for row in range(side) for column in range(side)]})
-
-
-def about(kind, column=0, **more):
-    return {"type": kind, "layer": 1, "row": 0, "column": column, **more}
 
 
 def repeated(count, *items):
@@ -35,9 +30,7 @@ def check_burst(name, side, megabytes, requests, replies):
         lines.writelines(map(line, requests))
         lines.seek(0)
         with subprocess.Popen(
-                [os.environ["PROGRAM"], "--tiles", ".", "--out", f"{folder}/out",
-                 *f"--rows {side} --columns {side} --width 64 --height 64 --overlap 20".split(),
-                 "--memory", f"{megabytes}M"],
+                Rig(folder, side, side, size=64, overlap=20).command(f"--memory {megabytes}M"),
                 stdin=lines, stdout=subprocess.PIPE, stderr=subprocess.DEVNULL, text=True) as worker:
             time.sleep(1)
             assert worker.stdout.readline() == waiting(side)
@@ -50,20 +43,21 @@ def check_burst(name, side, megabytes, requests, replies):
 
 # Each reply lists the grid, between changes that have to be saved first.
 check_burst("restores and asks", 100, 104,
-            repeated(300, about("abandon", reason="typo"), about("restore"), ASK),
-            repeated(300, line(about("abandoned", reason="typo")), line(about("restored")), waiting(100)))
+            repeated(300, about("abandon", 1, CORNER, reason="typo"), about("restore", 1, CORNER), ASK),
+            repeated(300, line(about("abandoned", 1, CORNER, reason="typo")),
+                     line(about("restored", 1, CORNER)), waiting(100)))
 
 # No one of these lines is too much, but a few hundred are.
 LONG = "x" * 500_000
-check_burst("long reasons", 2, 80, repeated(300, about("abandon", reason=LONG)),
-            repeated(300, line(about("abandoned", reason=LONG))))
-check_burst("long mistakes", 2, 80, repeated(300, {**about("abandon", reason=LONG), "layer": 2}),
+check_burst("long reasons", 2, 80, repeated(300, about("abandon", 1, CORNER, reason=LONG)),
+            repeated(300, line(about("abandoned", 1, CORNER, reason=LONG))))
+check_burst("long mistakes", 2, 80, repeated(300, about("abandon", 2, CORNER, reason=LONG)),
             (line({"type": "refused", "line": number, "reason": "the current layer is 1"})
              for number in range(1, 301)))
 
 # The takes come faster than they can be read.
 check_burst("takes", 2, 80,
-            (about("tile", take=take, file="x" * 4000) for take in range(1, 30_000)), [])
+            (tile(1, CORNER, take, "x" * 4000) for take in range(1, 30_000)), [])
 
 # This goes last, since a child's peak starts from what this script has used.
 check_burst("asks", 300, 1024, [ASK] * 300, [waiting(300)] * 300)

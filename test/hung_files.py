@@ -4,13 +4,11 @@
 A file hangs while this script holds a lease on it. Linux breaks a lease after 45 seconds, so the
 cases run side by side, and each has to be over before then.
 """
-import argparse
 import concurrent.futures
 import fcntl
 import json
 import os
 import queue
-import re
 import signal
 import subprocess
 import sys
@@ -18,10 +16,9 @@ import threading
 import time
 
 sys.dont_write_bytecode = True
-sys.path.insert(0, os.path.join(os.path.dirname(os.path.abspath(__file__)), "..", "demo"))
-import microscope
+from harness import Rig, about, cut, line, tile
 
-CUT = {"type": "cut", "layer": 1}
+CUT = cut(1)
 
 
 def hang(path):
@@ -31,47 +28,43 @@ def hang(path):
     return file
 
 
+def file_of(spot, take=1):
+    return f"{spot[0]}-{spot[1]}-{take}.pgm"
+
+
 class Worker:
     def __init__(self, folder, rows, columns, is_tight=False):
-        self.folder = folder
-        os.mkdir(folder)
-        self.surface = microscope.Surface(
-            argparse.Namespace(rows=rows, columns=columns, size=128, overlap=32, spoiled=0), 1)
-        for spot in self.surface.positions:
+        self.rig = Rig(folder, rows, columns, size=128, overlap=32)
+        self.spots = self.rig.spots()
+        surface = self.rig.surface()
+        for spot in self.spots:
             for take in 1, 2:
-                with open(self.path(spot, take), "wb") as picture:
-                    picture.write(self.surface.photograph(spot, take))
+                self.rig.save(file_of(spot, take), surface.photograph(spot, take))
 
-        command = [os.environ["PROGRAM"], "--tiles", folder, "--out", f"{folder}/out",
-                   *f"--rows {rows} --columns {columns} --width 128 --height 128 --overlap 32".split()]
-        if is_tight:
-            command += ["--jobs", "1", "--memory"]
-            refusal = subprocess.run([*command, "1"], capture_output=True, text=True).stderr
-            command.append(re.search(r"at least (\d+K)", refusal)[1])
-        self.process = subprocess.Popen(command, stdin=subprocess.PIPE, stdout=subprocess.PIPE,
-                                        stderr=subprocess.PIPE, text=True, bufsize=1)
+        options = f"--jobs 1 --memory {self.rig.least_memory('--jobs 1')}K" if is_tight else ""
+        self.process = subprocess.Popen(self.rig.command(options), stdin=subprocess.PIPE,
+                                        stdout=subprocess.PIPE, stderr=subprocess.PIPE, text=True, bufsize=1)
         self.messages = queue.Queue()
         threading.Thread(target=self.listen, daemon=True).start()
         assert self.hear()["type"] == "waiting"
 
     def listen(self):
-        for line in self.process.stdout:
-            self.messages.put(json.loads(line))
+        for said in self.process.stdout:
+            self.messages.put(json.loads(said))
 
     def hear(self):
         return self.messages.get(timeout=40)
 
-    def path(self, spot, take=1):
-        return f"{self.folder}/{spot[0]}-{spot[1]}-{take}.pgm"
+    def path(self, spot):
+        return f"{self.rig.folder}/{file_of(spot)}"
 
-    def send(self, kind, spot, **more):
-        print(json.dumps({"type": kind, "layer": 1, "row": spot[0], "column": spot[1], **more}),
-              file=self.process.stdin)
+    def send(self, request):
+        self.process.stdin.write(line(request))
 
     def announce(self, spots, take=1):
         self.announced = time.monotonic()
         for spot in spots:
-            self.send("tile", spot, take=take, file=os.path.basename(self.path(spot, take)))
+            self.send(tile(1, spot, take, file_of(spot, take)))
 
     def expect_after_the_limit(self, message):
         assert self.hear() == message
@@ -80,17 +73,17 @@ class Worker:
     def expect_exit(self, hung_spot):
         self.process.stdin.close()
         assert self.process.wait(timeout=5) == 0
-        assert os.path.basename(self.path(hung_spot)) in self.process.stderr.read()
+        assert file_of(hung_spot) in self.process.stderr.read()
         assert self.messages.empty()
 
 
 def retake(spot):
-    return {"type": "retake", "layer": 1, "row": spot[0], "column": spot[1], "take": 2}
+    return about("retake", 1, spot, take=2)
 
 
 def first_read(worker):
     with hang(worker.path((0, 0))):
-        worker.announce(worker.surface.positions)
+        worker.announce(worker.spots)
         worker.expect_after_the_limit(retake((0, 0)))
         worker.announce([(0, 0)], take=2)
         assert worker.hear() == CUT
@@ -100,7 +93,7 @@ def first_read(worker):
 def later_read(worker):
     """A tile's new picture is compared with its neighbor, whose file is read again."""
     os.truncate(worker.path((0, 2)), 100)
-    worker.announce(worker.surface.positions)
+    worker.announce(worker.spots)
     assert worker.hear() == retake((0, 2))
     with hang(worker.path((0, 0))):
         worker.announce([(0, 2), (0, 1)], take=2)
@@ -112,7 +105,7 @@ def later_read(worker):
 
 def late_answer(worker):
     with hang(worker.path((0, 0))):
-        worker.announce(worker.surface.positions)
+        worker.announce(worker.spots)
         worker.expect_after_the_limit(retake((0, 0)))
     time.sleep(2)
     assert worker.messages.empty()
@@ -123,9 +116,9 @@ def late_answer(worker):
 
 def abandoned_meanwhile(worker):
     with hang(worker.path((0, 0))):
-        worker.announce(worker.surface.positions)
+        worker.announce(worker.spots)
         time.sleep(2)
-        worker.send("abandon", (0, 0), reason="hung")
+        worker.send(about("abandon", 1, (0, 0), reason="hung"))
         assert worker.hear()["type"] == "abandoned"
         worker.expect_after_the_limit(CUT)
         worker.expect_exit((0, 0))
@@ -134,15 +127,15 @@ def abandoned_meanwhile(worker):
 def held(worker):
     """The only comparison hangs on a neighbor's file, so the strips behind it fill the memory."""
     os.truncate(worker.path((0, 2)), 100)
-    first_row = [(0, column) for column in range(4)]
-    for spot in worker.surface.positions.keys() - first_row:
-        worker.send("abandon", spot, reason="later")
+    first_row = worker.spots[:4]
+    for spot in worker.spots[4:]:
+        worker.send(about("abandon", 1, spot, reason="later"))
         assert worker.hear()["type"] == "abandoned"
     worker.announce(first_row)
     assert worker.hear() == retake((0, 2))
 
     with hang(worker.path((0, 0))):
-        worker.announce(list(worker.surface.positions)[1:], take=2)
+        worker.announce(worker.spots[1:], take=2)
         assert worker.hear() == {"type": "hold"}
         worker.expect_after_the_limit({"type": "resume"})
         assert worker.hear() == retake((0, 0))
