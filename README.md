@@ -1,28 +1,84 @@
 # Microscope Tile Seams
 
-A worker that fits microscope tiles together as they arrive, orders retakes, and permits each cut.
+This program tells a microscope when it's safe to shave the next layer off a specimen.
 
-It measures the offset across every seam, several at once, and checks that the offsets around each
-square of four agree. It has the likeliest bad tiles retaken, and holds the microscope back if memory
-fills. Last, it takes a second look at any tile that matches nothing though its neighbors all match
-something. With `--min-detail`, it first retakes any tile that has lost detail since the layer before.
-When a layer is sound, it saves the tiles' positions and permits the cut.
+The microscope photographs the specimen's surface as a grid of overlapping *tiles*, shaves that *layer* away,
+and repeats for weeks. A bad picture can't be retaken once its layer is gone. So this program, the *worker*,
+runs beside the microscope's controller and checks the tiles as they arrive.
+
+It measures the offset across each *seam*, which is the overlap between two neighbors, and checks that the
+offsets around each *square* of four tiles agree. It orders a limited number of retakes for the tiles that are
+likeliest to be bad, and holds the microscope back if memory fills. A tile that matches nothing, though its
+neighbors all match something, gets one retake as a *second look*. With `--min-detail`, a tile that has lost
+detail since the layer before is retaken too. A tile that can't be mended has to be *abandoned*, which
+records it as a *gap*. When nothing is left wrong with a layer, the worker saves the tiles' positions and
+permits the *cut*.
 
 ## Try it
+You need Stet and Python 3. From the project's top folder, build the worker as tmp/main:
+
     stet build
-    python3 demo/microscope.py tmp/main
 
-The demo is a pretend microscope that images three layers and spoils two tiles in each. A real
-controller starts the worker like this, and talks to it on standard input and output:
+Then make four overlapping pictures of random tissue, and a line of input that announces each one. The stage
+should move 224 pixels between tiles, and here it's off by a few.
 
-    mkdir -p tiles
-    tmp/main --tiles tiles --out layers --rows 2 --columns 2 --width 4096 --height 4096 --overlap 400
+```sh
+rm -rf tmp/example && mkdir -p tmp/example/tiles && cd tmp/example
+python3 - > requests <<'END'
+import json, random
+random.seed(1)
+tissue = [random.randbytes(200) for _ in range(200)]
+corners = {(0, 0): (0, 0), (0, 1): (226, 1), (1, 0): (1, 222), (1, 1): (221, 225)}
+for (row, column), (left, top) in corners.items():
+    file = f"{row}-{column}.pgm"
+    pixels = bytes(tissue[(top + y) // 3][(left + x) // 3] for y in range(256) for x in range(256))
+    with open(f"tiles/{file}", "wb") as picture:
+        picture.write(b"P5 256 256 255\n" + pixels)
+    print(json.dumps(dict(type="tile", layer=1, row=row, column=column, take=1, file=file)))
+END
+```
 
-`--help` lists the other options, such as `--max-retakes`, `--memory` and `--jobs`. Tiles are binary
-PGM files of 8 or 16 bits. On four cores, the worker handles about 20 tiles of that size a second.
+Give those lines to the worker:
+
+```sh
+../main --tiles tiles --out layers --rows 2 --columns 2 --width 256 --height 256 --overlap 32 < requests
+```
+
+It says which pictures it's waiting for. They all fit, so it then permits the cut:
+
+```text
+{"type":"waiting","layer":1,"tiles":[{"row":0,"column":0,"take":1},{"row":0,"column":1,"take":1},{"row":1,"column":0,"take":1},{"row":1,"column":1,"take":1}]}
+{"type":"cut","layer":1}
+```
+
+By then it has saved the layer's record. Print the positions from that, to the nearest pixel:
+
+```sh
+python3 -c 'import json
+for tile in json.load(open("layers/layer-000001.json"))["tiles"]:
+    print(tile["file"], round(tile["x"]), round(tile["y"]))'
+```
+
+They're the corners that the pictures were taken from:
+
+```text
+0-0.pgm 0 0
+0-1.pgm 226 1
+1-0.pgm 1 222
+1-1.pgm 221 225
+```
+
+To see retakes too, go back to the top folder and run `python3 demo/microscope.py tmp/main`. That's a pretend
+microscope, which images three layers and spoils two tiles in each.
+
+A real controller starts the worker in the same way, but keeps its standard input and output open, and
+announces each picture as it's taken. Tiles are binary PGM files of 8 or 16 bits. On four cores, the worker
+handles about 20 tiles of 4096 by 4096 pixels a second. `--help` lists the other options, such as
+`--max-retakes`, `--memory` and `--jobs`.
 
 ## The protocol
-Each message is one line of JSON. Layers and takes count from 1, and rows and columns from 0.
+Each message is one line of JSON. A *take* is one picture of a tile. Layers and takes count from 1, and rows
+and columns from 0.
 
 | The controller sends | It means |
 |-|-|
@@ -51,6 +107,9 @@ A `retake` or a `stuck` for faded tiles ends with `"reason":"faded"`. An operato
 
 The worker can be killed at any time, and carries on from its journal in the output folder. It never
 repeats a `cut` unprompted, so a controller that may have missed one sends `ask`.
+
+**A controller must check the layer's number before it shaves.** An `ask` that arrives just after its layer
+was finished brings a second `cut` for that layer, which looks the same as the first.
 
 A tile's file is given up if it can't be read in 30 seconds. Standard error names it, and it costs a retake.
 
