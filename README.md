@@ -170,36 +170,56 @@ Before each cut, the worker saves a file such as `layers/layer-000001.json`.
 - `seams` has each seam's `outcome`, and for a match its `score`, and its offset from the nominal one.
 
 ## Limits
-Tissue can still be lost in these ways.
+Tissue or data can still be lost in these ways.
+
+### Bad tiles that pass
 - Without `--min-detail`, only overlaps are checked, so the inside of a tile, a whole layer's focus and a
   1 by 1 grid go unjudged.
-- With it, a first layer isn't compared, and nor is the first after the references lapse.
-- Slow fading can pass, since each layer becomes the next one's reference. So can debris with detail of
-  its own.
-- A patch with little detail isn't watched. So where a faded picture was accepted, the next layer may go
-  unchecked.
-- Two bad tiles side by side in fine tissue can pass as resin.
-- Failed squares can blame a good tile.
+- Blank tiles are cut if gaps leave no seam to measure, or if the beam dies where the overlaps are bare resin.
 - After a dead beam, `stuck` names only the blank tiles beside good ones. An operator who abandons those
   lets the rest pass as resin.
-- A detector's fixed pattern is taken out only if it's an offset for each row plus one for each column. If
-  it's clipped, that has to be at 0 or at the white that the file's header gives.
+- Two bad tiles side by side in fine tissue can pass as resin.
+- In very fine tissue, a tile of the wrong place can pass. In any tissue, so can the last layer's files, if
+  they're announced again.
+- Failed squares can blame a good tile, so `--max-abandoned` can give up a good tile and keep a torn one.
+  A tear in the top row can go unseen.
+- A detector's fixed *pattern* is taken out only if it's an offset for each row plus one for each column. If
+  it's clipped, that has to be at 0 or at the white that the file's header gives. Whatever the specimen adds to
+  whole rows or columns goes too, so faint or coarse tissue needs a wider overlap than a few dozen pixels to
+  match reliably.
 
-Taking out that pattern takes some of the specimen too, so faint or coarse tissue needs a wider overlap
-than a few dozen pixels to match reliably.
+### Lost focus that `--min-detail` misses
+- A first layer isn't compared, and nor is the first after the references lapse.
+- Slow fading can pass, since each layer becomes the next one's reference. So can debris with detail of
+  its own.
+- For the same reason, accepting a blurred layer excuses later blur.
+- A patch with little detail isn't watched. So where a faded picture was accepted, the next layer may go
+  unchecked.
+- Changing from 8 bits to 16 defeats the check for a layer, since detail is measured in gray levels.
 
+### Mistakes in running it
+- `ask` can bring a second `cut`, so a controller that doesn't check the layer's number can shave twice.
+- A mistyped start that records a tile or a gap can't be taken back. With too few `--rows`, for example, the
+  layer is cut without its last rows.
+- A restart with the wrong `--tiles` costs the layer's pictures. They're all ordered again, and going back to
+  the right folder doesn't cancel that.
+- Only records may be moved from the output folder. A running worker doesn't notice if its journal is moved.
+- A journal that's one layer out of date is believed. Damage to the journal's last line is taken for a crash,
+  and silently drops a change that was answered.
+
+### Memory
 `--memory` covers any burst of requests, but not these:
-- A single enormous line of input, which takes several times its length.
-- More than about 1,000 bytes of reasons and file name for each tile, which are kept until the cut.
-- A restart in a layer that has had a great many changes. It takes about four times the size of the journal.
-- A read that hangs partway, which keeps what it has read until the system answers.
+- A single enormous line of input takes several times its length.
+- Each tile's reasons and file name are kept until the cut, and only about 1,000 bytes are allowed for them.
+- A restart in a layer that has had a great many changes takes about four times the size of the journal.
+- A read that hangs partway keeps what it has read until the system answers.
 
 ## What's proved, and what's tested
 Each item says what's proved, and then where its proof stops. They all share these gaps:
 - Reading the input, and passing on what was found in each picture, are only tested. So is that the worker
   uses the grid, sizes, `--max-shift`, `--max-retakes`, `--min-score` and `--min-contrast` that you gave it.
 - The proofs go by what the worker measured. They don't say that a picture is good, or that a match is real.
-  REVIEWS.md has bad pictures that pass.
+  The limits above list bad pictures that pass.
 
 The rules:
 
