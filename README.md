@@ -215,94 +215,159 @@ Tissue or data can still be lost in these ways.
 - A read that hangs partway keeps what it has read until the system answers.
 
 ## What's proved, and what's tested
-Each item says what's proved, and then where its proof stops. They all share these gaps:
-- Reading the input, and passing on what was found in each picture, are only tested. So is that the worker
-  uses the grid, sizes, `--max-shift`, `--max-retakes`, `--min-score` and `--min-contrast` that you gave it.
-- The proofs go by what the worker measured. They don't say that a picture is good, or that a match is real.
-  The limits above list bad pictures that pass.
+The compiler proves the worker's decisions and the order in which it saves them. In short:
+- A layer is never finished while a tile is missing or a retake is pending, unless that tile was abandoned.
+  Nor is it finished while a square fails, a seam is mismatched or a faded tile hasn't been accepted.
+- A retake drops every offset of the old picture, and no tile is ordered again more often than you allow.
+- An overlap whose measured contrast or correlation is too low is never a match.
+- A layer's record is on disk before its `cut` is sent, and each retake or gap is saved before it's announced.
+- The worker gives up no more tiles than you allow.
 
-The rules:
+The proofs go by what the worker measured. They don't say that a picture is good, or that a match is real, and
+the limits above list bad pictures that pass. Measuring the pixels, choosing which tile to blame, working out
+the positions, reading files back after a crash and staying within `--memory` are only tested.
 
-- **When a layer is cut.** A layer is finished only if every tile has been read or abandoned, every
-  seam between two readable tiles has been measured, no square has failed, no seam is mismatched, no
-  tile is faded and not accepted, and no tile is owed a second look. At least one seam has to match too,
-  unless the grid or its gaps leave none to measure. A layer that meets all of this passes once the
-  worker's jobs are done, unless it's already waiting for an operator. A square is checked only if all
-  four of its seams matched. Which tiles get the blame for a fault is only tested.
-- **Fading.** With `--min-detail`, no layer is finished while a watched patch has less than that
-  percentage of its reference's detail, unless the tile is accepted or abandoned. Only a tile's latest
-  take can be accepted, a new take ends the acceptance, and judging a layer accepts nothing. Measuring
-  detail from the pixels, choosing the watched patches, and the retakes and `stuck` for faded tiles are
-  only tested.
-- **Dropping `--min-detail`.** If the journal says that the latest start had the option, and its layer has
-  begun and has references for this grid, tile size and overlap, a start without it goes ahead only after
-  finding them missing or damaged. Each journal that's written says whether its run has the option. That the
-  other starts do go ahead, and the refusal's message and exit code, are only tested.
-- **References.** When a layer is finished with `--min-detail`, each tile that isn't abandoned gets a
-  reference from its final picture alone, and the others keep theirs. They're safely on disk before the
-  next layer begins. If it's finished without the option, the next layer has none. No restart forgets
-  which grid, tile size and overlap they're for, and a run with the option uses them exactly when it has
-  the same ones. That the right ones are read back after any crash, and that they lapse for good once a
-  layer has begun with other settings, is only tested.
-- **Restoring.** A `restore` request succeeds exactly when it names a gap in the current layer, and it's
-  then answered. It changes no other tile, and keeps this one's picture, retakes and acceptance. The tile
-  then awaits its retake if one was pending, and otherwise is unread, or missing if it has no picture. The
-  layer still counts as begun. That the picture does get read and measured again is only tested.
-- **A second look.** If retakes are allowed, no layer is finished while a tile has no match and has had
-  no retake ordered, though it has neighbors and they all match something. Abandoned tiles don't count,
-  as the tile or as its neighbors. Judging a layer that has no fault and no faded tile makes no tile
-  stuck or abandoned. That just those tiles are retaken, row by row, is only tested.
-- **Which layer is cut.** A `cut` only ever names the layer before the one that the worker now expects,
-  and only while that new layer has no tile or gap. It's sent once when a layer is finished, and
-  otherwise only for an `ask` about that same layer.
-- **The record comes first.** A layer's record is safely on disk before the journal moves on to the next
-  layer, and `cut` is sent only after both. The record has every tile, with its file, take, retakes and
-  any reason for a gap or an acceptance, and calls a seam matched only if it was. The rest of it, such as
-  the positions, offsets, `placed_by` and exact `detail_kept`, and the record's own name, are only tested.
-- **Nothing is announced before it's saved.** Each `retake`, `abandoned`, `restored` and `accepted` has its
-  change in the journal before the message is written. The messages' JSON, and the tiles that `waiting`
-  and `stuck` list, are only tested.
-- **Takes.** A layer lets in a picture of one of its tiles exactly when the take is one more than the
-  tile's latest, or is higher and at most 1,000,000,000. The take that the worker picks to ask for is always
-  one that would be let in. That `retake` and `waiting` carry that take is only tested.
-- **Restarts.** A restart rebuilds each tile's state, picture, acceptance and count of retakes from the
-  changes that it read in the journal, restores included, and starts in the journal's layer. It can repeat
-  a `cut` only for the layer before that, and only if it read no changes. It takes the journal's word that
-  the record was saved. Reading the journal's lines back, refusing a bad journal, and what a crash leaves
-  on the disk, are only tested. Two kinds of bad journal aren't refused: damaged changes at the very end
-  are taken for a crash and dropped, and a copy that's just one layer out of date is believed.
-- **Retakes.** A retake, a new picture or an abandonment drops every offset of that tile, and a late
-  result for the old picture is never kept. Every `retake` is counted, and the worker never orders more
-  for a tile than the limit. That a job, which reads a picture or compares two, uses the right pixels is
-  only tested.
-- **Giving up.** When the worker judges a layer, it abandons only tiles that have had all their
-  retakes, and only once every tile has arrived or been abandoned. It never takes the layer past
-  `--max-abandoned`, counting the operator's gaps too, and never gives up all that's left. It abandons
-  nothing while a tile is faded and not accepted. Each tile that it abandons had a latest file that
-  was read, and each neighbor that's left had matched another tile that's left. That it does abandon
-  them when all of this holds, and otherwise sends `stuck`, is only tested.
-- **No work is carried into the next layer.** The next layer begins only when the worker counts no job as
-  running, and no picture or *strip* (a tile's edge, kept for comparing) is left waiting. That each job
-  reports back exactly once is only tested. Nothing checks that a file isn't left over from an earlier layer.
-- **Featureless overlaps.** An overlap isn't a match if the measured contrast of either tile, or the
-  correlation, is too low. A square passes only if all four of its seams matched. The step that weighs a
-  match also rejects one that rests on fewer than 20 pixels, or where a distant shift scores over 80% as
-  much, but that the seam's outcome follows that step is only tested. So is measuring those numbers from
-  the pixels, that a good overlap does match, and that a bad one is a mismatch. That a detector's pattern
-  never makes a match is only tested too.
-- **Memory.** The waiting strips never outnumber their allowance, nor the running comparisons `--jobs`,
-  and the memory that's set aside for both fits in `--memory`. Each time that the worker starts jobs, it
-  sends `hold` if there's newly no room for a tile, and `resume` if a hold has ended. It keeps the hold
-  only if a job is running. That every job ends, even on a hung file, and that the worker then looks again,
-  is only tested. No request is handled while the unsent replies list more than 4,096 tiles, each adds at
-  most one reply, and no tile waits twice to be read. That the whole worker stays within `--memory`, in a
-  burst or otherwise, is only tested. What a job and the program itself need is an estimate, made on four
-  cores. To check it on your machine, run `python3 slow/memory.py tmp/main`.
-
-Checked at run time: there's still room for a tile's strips when its picture has been read, its detail
-was measured if the option is on, and sums and indexes are in range.
+So are reading the input, and passing on what was found in each picture. It's also only tested that the worker
+uses the grid, sizes, `--max-shift`, `--max-retakes`, `--min-score` and `--min-contrast` that you gave it.
 
 The tests include kills, power cuts, disk faults and hung files on a simulated machine, and generated
-histories of several layers. They also run the built program on 4096-pixel tiles, on a grid of
-10,000, on files that hang and on bursts of requests. All of their pictures are synthetic, so tune
-`--min-score` and `--min-contrast` on real ones.
+histories of several layers. They also run the built program on 4096-pixel tiles, on a grid of 10,000, on files
+that hang and on bursts of requests. All of their pictures are synthetic, so tune `--min-score` and
+`--min-contrast` on real ones.
+
+A few things are checked as the worker runs. There has to be room for a tile's edges when its picture has been
+read, its detail has to have been measured if the option is on, and sums and indexes have to be in range.
+
+To run the proofs and the tests, use `stet prove` and `stet test --thorough --scripts`. The rest of this page
+goes through the rules one at a time, and says where each proof stops.
+
+### When a layer is cut
+It's proved that a layer is finished only if all of these hold:
+- Every tile has been read or abandoned, and every seam between two readable tiles has been measured.
+- No square has failed, and no seam is mismatched. A square is checked only if all four of its seams matched.
+- No tile is faded and not accepted, and no tile is owed a second look.
+- At least one seam matched, unless the grid or its gaps leave none to measure.
+
+A layer that meets all of them passes once the worker's jobs are done, unless it's already waiting for an
+operator.
+
+Which tiles get the blame for a fault is only tested.
+
+### Which layer is cut
+It's proved that a `cut` only ever names the layer before the one that the worker now expects, and only while
+that new layer has no tile or gap. It's sent once when a layer is finished, and otherwise only for an `ask`
+about that same layer.
+
+The next layer begins only when the worker counts no job as running, and no picture or *strip* is left waiting.
+A *job* reads a picture or compares two, and a strip is a tile's edge, kept for comparing.
+
+That each job reports back exactly once is only tested. Nothing checks that a file isn't left over from an
+earlier layer.
+
+### Featureless overlaps
+It's proved that an overlap isn't a match if the measured contrast of either tile, or the correlation, is too
+low. A square passes only if all four of its seams matched. The step that weighs a match also rejects one that
+rests on fewer than 20 pixels, or where a distant shift scores over 80% as much.
+
+These are only tested:
+- The seam's outcome follows that step, and those numbers are measured rightly from the pixels.
+- A good overlap does match, and a bad one is a mismatch.
+- A detector's pattern never makes a match.
+
+### Retakes and takes
+It's proved that a retake, a new picture or an abandonment drops every offset of that tile, and that a late
+result for the old picture is never kept. Every `retake` is counted, and the worker never orders more for a
+tile than the limit.
+
+A layer lets in a picture of one of its tiles exactly when the take is one more than the tile's latest, or is
+higher and at most 1,000,000,000. The take that the worker picks to ask for is always one that would be let in.
+
+It's only tested that `retake` and `waiting` carry that take, and that a job uses the right pixels.
+
+### A second look
+If retakes are allowed, it's proved that no layer is finished while a tile has no match and has had no retake
+ordered, though it has neighbors and they all match something. Abandoned tiles don't count, as the tile or as
+its neighbors. Judging a layer that has no fault and no faded tile makes no tile stuck or abandoned.
+
+That just those tiles are retaken, row by row, is only tested.
+
+### Giving up
+When the worker judges a layer, these are proved:
+- It abandons only tiles that have had all their retakes, and only once every tile has arrived or been
+  abandoned.
+- It never takes the layer past `--max-abandoned`, counting the operator's gaps too, and never gives up all
+  that's left.
+- It abandons nothing while a tile is faded and not accepted.
+- Each tile that it abandons had a latest file that was read, and each neighbor that's left had matched
+  another tile that's left.
+
+That it does abandon them when all of this holds, and otherwise sends `stuck`, is only tested.
+
+### Restoring
+It's proved that a `restore` request succeeds exactly when it names a gap in the current layer, and that it's
+then answered. It changes no other tile, and keeps this one's picture, retakes and acceptance. The tile then
+awaits its retake if one was pending, and otherwise is unread, or missing if it has no picture. The layer still
+counts as begun.
+
+That the picture does get read and measured again is only tested.
+
+### Fading
+With `--min-detail`, it's proved that no layer is finished while a watched patch has less than that percentage
+of its reference's detail, unless the tile is accepted or abandoned. Only a tile's latest take can be accepted,
+a new take ends the acceptance, and judging a layer accepts nothing.
+
+Measuring detail from the pixels, choosing the watched patches, and the retakes and `stuck` for faded tiles are
+only tested.
+
+### References
+It's proved that when a layer is finished with `--min-detail`, each tile that isn't abandoned gets a reference
+from its final picture alone, and the others keep theirs. They're safely on disk before the next layer begins.
+If it's finished without the option, the next layer has none.
+
+No restart forgets which grid, tile size and overlap they're for, and a run with the option uses them exactly
+when it has the same ones.
+
+It's only tested that the right ones are read back after any crash, and that they lapse for good once a layer
+has begun with other settings.
+
+### Dropping `--min-detail`
+Suppose that the journal says that the latest start had the option, and that its layer has begun and has
+references for this grid, tile size and overlap. It's proved that a start without the option then goes ahead
+only after finding them missing or damaged. Each journal that's written says whether its run has the option.
+
+That the other starts do go ahead, and the refusal's message and exit code, are only tested.
+
+### Saving comes first
+It's proved that each `retake`, `abandoned`, `restored` and `accepted` has its change in the journal before the
+message is written. A layer's record is safely on disk before the journal moves on to the next layer, and `cut`
+is sent only after both.
+
+The record has every tile, with its file, take, retakes and any reason for a gap or an acceptance. It calls a
+seam matched only if it was.
+
+These are only tested:
+- The rest of the record, such as the positions, offsets, `placed_by` and exact `detail_kept`, is right, and so
+  is the record's own name.
+- The messages' JSON is right, and so are the tiles that `waiting` and `stuck` list.
+
+### Restarts
+It's proved that a restart starts in the journal's layer, and rebuilds each tile's state, picture, acceptance
+and count of retakes from the changes that it read there, restores included. It can repeat a `cut` only for the
+layer before that, and only if it read no changes. It takes the journal's word that the record was saved.
+
+Reading the journal's lines back, refusing a bad journal, and what a crash leaves on the disk, are only tested.
+Two kinds of bad journal aren't refused. Damaged changes at the very end are taken for a crash and dropped, and
+a copy that's just one layer out of date is believed.
+
+### Holding and memory
+These are proved:
+- The waiting strips never outnumber their allowance, nor the running comparisons `--jobs`, and the memory
+  that's set aside for both fits in `--memory`.
+- Each time that the worker starts jobs, it sends `hold` if there's newly no room for a tile, and `resume` if a
+  hold has ended. It keeps the hold only if a job is running.
+- No request is handled while the unsent replies list more than 4,096 tiles, each request adds at most one
+  reply, and no tile waits twice to be read.
+
+It's only tested that every job ends, even on a hung file, and that the worker then looks again. So is that the
+whole worker stays within `--memory`, in a burst or otherwise. What a job and the program itself need is an
+estimate, made on four cores. To check it on your machine, run `python3 slow/memory.py tmp/main`.
