@@ -73,7 +73,7 @@ microscope, which images three layers and spoils two tiles in each.
 
 A real controller starts the worker in the same way, but keeps its standard input and output open, and
 announces each picture as it's taken. Tiles are binary PGM files of 8 or 16 bits. On four cores, the worker
-handles about 20 tiles of 4096 by 4096 pixels a second. `--help` lists the other options, such as
+handles 15 to 20 tiles of 4096 by 4096 pixels a second. `--help` lists the other options, such as
 `--max-retakes`, `--memory` and `--jobs`.
 
 ## The protocol
